@@ -1,0 +1,118 @@
+// One straight line or circular arc of a fitted path, and how to measure it.
+
+import math { tau }
+import vectors { Vec2 }
+
+pub type Point = Vec2<F64>
+
+// A vector of length 1, which says which way a path is going.
+pub type Heading = Vec2<F64>
+
+// The way that an arc turns, when x points right and y points up.
+pub table Direction | sign: F64 {
+  clockwise         | -1.0
+  counterclockwise  | 1.0
+}
+
+pub data Arc { center: Point, radius: F64, direction: Direction }
+pub type Shape = line | arc(Arc)
+
+// `first` and `last` are the piece's source range: it stands for the polyline's points from `first`
+// to `last`, including both. The two pieces of a biarc have the same range.
+pub data Piece { start: Point, end: Point, shape: Shape, first: Size, last: Size }
+
+// Unlike Vec2.length, this doesn't overflow or underflow on very large or very small drawings.
+pub fn distance(a: Point, b: Point) -> F64 { (b.x - a.x).hypot(b.y - a.y) }
+
+// Returns none if the points are the same, or too far apart for a float to hold their distance.
+pub fn heading_from(start: Point, end: Point) -> Heading? {
+  length = distance(start, end)
+  if length > 0.0 and length.is_finite() { (end - start) / length } else { none }
+}
+
+// The angle from one heading to another, from -pi to pi. It's positive for a turn to the left.
+pub fn turn_between(before: Heading, after: Heading) -> F64 {
+  before.cross(after).atan2(before.dot(after))
+}
+
+fn Arc.heading_at(self, point: Point) -> Heading {
+  ((point - @center) / @radius).perpendicular() * @direction.sign
+}
+
+// How far the arc turns, from 0 up to a full turn, to get from `start` to the ray through `point`.
+fn Arc.angle_to(self, start: Point, point: Point) -> F64 {
+  ahead = (point - start).dot(@heading_at(start))
+  outward = (point - @center).dot((start - @center) / @radius)
+  angle = ahead.atan2(outward)
+  if angle < 0.0 { angle + tau } else { angle }
+}
+
+// Which way the piece is going at its start. A line of no length has no heading.
+pub fn Piece.start_heading(self) -> Heading? {
+  match @shape {
+    :line => heading_from(@start, @end)
+    :arc(arc) => arc.heading_at(@start)
+  }
+}
+
+// Which way the piece is going at its end. A line of no length has no heading.
+pub fn Piece.end_heading(self) -> Heading? {
+  match @shape {
+    :line => heading_from(@start, @end)
+    :arc(arc) => arc.heading_at(@end)
+  }
+}
+
+// The angle that the piece turns through, in radians. It's negative for a clockwise arc, and 0 for
+// a line.
+pub fn Piece.sweep(self) -> F64 {
+  match @shape {
+    :line => 0.0
+    :arc(arc) => arc.angle_to(@start, @end) * arc.direction.sign
+  }
+}
+
+pub fn Piece.length(self) -> F64 {
+  match @shape {
+    :line => distance(@start, @end)
+    :arc(arc) => arc.angle_to(@start, @end) * arc.radius
+  }
+}
+
+// The distance to the nearest point of the piece itself, and not of its whole line or circle.
+pub fn Piece.distance_to(self, point: Point) -> F64 {
+  match @shape {
+    :line => if heading_from(@start, @end) is some(heading) and @is_between_ends(heading, point) {
+      return heading.cross(point - @start).abs()
+    }
+    :arc(arc) => if @is_within_sweep(arc, point) {
+      return (distance(arc.center, point) - arc.radius).abs()
+    }
+  }
+
+  min(distance(@start, point), distance(@end, point))
+}
+
+fn Piece.is_between_ends(self, heading: Heading, point: Point) -> Bool {
+  (point - @start).dot(heading) >= 0.0 and (point - @end).dot(heading) <= 0.0
+}
+
+fn Piece.is_within_sweep(self, arc: Arc, point: Point) -> Bool {
+  leaving = arc.heading_at(@start)
+  is_after_start = (point - @start).dot(leaving) >= 0.0
+  is_before_end = (point - @end).dot(arc.heading_at(@end)) <= 0.0
+  is_over_half_turn = (@end - @start).dot(leaving) < 0.0
+  if is_over_half_turn { is_after_start or is_before_end } else { is_after_start and is_before_end }
+}
+
+// How far along the piece its nearest point to `point` is.
+pub fn Piece.position_of(self, point: Point) -> F64 {
+  match @shape {
+    :line => if heading_from(@start, @end) is some(heading) and @is_between_ends(heading, point) {
+      return heading.dot(point - @start)
+    }
+    :arc(arc) => if @is_within_sweep(arc, point) { return arc.angle_to(@start, point) * arc.radius }
+  }
+
+  if distance(@start, point) <= distance(@end, point) { 0.0 } else { @length() }
+}
