@@ -18,6 +18,7 @@ pub fn checked_fit(points: [Point], options: Options) -> List<Piece> {
       expect gap_to_edge(piece.start, piece.end, sample) <= options.tolerance + rounding
     }
 
+    expect not options.corners.any(corner => piece.first < corner < piece.last)
     at = piece.last
   }
 
