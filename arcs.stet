@@ -17,17 +17,26 @@ pub data Options {
   // How far a vertex or an edge's midpoint may be from the fitted path, in the points' own units.
   tolerance: F64,
 
+  // The smallest and the largest radius that an arc may have. For no upper limit, pass infinity.
+  min_radius: F64,
+  max_radius: F64,
+
   // The indexes of points that have to be the end of a piece, in any order.
   corners: List<Int> = [],
 }
 
 // What's wrong with the input. A case that holds a number holds an index into the points.
-pub type Problem = bad_tolerance | point_not_finite(Int) | corner_out_of_range(Int)
+pub type Problem =
+  | bad_tolerance
+  | bad_radius_limits
+  | point_not_finite(Int)
+  | corner_out_of_range(Int)
 
 Problem is Shown {
   fn text(self) -> Text {
     match self {
       :bad_tolerance => "the tolerance has to be a finite number, and not negative"
+      :bad_radius_limits => "min_radius has to be a finite number from 0 to max_radius"
       :point_not_finite(at) => "point {at} isn't finite"
       :corner_out_of_range(at) => "corner {at} isn't the index of a point"
     }
@@ -39,7 +48,8 @@ pub fn point(x: F64, y: F64) -> Point { Point { x, y } }
 // Returns the pieces in order, from the first point to the last. Fewer than two points make none.
 pub fn fit(points: [Point], options: Options) -> List<Piece> fails Problem {
   check_input(points, options)
-  job = Job { points, tolerance: options.tolerance }
+  Options { tolerance, min_radius, max_radius, .. } = options
+  job = Job { points, tolerance, min_radius, max_radius }
   corners = Set.of(options.corners)
 
   // Each stretch between two corners is fitted by itself.
@@ -56,6 +66,10 @@ pub fn fit(points: [Point], options: Options) -> List<Piece> fails Problem {
 
 fn check_input(points: [Point], options: Options) fails Problem {
   if not (options.tolerance >= 0.0 and options.tolerance.is_finite()) { fail :bad_tolerance }
+  if not (0.0 <= options.min_radius <= options.max_radius and options.min_radius.is_finite()) {
+    fail :bad_radius_limits
+  }
+
   if points.find_where(each => not each.is_finite()) is some(at) { fail :point_not_finite(at) }
   for corner in options.corners {
     if not (0 <= corner < points.size) { fail :corner_out_of_range(corner) }

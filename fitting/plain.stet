@@ -3,17 +3,34 @@
 import ../geometry/piece { Piece }
 import ./growth { grow }
 import ./rules { Job }
+import ./single_arc
+
+// Where a straight side meets a curve, a very flat arc can always get slightly farther than a line.
+// An arc has to be this many times as long as the line, so that the side stays straight.
+const arc_advantage = 1.25
 
 // Covers the points from `first` to `last`.
 pub fn fit_stretch(job: Job, first: Size, last: Size) -> List<Piece> {
   var runs = List<Piece>(), at = first
   while at < last {
-    run = grow(job.chord(at, at + 1), last, end => line(job, at, end))
+    run = longest_run(job, at, last)
     runs.push(run)
     at = run.last
   }
 
   runs
+}
+
+fn longest_run(job: Job, first: Size, limit: Size) -> Piece {
+  straight = grow(job.chord(first, first + 1), limit, last => line(job, first, last))
+  longest = grow(straight, limit, last => line(job, first, last) else arc(job, first, last))
+  is_worthwhile = longest.last == limit or longest.length() >= arc_advantage * straight.length()
+  if longest.shape is :line or is_worthwhile { longest } else { straight }
+}
+
+fn arc(job: Job, first: Size, last: Size) -> Piece? {
+  run = try single_arc.propose(job, first, last)
+  if job.accepts(run) { run } else { none }
 }
 
 fn line(job: Job, first: Size, last: Size) -> Piece? {

@@ -2,7 +2,9 @@ import arcs { Options, point }
 import ./oracle { checked_fit, ranges }
 import ./shapes { chopped, on_grid }
 
-fn with_corners(corners: List<Int>) -> Options { Options { tolerance: 0.3, corners } }
+fn with_corners(corners: List<Int>) -> Options {
+  Options { tolerance: 0.3, min_radius: 0.0, max_radius: 100.0, corners }
+}
 
 test "a marked corner splits even a straight line" {
   points = chopped(10, t => point(t, 0.0))

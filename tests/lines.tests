@@ -2,7 +2,8 @@ import arcs { Options, point }
 import ./oracle { checked_fit, ranges }
 import ./shapes { chopped, on_grid, polyline, shaken }
 
-const options = Options { tolerance: 0.1 }
+// These limits allow no arcs.
+const options = Options { tolerance: 0.1, min_radius: 0.0, max_radius: 0.0 }
 
 test "a chopped straight line becomes one line" {
   points = chopped(500, t => point(30.0 * t, 40.0 * t))

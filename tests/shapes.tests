@@ -1,6 +1,7 @@
 // Polylines for the tests.
 
 import arcs { Point, point }
+import math { pi, tau }
 import random
 
 pub fn polyline(pairs: [(F64, F64)]) -> List<Point> { pairs.map(((x, y)) => point(x, y)) }
@@ -8,6 +9,42 @@ pub fn polyline(pairs: [(F64, F64)]) -> List<Point> { pairs.map(((x, y)) => poin
 // Cuts a curve into `edges` edges, as its parameter goes from 0 to 1.
 pub fn chopped(edges: Size, curve: fn(F64) -> Point) -> List<Point> {
   List.filled_by(edges + 1, at => curve(F64(at) / F64(edges)))
+}
+
+pub fn polar(radius: F64, angle: F64) -> Point { point(angle.cos(), angle.sin()) * radius }
+
+// Part of a circle around the origin. It's clockwise if `turns` is negative.
+pub fn circle(radius: F64, turns: F64, edges: Size) -> List<Point> {
+  chopped(edges, t => polar(radius, tau * turns * t))
+}
+
+// A closed outline of 60 by 40, with corners of radius 5. Each side has `side_edges` edges.
+pub fn rounded_rectangle(side_edges: Size) -> List<Point> {
+  var points = [point(-25.0, -20.0)] + List<Point>()
+  for at, center in polyline([(25.0, -15.0), (25.0, 15.0), (-25.0, 15.0), (-25.0, -15.0)]) {
+    corner = chopped(40, t => center + polar(5.0, (F64(at - 1) + t) * pi / 2.0))
+    start = points[points.size - 1]
+    points.extend(chopped(side_edges, t => start.mix(corner[0], t))[1..])
+    points.extend(corner[1..])
+  }
+
+  points
+}
+
+// A random path of straights, bends and sharp turns, chopped unevenly.
+pub fn wandering(seed: Int, legs: Size) -> List<Point> {
+  var rng = random.new(seed), points = [point(0.0, 0.0)] + List<Point>(), angle = 0.0
+  for _ in 0..legs {
+    if rng.chance(0.2) { angle += tau * rng.float() }
+    bend = if rng.chance(0.3) { 0.0 } else { 0.4 * (rng.float() - 0.5) }
+    step = 0.02 + rng.float()
+    for _ in 0..rng.between(1, 40) {
+      angle += bend
+      points.push(points[points.size - 1] + polar(step, angle))
+    }
+  }
+
+  points
 }
 
 // Moves each point by up to `amount` along each axis.

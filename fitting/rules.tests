@@ -1,0 +1,52 @@
+// The searches seldom propose a bad run, so these tests hand some to the rules directly.
+
+import vectors { vec2 }
+
+fn job_for(points: [Point]) -> Job {
+  Job { points, tolerance: 0.1, min_radius: 0.0, max_radius: F64.infinity() }
+}
+
+// The counterclockwise arc around `center` from the job's first point to its last.
+fn arc_around(job: Job, center: Point) -> Piece {
+  arc = Arc { center, radius: distance(center, job.points[0]), direction: :counterclockwise }
+  Piece { ..job.chord(0, job.points.size - 1), shape: :arc(arc) }
+}
+
+const origin = vec2(0.0, 0.0)
+
+// Points on a circle of radius 5 around the origin.
+fn on_circle(degrees: [F64]) -> List<Point> {
+  degrees.map(angle => vec2(angle.to_radians().cos(), angle.to_radians().sin()) * 5.0)
+}
+
+test "an arc has to pass the midpoints as well as the vertices" {
+  (fine, coarse) = (on_circle([0.0, 20.0, 40.0, 60.0]), on_circle([0.0, 30.0, 60.0]))
+  expect job_for(fine).accepts(arc_around(job_for(fine), origin))
+  expect not job_for(coarse).accepts(arc_around(job_for(coarse), origin))
+}
+
+test "an arc has to be within the radius limits, and have its ends on its circle" {
+  points = on_circle([0.0, 20.0, 40.0, 60.0])
+  job = job_for(points)
+  expect not Job { ..job, min_radius: 5.01 }.accepts(arc_around(job, origin))
+  expect not Job { ..job, max_radius: 4.99 }.accepts(arc_around(job, origin))
+  expect not job.accepts(arc_around(job, vec2(0.001, 0.0)))
+}
+
+test "an arc is refused where a line would do" {
+  points = on_circle([0.0, 10.0, 20.0])
+  expect not job_for(points).accepts(arc_around(job_for(points), origin))
+}
+
+test "an arc can't loop around to reach a point that's just behind its start" {
+  points = on_circle([0.0, -8.0, -4.0])
+  job = job_for(points)
+  expect job.is_near_all(arc_around(job, origin)) and not job.accepts(arc_around(job, origin))
+}
+
+test "an arc can't be so large that rounding hides its distance" {
+  points = [vec2(-1.0, 0.0), vec2(0.0, -0.5), vec2(1.0, 0.0)]
+  job = job_for(points)
+  expect arc_around(job, vec2(0.0, 1e17)).distance_to(points[1]) == 0.0
+  expect not job.is_near_all(arc_around(job, vec2(0.0, 1e17)))
+}

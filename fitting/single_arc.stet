@@ -1,0 +1,115 @@
+// Proposes the one arc that best covers a run.
+//
+// The arc has to join the run's two ends, which leaves one number to choose: the offset of its
+// center from the middle of the chord. Each vertex and midpoint allows one range of offsets, so one
+// pass finds all the arcs that fit, with no search.
+
+import ../geometry/piece { Arc, Heading, Piece, Point, distance, heading_from }
+import ./rules { Job, midpoint }
+
+// The arc aims a little inside the tolerance, so that rounding doesn't put it outside.
+const aim = 0.999
+
+// Coordinates in which the chord runs from (-1, 0) to (1, 0), and the arc bulges toward positive y.
+// The arc's center is then at (0, -offset).
+type Frame { origin: Point, x_axis: Heading, y_axis: Heading, unit: F64 }
+
+fn Frame.local(self, point: Point) -> Point {
+  relative = point - @origin
+  Point { x: relative.dot(@x_axis), y: relative.dot(@y_axis) } / @unit
+}
+
+type Offsets { low: F64, high: F64 }
+
+// Returns none if no arc within the radius limits passes near every vertex and midpoint.
+pub fn propose(job: Job, first: Size, last: Size) -> Piece? {
+  points = job.points[first..last + 1]
+  frame = try frame_of(points)
+  fitting = try offsets_near(points, frame, job.tolerance * aim / frame.unit)
+  offset = try nearest_allowed(job, frame, fitting, least_squares_offset(points, frame))
+
+  arc = Arc {
+    center: frame.origin - frame.y_axis * (offset * frame.unit),
+    // The offset already respects the limits, so this only undoes rounding.
+    radius: (offset.hypot(1.0) * frame.unit).clamp(job.min_radius, job.max_radius),
+    direction: if frame.x_axis.cross(frame.y_axis) > 0.0 { :clockwise } else { :counterclockwise },
+  }
+
+  Piece { ..job.chord(first, last), shape: :arc(arc) }
+}
+
+// The arc bulges toward the point that's farthest from the chord.
+fn frame_of(points: [Point]) -> Frame? {
+  (start, end) = (points[0], points[points.size - 1])
+  x_axis = try heading_from(start, end)
+  farthest = try points.max_by(point => x_axis.cross(point - start).abs())
+  side = if x_axis.cross(farthest - start) > 0.0 { 1.0 } else { -1.0 }
+  y_axis = x_axis.perpendicular() * side
+  Frame { origin: midpoint(start, end), x_axis, y_axis, unit: distance(start, end) / 2.0 }
+}
+
+fn offsets_near(points: [Point], frame: Frame, tolerance: F64) -> Offsets? {
+  var offsets = Offsets { low: -F64.infinity(), high: F64.infinity() }
+  var before = frame.local(points[0])
+  for point in points[1..] {
+    vertex = frame.local(point)
+    offsets = try offsets.passing(midpoint(before, vertex), tolerance)
+    offsets = try offsets.passing(vertex, tolerance)
+    before = vertex
+  }
+
+  offsets
+}
+
+// Keeps the offsets whose arcs pass within the tolerance of a point.
+//
+// An arc that leaves the chord at the angle a has the offset cot(a). It's near enough to (x, y)
+// when
+// |v.x sin(a) - v.y cos(a)| <= 2 tolerance, where v is `ideal` below. So the angles that work are
+// those within asin(2 tolerance / |v|) of v's own.
+fn Offsets.passing(self, point: Point, tolerance: F64) -> Offsets? {
+  ideal = Point { x: 1.0 + tolerance * tolerance - point.length_squared(), y: 2.0 * point.y }
+  sine = 2.0 * tolerance
+  cosine_squared = ideal.length_squared() - sine * sine
+  if cosine_squared <= 0.0 { return self }  // The point is near an end, which every arc reaches.
+
+  cosine = cosine_squared.sqrt()
+  flattest = ideal.rotate(Point { x: cosine, y: -sine })
+  roundest = ideal.rotate(Point { x: cosine, y: sine })
+  if flattest.y <= 0.0 and roundest.y <= 0.0 { return none }  // It's on the chord's other side.
+
+  low = if roundest.y > 0.0 { max(@low, roundest.x / roundest.y) } else { @low }
+  high = if flattest.y > 0.0 { min(@high, flattest.x / flattest.y) } else { @high }
+  if low <= high { Offsets { low, high } } else { none }
+}
+
+// The offset that best fits the vertices. If they lie on a circle, it gives that very circle.
+fn least_squares_offset(points: [Point], frame: Frame) -> F64 {
+  var moment = 0.0, weight = 0.0
+  for point in points {
+    local = frame.local(point)
+    moment += local.y * (1.0 - local.length_squared())
+    weight += 2.0 * local.y * local.y
+  }
+
+  moment / weight
+}
+
+// The offset that's nearest to `wanted`, of those that fit and whose radius is within the limits.
+fn nearest_allowed(job: Job, frame: Frame, fitting: Offsets, wanted: F64) -> F64? {
+  if job.max_radius < frame.unit { return none }
+  least = offset_for(max(job.min_radius / frame.unit, 1.0))
+  most = offset_for(job.max_radius / frame.unit)
+
+  // Each radius has two arcs, one on each side of a half turn.
+  shorter = Offsets { low: max(fitting.low, least), high: min(fitting.high, most) }
+  longer = Offsets { low: max(fitting.low, -most), high: min(fitting.high, -least) }
+  (preferred, other) = if wanted >= 0.0 { (shorter, longer) } else { (longer, shorter) }
+  preferred.nearest(wanted) else other.nearest(wanted)
+}
+
+fn offset_for(radius: F64) -> F64 { ((radius - 1.0) * (radius + 1.0)).sqrt() }
+
+fn Offsets.nearest(self, wanted: F64) -> F64? {
+  if @low <= @high { wanted.clamp(@low, @high) } else { none }
+}

@@ -1,0 +1,92 @@
+import arcs { Direction, Options, point }
+import math { tau }
+import ./oracle { checked_fit, letters, ranges }
+import ./shapes { circle, on_grid, polyline, rounded_rectangle, shaken, wandering }
+
+const options = Options { tolerance: 0.01, min_radius: 0.5, max_radius: 1e5 }
+
+test "part of a circle becomes one arc, with the circle's own center and direction" {
+  turns = each(0.05, 0.25, 0.5, 0.75, 0.99) * each(1.0, -1.0)
+  center = point(30.0, -70.0)
+  pieces = checked_fit(circle(10.0, turns, 200).map(each => each + center), options)
+  expect letters(pieces) == "A" and pieces[0].sweep().is_near(tau * turns, 1e-9)
+  expect pieces[0].shape is :arc(arc)
+    and (arc.center - center).length() < 1e-9
+    and arc.radius.is_near(10.0, 1e-9)
+    and arc.direction == if turns > 0.0 { Direction.counterclockwise } else { :clockwise }
+}
+
+test "a noisy circle is still one arc" (seed: Int) {
+  expect letters(checked_fit(shaken(circle(10.0, 0.6, 200), 0.003, seed), options)) == "A"
+}
+
+test "an arc stops short of a full turn" {
+  expect ranges(checked_fit(circle(10.0, 1.0, 200), options)) == [(0, 199), (199, 200)]
+}
+
+test "a polygon isn't mistaken for the circle through its vertices" {
+  expect letters(checked_fit(circle(10.0, 1.0, 8), options)) == "LLLLLLLL"
+}
+
+test "an arc moves off the vertices if that brings the midpoints within the tolerance" {
+  // Here the midpoints are 0.0123 inside the circle.
+  pieces = checked_fit(circle(10.0, 2.0 * 0.0992 / tau, 2), options)
+  expect letters(pieces) == "A"
+}
+
+test "a curve that a line can cover becomes a line" {
+  expect letters(checked_fit(circle(1000.0, 0.001, 50), options)) == "L"
+}
+
+test "a circle that's outside the radius limits gets pieces that are within them" {
+  narrow = Options { ..options, min_radius: 3.0, max_radius: 4.0 }
+  expect checked_fit(circle(each(0.2, 2.5, 5.0, 50.0), 0.5, 300), narrow).size > 1
+}
+
+test "a radius may be exactly at a limit" {
+  limit = each(9.998, 10.0, 10.002)
+  only_one_radius = Options { ..options, min_radius: limit, max_radius: limit }
+  pieces = checked_fit(circle(10.0, each(0.25, 0.75), 200), only_one_radius)
+  expect letters(pieces) == "A" and pieces[0].shape is :arc(arc) and arc.radius == limit
+}
+
+test "the sides of a rounded rectangle stay straight" {
+  expect letters(checked_fit(rounded_rectangle(each(1, 100)), options)) == "LALALALA"
+}
+
+test "a marked corner splits an arc" {
+  pieces = checked_fit(circle(10.0, 1.0, 200), Options { ..options, corners: [100] })
+  expect letters(pieces) == "AA" and ranges(pieces) == [(0, 100), (100, 200)]
+}
+
+test "a midpoint that's near the wrong part of an arc doesn't let the arc stray" {
+  points = polyline([(3.0, 5.0), (4.0, 3.0), (5.0, 5.0), (1.0, 3.0)])
+  expect checked_fit(points, Options { ..options, tolerance: 1.0 }).size > 1
+}
+
+test "bad radius limits are refused" {
+  (min_radius, max_radius) = each(
+    (-1.0, 1.0),
+    (2.0, 1.0),
+    (F64.nan(), 1.0),
+    (0.0, F64.nan()),
+    (F64.infinity(), F64.infinity()),
+  )
+
+  expect arcs.fit([], Options { ..options, min_radius, max_radius }) fails :bad_radius_limits
+}
+
+test "the rules hold on a small grid" (cells: List<(u8, u8)>, eighths: u8) {
+  tolerance = F64(eighths % 12) / 8.0
+  _ = checked_fit(on_grid(cells), Options {
+    tolerance,
+    min_radius: 0.0,
+    max_radius: F64.infinity(),
+  })
+}
+
+test "the rules hold on a wandering path" (seed: Int, noise: u8, looseness: u8) {
+  tolerance = 0.005 * F64(1 + looseness % 100)
+  points = shaken(wandering(seed, 8), tolerance * F64(noise % 4) / 3.0, seed)
+  _ = checked_fit(points, Options { tolerance, min_radius: 1.0, max_radius: 50.0 })
+}
