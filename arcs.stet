@@ -56,7 +56,7 @@ pub fn fit(points: [Point], options: Options) -> List<Piece> fails Problem {
   var pieces = List<Piece>(), first = 0
   for last in 1..points.size {
     if last == points.size - 1 or corners.has(last) {
-      pieces.append(plain.fit_stretch(job, first, last))
+      for run in plain.fit_stretch(job, first, last) { pieces.append(run.pieces()) }
       first = last
     }
   }

@@ -1,6 +1,6 @@
 // Fits one piece to each run, with no regard for the angles at which they meet.
 
-import ../geometry/piece { Piece }
+import ../geometry/run { Run }
 import ./growth { grow }
 import ./rules { Job }
 import ./single_arc
@@ -10,30 +10,30 @@ import ./single_arc
 const arc_advantage = 1.25
 
 // Covers the points from `first` to `last`.
-pub fn fit_stretch(job: Job, first: Size, last: Size) -> List<Piece> {
-  var runs = List<Piece>(), at = first
+pub fn fit_stretch(job: Job, first: Size, last: Size) -> List<Run> {
+  var runs = List<Run>(), at = first
   while at < last {
     run = longest_run(job, at, last)
     runs.push(run)
-    at = run.last
+    at = run.last()
   }
 
   runs
 }
 
-fn longest_run(job: Job, first: Size, limit: Size) -> Piece {
-  straight = grow(job.chord(first, first + 1), limit, last => line(job, first, last))
+fn longest_run(job: Job, first: Size, limit: Size) -> Run {
+  straight = longest_line(job, first, limit)
   longest = grow(straight, limit, last => line(job, first, last) else arc(job, first, last))
-  is_worthwhile = longest.last == limit or longest.length() >= arc_advantage * straight.length()
-  if longest.shape is :line or is_worthwhile { longest } else { straight }
+  is_worthwhile = longest.last() == limit or longest.length() >= arc_advantage * straight.length()
+  if longest.is_line() or is_worthwhile { longest } else { straight }
 }
 
-fn arc(job: Job, first: Size, last: Size) -> Piece? {
-  run = try single_arc.propose(job, first, last)
-  if job.accepts(run) { run } else { none }
+pub fn longest_line(job: Job, first: Size, limit: Size) -> Run {
+  grow(job.straight(first, first + 1), limit, last => line(job, first, last))
 }
 
-fn line(job: Job, first: Size, last: Size) -> Piece? {
-  run = job.chord(first, last)
-  if job.accepts(run) { run } else { none }
+pub fn line(job: Job, first: Size, last: Size) -> Run? { job.accepted(job.straight(first, last)) }
+
+pub fn arc(job: Job, first: Size, last: Size) -> Run? {
+  job.accepted(single_arc.propose(job, first, last))
 }

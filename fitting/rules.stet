@@ -1,6 +1,7 @@
 // What a run has to satisfy. The searches only propose runs, and this module decides.
 
 import ../geometry/piece { Arc, Piece, Point, distance }
+import ../geometry/run { Run }
 
 // A polyline, and the limits on fitting it.
 pub data Job { points: [Point], tolerance: F64, min_radius: F64, max_radius: F64 }
@@ -12,10 +13,20 @@ pub fn Job.chord(self, first: Size, last: Size) -> Piece {
   Piece { start: @points[first], end: @points[last], shape: :line, first, last }
 }
 
-pub fn Job.accepts(self, run: Piece) -> Bool {
-  @allows(run)
+// That line as a run. Between two neighboring points, it's the edge itself, and needs no check.
+pub fn Job.straight(self, first: Size, last: Size) -> Run { Run { head: @chord(first, last) } }
+
+// Returns the proposed run if it meets every rule.
+pub fn Job.accepted(self, proposed: Run?) -> Run? {
+  run = try proposed
+  if @accepts(run) { run } else { none }
+}
+
+fn Job.accepts(self, run: Run) -> Bool {
+  @allows(run.head)
+    and (if run.tail is some(tail) { @allows(tail) and run.head.flows_into(tail) } else { true })
     and @is_near_all(run)
-    and (run.shape is :line or not @is_near_all(@chord(run.first, run.last)))
+    and (run.is_line() or not @is_near_all(@straight(run.first(), run.last())))
     and @is_in_order(run)
 }
 
@@ -41,16 +52,20 @@ fn rounding_error(arc: Arc) -> F64 {
 }
 
 // Whether the run passes within the tolerance of each vertex and edge midpoint in its range.
-fn Job.is_near_all(self, run: Piece) -> Bool {
-  for at in run.first..run.last {
+fn Job.is_near_all(self, run: Run) -> Bool {
+  for at in run.first()..run.last() {
     middle = midpoint(@points[at], @points[at + 1])
     if not (@is_near(run, @points[at]) and @is_near(run, middle)) { return false }
   }
 
-  @is_near(run, @points[run.last])
+  @is_near(run, @points[run.last()])
 }
 
-fn Job.is_near(self, piece: Piece, point: Point) -> Bool {
+fn Job.is_near(self, run: Run, point: Point) -> Bool {
+  @passes_near(run.head, point) or (run.tail is some(tail) and @passes_near(tail, point))
+}
+
+fn Job.passes_near(self, piece: Piece, point: Point) -> Bool {
   margin = if piece.shape is :arc(arc) { rounding_error(arc) } else { 0.0 }
   piece.distance_to(point) + margin <= @tolerance
 }
@@ -58,16 +73,16 @@ fn Job.is_near(self, piece: Piece, point: Point) -> Bool {
 // Whether the polyline moves steadily along the run. Nearness alone would let one line replace a
 // stroke that goes out, back and out again, and let an arc loop where the polyline never went. Two
 // points can each be a tolerance away from the same place, so a step may be out by that much.
-fn Job.is_in_order(self, run: Piece) -> Bool {
+fn Job.is_in_order(self, run: Run) -> Bool {
   slack = 2.0 * @tolerance
   var farthest = 0.0
-  for at in run.first..run.last {
+  for at in run.first()..run.last() {
     (start, end) = (@points[at], @points[at + 1])
     longest_step = distance(start, end) / 2.0 + slack
     for sample in [midpoint(start, end), end] {
       position = run.position_of(sample)
       if position < farthest - slack { return false }
-      if run.shape is not :line and position > farthest + longest_step { return false }
+      if not run.is_line() and position > farthest + longest_step { return false }
       farthest = max(farthest, position)
     }
   }

@@ -5,6 +5,7 @@
 // pass finds all the arcs that fit, with no search.
 
 import ../geometry/piece { Arc, Heading, Piece, Point, distance, heading_from }
+import ../geometry/run { Run }
 import ./rules { Job, midpoint }
 
 // The arc aims a little inside the tolerance, so that rounding doesn't put it outside.
@@ -22,7 +23,7 @@ fn Frame.local(self, point: Point) -> Point {
 type Offsets { low: F64, high: F64 }
 
 // Returns none if no arc within the radius limits passes near every vertex and midpoint.
-pub fn propose(job: Job, first: Size, last: Size) -> Piece? {
+pub fn propose(job: Job, first: Size, last: Size) -> Run? {
   points = job.points[first..last + 1]
   frame = try frame_of(points)
   fitting = try offsets_near(points, frame, job.tolerance * aim / frame.unit)
@@ -35,7 +36,7 @@ pub fn propose(job: Job, first: Size, last: Size) -> Piece? {
     direction: if frame.x_axis.cross(frame.y_axis) > 0.0 { :clockwise } else { :counterclockwise },
   }
 
-  Piece { ..job.chord(first, last), shape: :arc(arc) }
+  Run { head: Piece { ..job.chord(first, last), shape: :arc(arc) } }
 }
 
 // The arc bulges toward the point that's farthest from the chord.

@@ -21,6 +21,9 @@ pub type Shape = line | arc(Arc)
 // to `last`, including both. The two pieces of a biarc have the same range.
 pub data Piece { start: Point, end: Point, shape: Shape, first: Size, last: Size }
 
+// A join is smooth if the path turns by no more than this there, in radians.
+pub const max_kink = 1e-6
+
 // Unlike Vec2.length, this doesn't overflow or underflow on very large or very small drawings.
 pub fn distance(a: Point, b: Point) -> F64 { (b.x - a.x).hypot(b.y - a.y) }
 
@@ -61,6 +64,13 @@ pub fn Piece.end_heading(self) -> Heading? {
     :line => heading_from(@start, @end)
     :arc(arc) => arc.heading_at(@end)
   }
+}
+
+// Whether the next piece starts in the direction in which this one ends.
+pub fn Piece.flows_into(self, next: Piece) -> Bool {
+  @end_heading() is some(before)
+    and next.start_heading() is some(after)
+    and distance(before, after) <= max_kink
 }
 
 // The angle that the piece turns through, in radians. It's negative for a clockwise arc, and 0 for

@@ -1,0 +1,77 @@
+// Builds arcs and biarcs that leave and arrive in given directions.
+
+import ./piece { Arc, Heading, Piece, Point, distance, heading_from, max_kink, turn_between }
+import ./run { Run }
+
+// A piece that would leave its chord at less than this angle is made a line. It's well under
+// max_kink, so that the piece's joins are still smooth.
+const straight_angle = max_kink / 4.0
+
+// Bends a chord into the arc that starts in the given direction.
+pub fn leaving(chord: Piece, heading: Heading) -> Piece? {
+  bend(chord, chord.start, chord.end, heading)
+}
+
+// Bends a chord into the arc that ends in the given direction.
+fn arriving(chord: Piece, heading: Heading) -> Piece? {
+  bend(chord, chord.end, chord.start, heading)
+}
+
+fn bend(chord: Piece, pinned_end: Point, other_end: Point, heading: Heading) -> Piece? {
+  sine = heading.cross(try heading_from(pinned_end, other_end))
+  if sine.abs() <= straight_angle {
+    return if heading.dot(chord.end - chord.start) > 0.0 { chord } else { none }
+  }
+
+  // It's positive if the center is on the left.
+  radius = distance(pinned_end, other_end) / (2.0 * sine)
+  arc = Arc {
+    center: pinned_end + heading.perpendicular() * radius,
+    radius: radius.abs(),
+    direction: if radius > 0.0 { :counterclockwise } else { :clockwise },
+  }
+
+  Piece { ..chord, shape: :arc(arc) }
+}
+
+// All the biarcs that join a chord's ends in two given directions.
+//
+// Their joints lie on one arc between those ends, which turns as far as the two directions differ.
+// So a fraction of the way along that arc picks one biarc.
+pub type Family {
+  chord: Piece,
+  start_heading: Heading,
+  end_heading: Heading,
+
+  // The headings' angles from the chord.
+  start_angle: F64,
+  end_angle: F64,
+}
+
+pub fn Family.of(chord: Piece, start_heading: Heading, end_heading: Heading) -> Family? {
+  along = try heading_from(chord.start, chord.end)
+  (start_angle, end_angle) = (turn_between(along, start_heading), turn_between(along, end_heading))
+  Family { chord, start_heading, end_heading, start_angle, end_angle }
+}
+
+// The angle at which the arc of joints leaves the chord.
+fn Family.joint_angle(self) -> F64 { (@start_angle - @end_angle) / 2.0 }
+
+// The fractions at which the head is a line, and at which the tail is. They may be out of range.
+pub fn Family.straight_fractions(self) -> [F64; 2] {
+  [1.0 - @start_angle / @joint_angle(), -@end_angle / @joint_angle()]
+}
+
+// Returns none unless the fraction is strictly between 0 and 1.
+pub fn Family.biarc_at(self, fraction: F64) -> Run? {
+  if not (0.0 < fraction < 1.0) { return none }
+  angle = @joint_angle()
+  reach = if angle == 0.0 { fraction } else { (angle * fraction).sin() / angle.sin() }
+  bearing = angle * (1.0 - fraction)
+  toward_joint = (@chord.end - @chord.start).rotate(Point { x: bearing.cos(), y: bearing.sin() })
+  joint = @chord.start + toward_joint * reach
+  Run {
+    head: try leaving(Piece { ..@chord, end: joint }, @start_heading),
+    tail: try arriving(Piece { ..@chord, start: joint }, @end_heading),
+  }
+}

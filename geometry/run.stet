@@ -1,0 +1,31 @@
+// What replaces one range of the polyline: a line, an arc or a biarc.
+
+import ./piece { Heading, Piece, Point }
+
+// Only a biarc has a tail. Either of its pieces may be a line, which is an arc with no curvature.
+pub data Run { head: Piece, tail: Piece? = none }
+
+pub fn Run.first(self) -> Size { @head.first }
+pub fn Run.last(self) -> Size { @head.last }
+
+pub fn Run.final_piece(self) -> Piece { @tail else @head }
+
+pub fn Run.pieces(self) -> List<Piece> {
+  if @tail is some(tail) { [@head, tail] } else { [@head] }
+}
+
+pub fn Run.is_line(self) -> Bool { @head.shape is :line and @tail is none }
+
+pub fn Run.start_heading(self) -> Heading? { @head.start_heading() }
+pub fn Run.end_heading(self) -> Heading? { @final_piece().end_heading() }
+
+pub fn Run.length(self) -> F64 { @head.length() + (@tail?.length() else 0.0) }
+
+// How far along the run its nearest point to `point` is.
+pub fn Run.position_of(self, point: Point) -> F64 {
+  if @tail is some(tail) and tail.distance_to(point) < @head.distance_to(point) {
+    @head.length() + tail.position_of(point)
+  } else {
+    @head.position_of(point)
+  }
+}
