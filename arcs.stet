@@ -4,6 +4,7 @@ pub module
 
 import ./fitting/plain
 import ./fitting/rules { Job }
+import ./fitting/smooth
 import ./geometry/piece
 
 pub type Point = piece.Point
@@ -23,6 +24,9 @@ pub data Options {
 
   // The indexes of points that have to be the end of a piece, in any order.
   corners: List<Int> = [],
+
+  // Whether to fit biarcs, so that pieces share a tangent wherever the other rules let them.
+  is_smooth: Bool = false,
 }
 
 // What's wrong with the input. A case that holds a number holds an index into the points.
@@ -56,7 +60,13 @@ pub fn fit(points: [Point], options: Options) -> List<Piece> fails Problem {
   var pieces = List<Piece>(), first = 0
   for last in 1..points.size {
     if last == points.size - 1 or corners.has(last) {
-      for run in plain.fit_stretch(job, first, last) { pieces.append(run.pieces()) }
+      runs = if options.is_smooth {
+        smooth.fit_stretch(job, first, last)
+      } else {
+        plain.fit_stretch(job, first, last)
+      }
+
+      for run in runs { pieces.append(run.pieces()) }
       first = last
     }
   }

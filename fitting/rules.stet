@@ -1,12 +1,11 @@
 // What a run has to satisfy. The searches only propose runs, and this module decides.
 
-import ../geometry/piece { Arc, Piece, Point, distance }
+import ../geometry/piece { Arc, Piece, Point, distance, midpoint }
 import ../geometry/run { Run }
+import ./order
 
 // A polyline, and the limits on fitting it.
 pub data Job { points: [Point], tolerance: F64, min_radius: F64, max_radius: F64 }
-
-pub fn midpoint(a: Point, b: Point) -> Point { a * 0.5 + b * 0.5 }
 
 // The straight line between two of the polyline's points, whether or not it covers those between.
 pub fn Job.chord(self, first: Size, last: Size) -> Piece {
@@ -27,7 +26,7 @@ fn Job.accepts(self, run: Run) -> Bool {
     and (if run.tail is some(tail) { @allows(tail) and run.head.flows_into(tail) } else { true })
     and @is_near_all(run)
     and (run.is_line() or not @is_near_all(@straight(run.first(), run.last())))
-    and @is_in_order(run)
+    and order.follows(run, @points[run.first()..run.last() + 1], @tolerance)
 }
 
 // Whether a piece is fit to send to a machine, whatever it stands for.
@@ -68,24 +67,4 @@ fn Job.is_near(self, run: Run, point: Point) -> Bool {
 fn Job.passes_near(self, piece: Piece, point: Point) -> Bool {
   margin = if piece.shape is :arc(arc) { rounding_error(arc) } else { 0.0 }
   piece.distance_to(point) + margin <= @tolerance
-}
-
-// Whether the polyline moves steadily along the run. Nearness alone would let one line replace a
-// stroke that goes out, back and out again, and let an arc loop where the polyline never went. Two
-// points can each be a tolerance away from the same place, so a step may be out by that much.
-fn Job.is_in_order(self, run: Run) -> Bool {
-  slack = 2.0 * @tolerance
-  var farthest = 0.0
-  for at in run.first()..run.last() {
-    (start, end) = (@points[at], @points[at + 1])
-    longest_step = distance(start, end) / 2.0 + slack
-    for sample in [midpoint(start, end), end] {
-      position = run.position_of(sample)
-      if position < farthest - slack { return false }
-      if not run.is_line() and position > farthest + longest_step { return false }
-      farthest = max(farthest, position)
-    }
-  }
-
-  true
 }

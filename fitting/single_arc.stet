@@ -4,9 +4,9 @@
 // center from the middle of the chord. Each vertex and midpoint allows one range of offsets, so one
 // pass finds all the arcs that fit, with no search.
 
-import ../geometry/piece { Arc, Heading, Piece, Point, distance, heading_from }
+import ../geometry/piece { Arc, Heading, Piece, Point, distance, heading_from, midpoint }
 import ../geometry/run { Run }
-import ./rules { Job, midpoint }
+import ./rules { Job }
 
 // The arc aims a little inside the tolerance, so that rounding doesn't put it outside.
 const aim = 0.999

@@ -24,6 +24,8 @@ pub data Piece { start: Point, end: Point, shape: Shape, first: Size, last: Size
 // A join is smooth if the path turns by no more than this there, in radians.
 pub const max_kink = 1e-6
 
+pub fn midpoint(a: Point, b: Point) -> Point { a * 0.5 + b * 0.5 }
+
 // Unlike Vec2.length, this doesn't overflow or underflow on very large or very small drawings.
 pub fn distance(a: Point, b: Point) -> F64 { (b.x - a.x).hypot(b.y - a.y) }
 

@@ -11,37 +11,64 @@ const rounding = 1e-9
 pub fn checked_fit(points: [Point], options: Options) -> List<Piece> {
   pieces = arcs.fit(points, options)
   expect pieces.is_empty() == (points.size < 2)
-  var at = 0
-  for piece in pieces {
-    expect piece.first == at and at < piece.last
-    expect piece.start == points[piece.first] and piece.end == points[piece.last]
-    check_run(points[piece.first..piece.last + 1], piece, options)
-    expect not options.corners.any(corner => piece.first < corner < piece.last)
-    at = piece.last
+  for at in 1..pieces.size { expect pieces[at].start == pieces[at - 1].end }
+
+  var reached = 0
+  for run in pieces.chunks_by(piece => (piece.first, piece.last)) {
+    (first, last) = (run[0].first, run[0].last)
+    expect first == reached and first < last
+    expect run[0].start == points[first] and run[run.size - 1].end == points[last]
+    expect not options.corners.any(corner => first < corner < last)
+    expect run.size == 1 or (options.is_smooth and run.size == 2 and kinks(run) == [])
+    check_run(points[first..last + 1], run, options)
+    reached = last
   }
 
-  expect pieces.is_empty() or at == points.size - 1
+  expect pieces.is_empty() or reached == points.size - 1
   pieces
 }
 
-fn check_run(source: [Point], piece: Piece, options: Options) {
-  for sample in samples(source) { expect gap(piece, sample) <= options.tolerance + rounding }
-
-  // The tool stays by the polyline between the samples too.
-  for step in 0..=16 {
-    expect gap_to_polyline(source, along(piece, F64(step) / 16.0))
-      <= 2.0 * options.tolerance + rounding
+fn check_run(source: [Point], run: [Piece], options: Options) {
+  for sample in samples(source) {
+    expect run.any(piece => gap(piece, sample) <= options.tolerance + rounding)
   }
 
-  :arc(arc) = piece.shape else return
-  expect options.min_radius <= arc.radius <= options.max_radius
-  for end in [piece.start, piece.end] {
-    expect (end - arc.center).length().is_near(arc.radius, rounding)
+  for piece in run {
+    // The tool stays by the polyline between the samples too.
+    for step in 0..=16 {
+      stray = gap_to_polyline(source, along(piece, F64(step) / 16.0))
+      expect stray <= 2.0 * options.tolerance + rounding
+    }
+
+    if piece.shape is :arc(arc) {
+      expect options.min_radius <= arc.radius <= options.max_radius
+      expect (piece.start - arc.center).length().is_near(arc.radius, rounding)
+      expect (piece.end - arc.center).length().is_near(arc.radius, rounding)
+      expect not is_straight(source, options.tolerance - rounding)
+    }
+  }
+}
+
+fn is_straight(source: [Point], tolerance: F64) -> Bool {
+  source.all(each => gap_to_edge(source[0], source[source.size - 1], each) <= tolerance)
+}
+
+// The places where one piece doesn't start in the direction in which the last one ended.
+pub fn kinks(pieces: [Piece]) -> List<Point> {
+  var found = List<Point>()
+  for at in 1..pieces.size {
+    join = pieces[at].start
+    change = tangent(pieces[at], join) - tangent(pieces[at - 1], join)
+    if not (change.length() <= 1e-6) { found.push(join) }
   }
 
-  expect source.any(
-    each => gap_to_edge(piece.start, piece.end, each) > options.tolerance - rounding
-  )
+  found
+}
+
+fn tangent(piece: Piece, point: Point) -> Point {
+  :arc(arc) = piece.shape else return (piece.end - piece.start) / (piece.end - piece.start).length()
+  angle = bearing(arc, point) + sign(arc) * tau / 4.0
+  Point { x: angle.cos(), y: angle.sin() }
 }
 
 // One letter for each piece: L for a line, and A for an arc.

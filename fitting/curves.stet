@@ -1,0 +1,73 @@
+// Finds a biarc that covers a given run, and leaves it in a given direction.
+
+import ../geometry/biarc { Family }
+import ../geometry/piece { Heading, Piece, distance }
+import ../geometry/run { Run }
+import ./rules { Job }
+import ./tangents
+
+// Where to try a biarc's joint, after the two places that would make one of its pieces a line.
+const joint_fractions = [0.5, 0.3, 0.7, 0.12, 0.88]
+
+// Tangents are estimated over these fractions of a run's extent. The first evens out noise, and the
+// second follows detail.
+const wide_spacing = 1.0 / 8.0
+const narrow_spacing = 1.0 / 64.0
+
+// A curve that arrives in whichever direction suits the polyline. `limit` is the next corner.
+pub fn starting(job: Job, first: Size, heading: Heading, last: Size, limit: Size) -> Run? {
+  // Nothing has to follow on from a corner, so one arc may do.
+  if last == limit and job.accepted(one_arc(job, first, heading, last)) is some(run) { return run }
+
+  size = extent(job, first, last)
+  around = job.points[first..min(last + (last - first), limit) + 1]
+  end_headings = [
+    tangents.through(around, last - first, size * wide_spacing),
+    tangents.through(around, last - first, size * narrow_spacing),
+    // Just before a sharp turn, what lies ahead is misleading.
+    tangents.at_end(job.points[first..last + 1], size * wide_spacing),
+  ]
+
+  for estimate in end_headings {
+    end_heading = estimate else continue
+    if between(job, first, heading, last, end_heading) is some(run) { return run }
+  }
+
+  none
+}
+
+// The direction in which to start a run that nothing leads into.
+pub fn free_heading(job: Job, first: Size, last: Size) -> Heading? {
+  tangents.at_start(job.points[first..last + 1], extent(job, first, last) * wide_spacing)
+}
+
+// A curve that both leaves and arrives in given directions.
+pub fn between(job: Job, first: Size, start: Heading, last: Size, end: Heading) -> Run? {
+  family = try Family.of(job.chord(first, last), start, end)
+  for fraction in family.straight_fractions()[..] + joint_fractions {
+    run = family.biarc_at(fraction) else continue
+    if not bends_a_straight(job, run) and job.accepted(run) is some(found) { return found }
+  }
+
+  none
+}
+
+fn one_arc(job: Job, first: Size, heading: Heading, last: Size) -> Run? {
+  Run { head: try biarc.leaving(job.chord(first, last), heading) }
+}
+
+// Whether a biarc's longer piece is an arc that's within the tolerance of being straight. That
+// would be a straight side of the drawing, which should come out as a line.
+fn bends_a_straight(job: Job, run: Run) -> Bool {
+  tail = run.final_piece()
+  longer = if run.head.length() >= tail.length() { run.head } else { tail }
+  :arc(arc) = longer.shape else return false
+  height = 2.0 * arc.radius * (longer.sweep() / 4.0).sin().powi(2)
+  height <= job.tolerance
+}
+
+// Roughly how long a run is, without walking it.
+fn extent(job: Job, first: Size, last: Size) -> F64 {
+  middle = job.points[(first + last) / 2]
+  distance(job.points[first], middle) + distance(middle, job.points[last])
+}

@@ -1,0 +1,120 @@
+// Fits runs that each start in the direction in which the one before ended.
+//
+// The longest run often ends where nothing can follow it smoothly, such as partway into a tight
+// bend. So this looks one run ahead, and settles for a shorter run if that gets past the spot.
+
+import ../geometry/run { Run }
+import ./curves
+import ./growth { grow }
+import ./plain
+import ./rules { Job }
+
+// A run, and what the one before it has to become in order to flow into it, if that has to change.
+type Step { run: Run, reshaped: Run? = none }
+
+// The state of the search: the next run starts at `first`, follows `previous`, and ends by `limit`.
+type Front { job: Job, previous: Run?, first: Size, limit: Size }
+
+type Outlook = clear | doubtful | blocked
+
+// Covers the points from `first` to `last`.
+pub fn fit_stretch(job: Job, first: Size, last: Size) -> List<Run> {
+  var runs = List<Run>(), at = first
+  while at < last {
+    front = Front { job, previous: runs.last(), first: at, limit: last }
+    step = front.best_step() else front.after_kink()
+    if step.reshaped is some(reshaped) { runs[runs.size - 1] = reshaped }
+    runs.push(step.run)
+    at = step.run.last()
+  }
+
+  runs
+}
+
+fn Front.after_kink(self) -> Step {
+  Front { ..self, previous: none }.best_step() else Step { run: @job.straight(@first, @first + 1) }
+}
+
+// Returns none if no run can follow the previous one smoothly.
+fn Front.best_step(self) -> Step? {
+  steps = @steps()
+  farthest = try steps.max_by(step => step.run.last())
+  goal = min(farthest.run.last() + 1, @limit)
+  var doubtful: Step? = none
+  for step in steps {
+    if step.run.last() == @limit { return step }
+    match @after(step).outlook(goal) {
+      :clear => return step
+      :doubtful => doubtful = doubtful else step
+      :blocked => {}
+    }
+  }
+
+  doubtful else farthest
+}
+
+fn Front.after(self, step: Step) -> Front {
+  Front { ..self, previous: step.run, first: step.run.last() }
+}
+
+// Whether one more run can get to the point at `goal`. A short line can nearly always get a little
+// farther, but can't be reshaped to suit what follows, so it's doubtful unless something does.
+fn Front.outlook(self, goal: Size) -> Outlook {
+  arrivals = @steps().filter(step => step.run.last() >= goal)
+  if arrivals.is_empty() { return :blocked }
+  if arrivals.any(step => step.run.last() == @limit or not step.run.is_line()) { return :clear }
+  if @after(arrivals[0]).steps().is_empty() { :doubtful } else { :clear }
+}
+
+// The runs that can come next, with the most desirable first.
+fn Front.steps(self) -> List<Step> {
+  straight = plain.longest_line(@job, @first, @limit)
+  lines = ends_to_try(straight).filter_map(last => @line_to(last))
+  if straight.last() == @limit and lines.any(step => step.run.last() == @limit) { return lines }
+  curved = grow(straight, @limit, last => @curve_to(last))
+  if curved.last() == straight.last() { return lines }
+  shorter = ends_to_try(curved)[1..].filter_map(last => @curve_to(last))
+  bends = ([curved] + shorter).map(run => Step { run })
+
+  // A line is one piece where a biarc is two, so it only has to go half as far.
+  if curved.last() < @limit and 2.0 * straight.length() >= curved.length() {
+    lines + bends
+  } else {
+    bends + lines
+  }
+}
+
+// A run's own end, and then ends that fall short of it by more and more, down to half of the run.
+fn ends_to_try(run: Run) -> List<Size> {
+  var ends: List<Size> = [run.last()], shortfall = 1
+  while shortfall <= (run.last() - run.first()) / 2 {
+    ends.push(run.last() - shortfall)
+    shortfall *= 2
+  }
+
+  ends
+}
+
+// A line can't choose its direction, so the curve before it is reshaped to meet it.
+fn Front.line_to(self, last: Size) -> Step? {
+  run = if last == @first + 1 {
+    @job.straight(@first, last)
+  } else {
+    try plain.line(@job, @first, last)
+  }
+
+  previous = @previous else return Step { run }
+  if previous.final_piece().flows_into(run.head) { return Step { run } }
+  if previous.is_line() { return none }
+  (start, end) = (try previous.start_heading(), try run.start_heading())
+  Step { run, reshaped: try curves.between(@job, previous.first(), start, @first, end) }
+}
+
+fn Front.curve_to(self, last: Size) -> Run? {
+  if @previous is some(previous) {
+    return curves.starting(@job, @first, try previous.end_heading(), last, @limit)
+  }
+
+  if plain.arc(@job, @first, last) is some(arc) { return arc }
+  curves.starting(@job, @first, try curves.free_heading(@job, @first, last), last, @limit)
+}

@@ -1,0 +1,72 @@
+import arcs { Options, Point, point }
+import math { tau }
+import ./oracle { checked_fit, kinks, letters }
+import ./shapes { chopped, circle, on_grid, polar, polyline, rounded_rectangle, shaken, wandering }
+
+const options = Options { tolerance: 0.02, min_radius: 0.5, max_radius: 1e4, is_smooth: true }
+
+fn ellipse() -> List<Point> {
+  chopped(400, t => point(40.0 * (tau * t).cos(), 15.0 * (tau * t).sin()))
+}
+
+fn wave() -> List<Point> {
+  chopped(600, t => point(80.0 * t, 5.0 * (2.0 * tau * t).sin()))
+}
+
+fn spiral() -> List<Point> { chopped(600, t => polar(2.0 + 16.0 * t, 2.0 * tau * t)) }
+
+test "a smooth curve has no kinks, and takes fewer than twice as many pieces as without" {
+  points = each(ellipse(), wave(), spiral(), rounded_rectangle(1), rounded_rectangle(50))
+  plain = checked_fit(points, Options { ..options, is_smooth: false })
+  smooth = checked_fit(points, options)
+  expect kinks(plain) != [] and kinks(smooth) == []
+  expect smooth.size < 2 * plain.size
+}
+
+test "noise and repeated points add no kinks" {
+  expect kinks(checked_fit(shaken(wave(), 0.005, each(0..4)), options)) == []
+  expect kinks(checked_fit(ellipse().flat_map(each => [each, each]), options)) == []
+}
+
+test "a line or an arc that covers everything is left as one piece" {
+  expect letters(checked_fit(chopped(50, t => point(t, 2.0 * t)), options)) == "L"
+  expect letters(checked_fit(circle(10.0, 0.8, 200), options)) == "A"
+}
+
+test "a whole circle is two arcs" {
+  pieces = checked_fit(circle(10.0, 1.0, 200), options)
+  expect letters(pieces) == "AA" and kinks(pieces) == []
+}
+
+test "the sides of a rounded rectangle stay straight" {
+  pieces = checked_fit(rounded_rectangle(each(1, 50)), options)
+  expect pieces.count(piece => piece.shape is :line and piece.length() > 25.0) == 4
+}
+
+test "a sharp turn stays sharp, whether or not it's marked, and is the only kink" {
+  tip = point(80.0, 0.0)
+  points = wave() + wave()[1..].map(each => tip + each.perpendicular())
+  corners = each(List<Int>(), [600])
+  expect kinks(checked_fit(points, Options { ..options, corners })) == [points[600]]
+}
+
+test "a polygon keeps its straight sides" {
+  expect letters(checked_fit(circle(10.0, 1.0, 6), options)) == "LLLLLL"
+}
+
+test "a biarc doesn't wiggle between the samples of long edges" {
+  points = polyline([(2.0, 5.0), (2.0, 4.0), (3.0, 1.0), (0.0, 0.0)])
+  expect checked_fit(points, Options { ..options, tolerance: 0.125, min_radius: 0.0 })[0].last < 3
+}
+
+test "the rules hold on a small grid" (cells: List<(u8, u8)>, eighths: u8, marks: List<u8>) {
+  corners = marks.filter(mark => mark < cells.size).map(mark => Int(mark))
+  tolerance = F64(eighths % 12) / 8.0
+  _ = checked_fit(on_grid(cells), Options { ..options, tolerance, min_radius: 0.0, corners })
+}
+
+test "the rules hold on a wandering path" (seed: Int, noise: u8, looseness: u8) {
+  tolerance = 0.005 * F64(1 + looseness % 100)
+  points = shaken(wandering(seed, 6), tolerance * F64(noise % 4) / 3.0, seed)
+  _ = checked_fit(points, Options { ..options, tolerance, min_radius: 1.0, max_radius: 50.0 })
+}
