@@ -28,8 +28,9 @@ pub fn starting(job: Job, first: Size, heading: Heading, last: Size, limit: Size
     tangents.at_end(job.points[first..last + 1], size * wide_spacing),
   ]
 
-  for estimate in end_headings {
+  for at, estimate in end_headings {
     end_heading = estimate else continue
+    if end_headings[..at].has(estimate) { continue }
     if between(job, first, heading, last, end_heading) is some(run) { return run }
   }
 
@@ -45,8 +46,8 @@ pub fn free_heading(job: Job, first: Size, last: Size) -> Heading? {
 pub fn between(job: Job, first: Size, start: Heading, last: Size, end: Heading) -> Run? {
   family = try Family.of(job.chord(first, last), start, end)
   for fraction in family.straight_fractions()[..] + joint_fractions {
-    run = family.biarc_at(fraction) else continue
-    if not bends_a_straight(job, run) and job.accepted(run) is some(found) { return found }
+    run = job.accepted(family.biarc_at(fraction)) else continue
+    if not bends_a_straight(job, run) { return run }
   }
 
   none

@@ -18,7 +18,13 @@ pub fn Job.straight(self, first: Size, last: Size) -> Run { Run { head: @chord(f
 // Returns the proposed run if it meets every rule.
 pub fn Job.accepted(self, proposed: Run?) -> Run? {
   run = try proposed
-  if @accepts(run) { run } else { none }
+  if @passes_spot_check(run) and @accepts(run) { run } else { none }
+}
+
+// Most proposals miss, but not near their start, so trying a few points first saves a long walk.
+fn Job.passes_spot_check(self, run: Run) -> Bool {
+  edges = run.last() - run.first()
+  [4, 2, 6, 1, 7].all(eighths => @is_near(run, @points[run.first() + edges * eighths / 8]))
 }
 
 fn Job.accepts(self, run: Run) -> Bool {

@@ -15,6 +15,9 @@ type Step { run: Run, reshaped: Run? = none }
 // The state of the search: the next run starts at `first`, follows `previous`, and ends by `limit`.
 type Front { job: Job, previous: Run?, first: Size, limit: Size }
 
+// A run that may or may not fit. Most are never needed, so they're only built on demand.
+type Plan { last: Size, is_line: Bool }
+
 type Outlook = clear | doubtful | blocked
 
 // Covers the points from `first` to `last`.
@@ -37,13 +40,14 @@ fn Front.after_kink(self) -> Step {
 
 // Returns none if no run can follow the previous one smoothly.
 fn Front.best_step(self) -> Step? {
-  steps = @steps()
-  farthest = try steps.max_by(step => step.run.last())
-  goal = min(farthest.run.last() + 1, @limit)
+  plans = @plans()
+  farthest = try @farthest_step(plans)
+  if farthest.run.last() == @limit { return farthest }
+
   var doubtful: Step? = none
-  for step in steps {
-    if step.run.last() == @limit { return step }
-    match @after(step).outlook(goal) {
+  for plan in plans {
+    step = @step_for(plan) else continue
+    match @after(step).outlook(farthest.run.last() + 1) {
       :clear => return step
       :doubtful => doubtful = doubtful else step
       :blocked => {}
@@ -60,28 +64,34 @@ fn Front.after(self, step: Step) -> Front {
 // Whether one more run can get to the point at `goal`. A short line can nearly always get a little
 // farther, but can't be reshaped to suit what follows, so it's doubtful unless something does.
 fn Front.outlook(self, goal: Size) -> Outlook {
-  arrivals = @steps().filter(step => step.run.last() >= goal)
-  if arrivals.is_empty() { return :blocked }
-  if arrivals.any(step => step.run.last() == @limit or not step.run.is_line()) { return :clear }
-  if @after(arrivals[0]).steps().is_empty() { :doubtful } else { :clear }
+  arrival = @farthest_step(@plans().filter(plan => plan.last >= goal)) else return :blocked
+  if arrival.run.last() == @limit or not arrival.run.is_line() { return :clear }
+  beyond = @after(arrival)
+  if beyond.farthest_step(beyond.plans()) is none { :doubtful } else { :clear }
 }
 
-// The runs that can come next, with the most desirable first.
-fn Front.steps(self) -> List<Step> {
+fn Front.farthest_step(self, plans: [Plan]) -> Step? {
+  for plan in plans.sorted_by(plan => -plan.last) {
+    if @step_for(plan) is some(step) { return step }
+  }
+
+  none
+}
+
+// The runs that are worth trying next, with the most desirable first.
+fn Front.plans(self) -> List<Plan> {
   straight = plain.longest_line(@job, @first, @limit)
-  lines = ends_to_try(straight).filter_map(last => @line_to(last))
-  if straight.last() == @limit and lines.any(step => step.run.last() == @limit) { return lines }
+  lines = ends_to_try(straight).map(last => Plan { last, is_line: true })
   curved = grow(straight, @limit, last => @curve_to(last))
   if curved.last() == straight.last() { return lines }
-  shorter = ends_to_try(curved)[1..].filter_map(last => @curve_to(last))
-  bends = ([curved] + shorter).map(run => Step { run })
+  bends = ends_to_try(curved).map(last => Plan { last, is_line: false })
 
   // A line is one piece where a biarc is two, so it only has to go half as far.
-  if curved.last() < @limit and 2.0 * straight.length() >= curved.length() {
-    lines + bends
-  } else {
-    bends + lines
-  }
+  if 2.0 * straight.length() >= curved.length() { lines + bends } else { bends + lines }
+}
+
+fn Front.step_for(self, plan: Plan) -> Step? {
+  if plan.is_line { @line_to(plan.last) } else { Step { run: try @curve_to(plan.last) } }
 }
 
 // A run's own end, and then ends that fall short of it by more and more, down to half of the run.

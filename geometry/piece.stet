@@ -26,8 +26,11 @@ pub const max_kink = 1e-6
 
 pub fn midpoint(a: Point, b: Point) -> Point { a * 0.5 + b * 0.5 }
 
-// Unlike Vec2.length, this doesn't overflow or underflow on very large or very small drawings.
-pub fn distance(a: Point, b: Point) -> F64 { (b.x - a.x).hypot(b.y - a.y) }
+// hypot is slower than a square root, so it's kept for squares that might overflow or underflow.
+pub fn distance(a: Point, b: Point) -> F64 {
+  square = (b - a).length_squared()
+  if 1e-280 < square < 1e280 { square.sqrt() } else { (b.x - a.x).hypot(b.y - a.y) }
+}
 
 // Returns none if the points are the same, or too far apart for a float to hold their distance.
 pub fn heading_from(start: Point, end: Point) -> Heading? {
