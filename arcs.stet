@@ -6,6 +6,7 @@ import ./fitting/plain
 import ./fitting/rules { Job }
 import ./fitting/smooth
 import ./geometry/piece
+import ./geometry/run { Run }
 
 pub type Point = piece.Point
 pub type Heading = piece.Heading
@@ -60,18 +61,18 @@ pub fn fit(points: [Point], options: Options) -> List<Piece> fails Problem {
   var pieces = List<Piece>(), first = 0
   for last in 1..points.size {
     if last == points.size - 1 or corners.has(last) {
-      runs = if options.is_smooth {
-        smooth.fit_stretch(job, first, last)
-      } else {
-        plain.fit_stretch(job, first, last)
-      }
-
-      for run in runs { pieces.append(run.pieces()) }
+      for run in fit_stretch(job, first, last, options.is_smooth) { pieces.append(run.pieces()) }
       first = last
     }
   }
 
   pieces
+}
+
+fn fit_stretch(job: Job, first: Size, last: Size, is_smooth: Bool) -> List<Run> {
+  // On noisy points, a growing line can get stuck short of an end that it would have reached.
+  if plain.line(job, first, last) is some(line) { return [line] }
+  if is_smooth { smooth.fit_stretch(job, first, last) } else { plain.fit_stretch(job, first, last) }
 }
 
 fn check_input(points: [Point], options: Options) fails Problem {

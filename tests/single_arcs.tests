@@ -1,7 +1,7 @@
 import arcs { Direction, Options, point }
 import math { tau }
 import ./oracle { checked_fit, letters, ranges }
-import ./shapes { circle, on_grid, polyline, rounded_rectangle, shaken, wandering }
+import ./shapes { chopped, circle, on_grid, polyline, rounded_rectangle, shaken, wandering }
 
 const options = Options { tolerance: 0.01, min_radius: 0.5, max_radius: 1e5 }
 
@@ -36,6 +36,12 @@ test "an arc moves off the vertices if that brings the midpoints within the tole
 
 test "a curve that a line can cover becomes a line" {
   expect letters(checked_fit(circle(1000.0, 0.001, 50), options)) == "L"
+}
+
+test "a stretch that one line covers is that line, however noisy it is inside" {
+  noisy = shaken(chopped(2000, t => point(400.0 * t, 0.0)), 0.0099, each(0..4))
+  points = [point(-1.0, 0.0)] + noisy + [point(401.0, 0.0)]
+  expect letters(checked_fit(points, Options { ..options, is_smooth: each(false, true) })) == "L"
 }
 
 test "a circle that's outside the radius limits gets pieces that are within them" {
