@@ -29,10 +29,7 @@ pub fn checked_fit(points: [Point], options: Options) -> List<Piece> {
 }
 
 fn check_run(source: [Point], run: [Piece], options: Options) {
-  for sample in samples(source) {
-    expect run.any(piece => gap(piece, sample) <= options.tolerance + rounding)
-  }
-
+  expect is_covered(source, run, options.tolerance + rounding)
   for piece in run {
     // The tool stays by the polyline between the samples too.
     for step in 0..=16 {
@@ -47,6 +44,10 @@ fn check_run(source: [Point], run: [Piece], options: Options) {
       expect not is_straight(source, options.tolerance - rounding)
     }
   }
+}
+
+pub fn is_covered(source: [Point], run: [Piece], tolerance: F64) -> Bool {
+  samples(source).all(sample => run.any(piece => gap(piece, sample) <= tolerance))
 }
 
 fn is_straight(source: [Point], tolerance: F64) -> Bool {
