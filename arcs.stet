@@ -2,11 +2,10 @@
 
 pub module
 
-import ./fitting/plain
+import ./fitting/path
+import ./fitting/promises { covers_edge, has_ordered_ranges, is_justified, is_unbroken, stops_at }
 import ./fitting/rules { Job }
-import ./fitting/smooth
 import ./geometry/piece
-import ./geometry/run { Run }
 
 pub type Point = piece.Point
 pub type Heading = piece.Heading
@@ -52,27 +51,41 @@ pub fn point(x: F64, y: F64) -> Point { Point { x, y } }
 
 // Returns the pieces in order, from the first point to the last. Fewer than two points make none.
 pub fn fit(points: [Point], options: Options) -> List<Piece> fails Problem {
-  check_input(points, options)
-  Options { tolerance, min_radius, max_radius, .. } = options
-  job = Job { points, tolerance, min_radius, max_radius }
-  corners = Set.of(options.corners)
-
-  // Each stretch between two corners is fitted by itself.
-  var pieces = List<Piece>(), first = 0
-  for last in 1..points.size {
-    if last == points.size - 1 or corners.has(last) {
-      for run in fit_stretch(job, first, last, options.is_smooth) { pieces.append(run.pieces()) }
-      first = last
-    }
+  spec asked = Job {
+    points,
+    tolerance: options.tolerance,
+    min_radius: options.min_radius,
+    max_radius: options.max_radius,
   }
 
-  pieces
+  claim succeeds == is_valid_input(points, options)
+  claim if succeeds { is_unbroken(points, result, max(points.size - 1, 0)) }
+  claim if succeeds {
+    every corner in options.corners { corner == 0 or stops_at(points, result, corner) }
+  }
+
+  claim if succeeds {
+    every edge in 0..points.size - 1 { covers_edge(asked, result, edge) }
+  }
+
+  claim if succeeds {
+    every each in result { is_justified(asked, each) }
+  }
+
+  claim if succeeds { has_ordered_ranges(result) }
+
+  check_input(points, options)
+  Options { tolerance, min_radius, max_radius, corners, is_smooth } = options
+  job = Job { points, tolerance, min_radius, max_radius }
+  path.pieces_of(job, path.fit_runs(job, corners, is_smooth))
 }
 
-fn fit_stretch(job: Job, first: Size, last: Size, is_smooth: Bool) -> List<Run> {
-  // On noisy points, a growing line can get stuck short of an end that it would have reached.
-  if plain.line(job, first, last) is some(line) { return [line] }
-  if is_smooth { smooth.fit_stretch(job, first, last) } else { plain.fit_stretch(job, first, last) }
+spec fn is_valid_input(points: [Point], options: Options) -> Bool {
+  0.0 <= options.tolerance < F64.infinity()
+    and 0.0 <= options.min_radius < F64.infinity()
+    and options.min_radius <= options.max_radius
+    and (every each in points { each.x.is_finite() and each.y.is_finite() })
+    and every corner in options.corners { 0 <= corner < points.size }
 }
 
 fn check_input(points: [Point], options: Options) fails Problem {

@@ -3,6 +3,7 @@
 import ../geometry/biarc { Family }
 import ../geometry/piece { Heading, Piece, distance }
 import ../geometry/run { Run }
+import ./promises { is_run }
 import ./rules { Job }
 import ./tangents
 
@@ -16,6 +17,9 @@ const narrow_spacing = 1.0 / 64.0
 
 // A curve that arrives in whichever direction suits the polyline. `limit` is the next corner.
 pub fn starting(job: Job, first: Size, heading: Heading, last: Size, limit: Size) -> Run? {
+  require first < last <= limit < job.points.size
+  claim if result is some(run) { is_run(job, run, first, last) }
+
   // Nothing has to follow on from a corner, so one arc may do.
   if last == limit and job.accepted(one_arc(job, first, heading, last)) is some(run) { return run }
 
@@ -44,6 +48,9 @@ pub fn free_heading(job: Job, first: Size, last: Size) -> Heading? {
 
 // A curve that both leaves and arrives in given directions.
 pub fn between(job: Job, first: Size, start: Heading, last: Size, end: Heading) -> Run? {
+  require first < last < job.points.size
+  claim if result is some(run) { is_run(job, run, first, last) }
+
   family = try Family.of(job.chord(first, last), start, end)
   for fraction in family.straight_fractions()[..] + joint_fractions {
     run = job.accepted(family.biarc_at(fraction)) else continue

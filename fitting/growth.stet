@@ -11,21 +11,32 @@ const min_stride = 8
 // Trying each end in turn would be quadratic, and would stop at the first noisy point, since a run
 // that can't end there may still pass it. So this takes strides that double while they succeed and
 // halve while they don't. It stops once every stride fails, from the run's own length down to 1.
-pub fn grow(seed: Run, limit: Size, run_to: fn(Size) -> Run?) -> Run {
-  var run = seed
-  while run.last() < limit {
-    reached = run.last()
-    var stride = min(max(run.last() - run.first(), min_stride), limit - run.last())
+pub fn grow(seed: Run, limit: Size, run_to: pure fn(Size) -> Run?) -> Run {
+  claim identical(result, seed)
+    or any last in seed.last() + 1..limit + 1 { identical(run_to(last), some(result)) }
+
+  var run = seed, reached = seed.last(), is_stuck = false
+  while reached < limit and not is_stuck {
+    invariant seed.last() <= reached
+    invariant identical(run, seed)
+      or (seed.last() < reached <= limit and identical(run_to(reached), some(run)))
+
+    is_stuck = true
+    var stride = min(max(reached - seed.first(), min_stride), limit - reached)
     while stride > 0 {
-      if run_to(run.last() + stride) is some(longer) {
+      invariant seed.last() <= reached and reached + stride <= limit
+      invariant identical(run, seed)
+        or (seed.last() < reached and identical(run_to(reached), some(run)))
+
+      if run_to(reached + stride) is some(longer) {
         run = longer
-        stride = min(stride * 2, limit - run.last())
+        reached += stride
+        is_stuck = false
+        stride = min(stride * 2, limit - reached)
       } else {
         stride /= 2
       }
     }
-
-    if run.last() == reached { break }
   }
 
   run

@@ -2,6 +2,7 @@
 
 import ../geometry/run { Run }
 import ./growth { grow }
+import ./promises { is_chain, is_run, is_sound }
 import ./rules { Job }
 import ./single_arc
 
@@ -11,8 +12,13 @@ const arc_advantage = 1.25
 
 // Covers the points from `first` to `last`.
 pub fn fit_stretch(job: Job, first: Size, last: Size) -> List<Run> {
+  require first < last < job.points.size
+  claim is_chain(job, result, first, last)
+
   var runs = List<Run>(), at = first
   while at < last {
+    invariant first <= at <= last and is_chain(job, runs, first, at)
+
     run = longest_run(job, at, last)
     runs.push(run)
     at = run.last()
@@ -22,6 +28,9 @@ pub fn fit_stretch(job: Job, first: Size, last: Size) -> List<Run> {
 }
 
 fn longest_run(job: Job, first: Size, limit: Size) -> Run {
+  require first < limit < job.points.size
+  claim is_sound(job, result) and result.first() == first and first < result.last() <= limit
+
   straight = longest_line(job, first, limit)
   longest = grow(straight, limit, last => line(job, first, last) else arc(job, first, last))
   is_worthwhile = longest.last() == limit or longest.length() >= arc_advantage * straight.length()
@@ -29,11 +38,22 @@ fn longest_run(job: Job, first: Size, limit: Size) -> Run {
 }
 
 pub fn longest_line(job: Job, first: Size, limit: Size) -> Run {
+  require first < limit < job.points.size
+  claim is_sound(job, result) and result.first() == first and first < result.last() <= limit
+
   grow(job.straight(first, first + 1), limit, last => line(job, first, last))
 }
 
-pub fn line(job: Job, first: Size, last: Size) -> Run? { job.accepted(job.straight(first, last)) }
+pub fn line(job: Job, first: Size, last: Size) -> Run? {
+  require first < last < job.points.size
+  claim if result is some(run) { is_run(job, run, first, last) }
+
+  job.accepted(job.straight(first, last))
+}
 
 pub fn arc(job: Job, first: Size, last: Size) -> Run? {
+  require first < last < job.points.size
+  claim if result is some(run) { is_run(job, run, first, last) }
+
   job.accepted(single_arc.propose(job, first, last))
 }

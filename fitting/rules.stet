@@ -3,6 +3,7 @@
 import ../geometry/piece { Arc, Piece, Point, distance, midpoint }
 import ../geometry/run { Run }
 import ./order
+import ./promises { is_anchored, is_sound, line_covers, run_covers }
 
 // A polyline, and the limits on fitting it.
 pub data Job { points: [Point], tolerance: F64, min_radius: F64, max_radius: F64 }
@@ -17,6 +18,10 @@ pub fn Job.straight(self, first: Size, last: Size) -> Run { Run { head: @chord(f
 
 // Returns the proposed run if it meets every rule.
 pub fn Job.accepted(self, proposed: Run?) -> Run? {
+  claim if result is some(run) {
+    identical(proposed, result) and (if is_anchored(self, run) { is_sound(self, run) })
+  }
+
   run = try proposed
   if @passes_spot_check(run) and @accepts(run) { run } else { none }
 }
@@ -58,6 +63,9 @@ fn rounding_error(arc: Arc) -> F64 {
 
 // Whether the run passes within the tolerance of each vertex and edge midpoint in its range.
 fn Job.is_near_all(self, run: Run) -> Bool {
+  claim if result { run_covers(self, run) }
+  claim if run.is_line() and run.first() < run.last() and run_covers(self, run) { result }
+
   for at in run.first()..run.last() {
     middle = midpoint(@points[at], @points[at + 1])
     if not (@is_near(run, @points[at]) and @is_near(run, middle)) { return false }
@@ -71,6 +79,6 @@ fn Job.is_near(self, run: Run, point: Point) -> Bool {
 }
 
 fn Job.passes_near(self, piece: Piece, point: Point) -> Bool {
-  margin = if piece.shape is :arc(arc) { rounding_error(arc) } else { 0.0 }
-  piece.distance_to(point) + margin <= @tolerance
+  gap = piece.distance_to(point)
+  gap <= @tolerance and not (piece.shape is :arc(arc) and gap + rounding_error(arc) > @tolerance)
 }

@@ -6,6 +6,7 @@
 
 import ../geometry/piece { Arc, Heading, Piece, Point, distance, heading_from, midpoint }
 import ../geometry/run { Run }
+import ./promises { spans }
 import ./rules { Job }
 
 // The arc aims a little inside the tolerance, so that rounding doesn't put it outside.
@@ -24,6 +25,9 @@ type Offsets { low: F64, high: F64 }
 
 // Returns none if no arc within the radius limits passes near every vertex and midpoint.
 pub fn propose(job: Job, first: Size, last: Size) -> Run? {
+  require first < last < job.points.size
+  claim if result is some(run) { spans(run, job.chord(first, last)) }
+
   points = job.points[first..last + 1]
   frame = try frame_of(points)
   fitting = try offsets_near(points, frame, job.tolerance * aim / frame.unit)

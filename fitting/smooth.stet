@@ -7,6 +7,7 @@ import ../geometry/run { Run }
 import ./curves
 import ./growth { grow }
 import ./plain
+import ./promises { is_chain, is_run, is_sound }
 import ./rules { Job }
 
 // A run, and what the one before it has to become in order to flow into it, if that has to change.
@@ -22,8 +23,13 @@ type Outlook = clear | doubtful | blocked
 
 // Covers the points from `first` to `last`.
 pub fn fit_stretch(job: Job, first: Size, last: Size) -> List<Run> {
+  require first < last < job.points.size
+  claim is_chain(job, result, first, last)
+
   var runs = List<Run>(), at = first
   while at < last {
+    invariant first <= at <= last and is_chain(job, runs, first, at)
+
     front = Front { job, previous: runs.last(), first: at, limit: last }
     step = front.best_step() else front.after_kink()
     if step.reshaped is some(reshaped) { runs[runs.size - 1] = reshaped }
@@ -34,12 +40,29 @@ pub fn fit_stretch(job: Job, first: Size, last: Size) -> List<Run> {
   runs
 }
 
+// The step's run starts at the front, and a reshaped run has the same range as before.
+spec fn Front.can_take(self, step: Step) -> Bool {
+  is_sound(@job, step.run)
+    and step.run.first() == @first
+    and @first < step.run.last() <= @limit
+    and if step.reshaped is some(reshaped) {
+      @previous is some(previous) and is_run(@job, reshaped, previous.first(), @first)
+    } else {
+      true
+    }
+}
+
 fn Front.after_kink(self) -> Step {
+  require @first < @limit < @job.points.size
+  claim @can_take(result)
+
   Front { ..self, previous: none }.best_step() else Step { run: @job.straight(@first, @first + 1) }
 }
 
 // Returns none if no run can follow the previous one smoothly.
 fn Front.best_step(self) -> Step? {
+  claim if result is some(step) { @can_take(step) }
+
   plans = @plans()
   farthest = try @farthest_step(plans)
   if farthest.run.last() == @limit { return farthest }
@@ -71,6 +94,8 @@ fn Front.outlook(self, goal: Size) -> Outlook {
 }
 
 fn Front.farthest_step(self, plans: [Plan]) -> Step? {
+  claim if result is some(step) { @can_take(step) }
+
   for plan in plans.sorted_by(plan => -plan.last) {
     if @step_for(plan) is some(step) { return step }
   }
@@ -91,6 +116,8 @@ fn Front.plans(self) -> List<Plan> {
 }
 
 fn Front.step_for(self, plan: Plan) -> Step? {
+  claim if result is some(step) { @can_take(step) }
+
   if plan.is_line { @line_to(plan.last) } else { Step { run: try @curve_to(plan.last) } }
 }
 
@@ -107,6 +134,9 @@ fn ends_to_try(run: Run) -> List<Size> {
 
 // A line can't choose its direction, so the curve before it is reshaped to meet it.
 fn Front.line_to(self, last: Size) -> Step? {
+  require @first < last <= @limit < @job.points.size
+  claim if result is some(step) { @can_take(step) }
+
   run = if last == @first + 1 {
     @job.straight(@first, last)
   } else {
@@ -121,6 +151,9 @@ fn Front.line_to(self, last: Size) -> Step? {
 }
 
 fn Front.curve_to(self, last: Size) -> Run? {
+  require @first < last <= @limit < @job.points.size
+  claim if result is some(run) { is_run(@job, run, @first, last) }
+
   if @previous is some(previous) {
     return curves.starting(@job, @first, try previous.end_heading(), last, @limit)
   }

@@ -1,0 +1,73 @@
+// Puts the whole path together from the runs between its corners.
+
+import ../geometry/piece { Piece }
+import ../geometry/run { Run }
+import ./plain
+import ./promises { covers_edge, has_ordered_ranges, is_chain, is_justified, is_unbroken, stops_at }
+import ./rules { Job }
+import ./smooth
+
+// Each stretch between two corners is fitted by itself.
+pub fn fit_runs(job: Job, corners: [Int], is_smooth: Bool) -> List<Run> {
+  claim is_chain(job, result, 0, max(job.points.size - 1, 0))
+  claim every corner in corners {
+    if 0 < corner < job.points.size {
+      any run in result { run.last() == corner }
+    }
+  }
+
+  marked = Set.of(corners)
+  var runs = List<Run>(), first = 0
+  for last in 1..job.points.size {
+    invariant 0 <= first < last and is_chain(job, runs, 0, first)
+    invariant if last == job.points.size { first == last - 1 }
+    invariant every corner in corners {
+      if 0 < corner < last {
+        any run in runs { run.last() == corner }
+      }
+    }
+
+    if last == job.points.size - 1 or marked.has(last) {
+      runs.append(fit_stretch(job, first, last, is_smooth))
+      first = last
+    }
+  }
+
+  runs
+}
+
+fn fit_stretch(job: Job, first: Size, last: Size, is_smooth: Bool) -> List<Run> {
+  require first < last < job.points.size
+  claim is_chain(job, result, first, last)
+
+  // On noisy points, a growing line can get stuck short of an end that it would have reached.
+  if plain.line(job, first, last) is some(line) { return [line] }
+  if is_smooth { smooth.fit_stretch(job, first, last) } else { plain.fit_stretch(job, first, last) }
+}
+
+pub fn pieces_of(job: Job, runs: [Run]) -> List<Piece> {
+  spec last = max(job.points.size - 1, 0)
+  proved require is_chain(job, runs, 0, last)
+  claim is_unbroken(job.points, result, last)
+  claim every run in runs { stops_at(job.points, result, run.last()) }
+  claim every edge in 0..last { covers_edge(job, result, edge) }
+  claim every each in result { is_justified(job, each) }
+  claim has_ordered_ranges(result)
+
+  var pieces = List<Piece>()
+  spec var reached = 0
+  for at, run in runs {
+    invariant reached == if at == 0 { 0 } else { runs[at - 1].last() }
+    invariant is_unbroken(job.points, pieces, reached)
+    invariant pieces.is_empty() or pieces[pieces.size - 1].last == reached
+    invariant every done in runs[..at] { stops_at(job.points, pieces, done.last()) }
+    invariant every edge in 0..reached { covers_edge(job, pieces, edge) }
+    invariant every each in pieces { is_justified(job, each) }
+    invariant has_ordered_ranges(pieces)
+
+    pieces.append(run.pieces())
+    spec reached = run.last()
+  }
+
+  pieces
+}

@@ -1,0 +1,135 @@
+// The terms in which the package's claims are stated. None of this is compiled.
+
+import ../geometry/piece { Piece, Point, midpoint }
+import ../geometry/run { Run }
+import ./rules { Job }
+
+// What the finished path promises.
+
+// The pieces go from the first point to the point at `last`, with no gaps.
+pub spec fn is_unbroken(points: [Point], pieces: [Piece], last: Int) -> Bool {
+  if pieces.is_empty() { return last == 0 }
+  0 < last < points.size
+    and identical(pieces[0].start, points[0])
+    and identical(pieces[pieces.size - 1].end, points[last])
+    and every at in 1..pieces.size { identical(pieces[at].start, pieces[at - 1].end) }
+}
+
+pub spec fn stops_at(points: [Point], pieces: [Piece], corner: Int) -> Bool {
+  0 <= corner < points.size and any piece in pieces {
+    piece.last == corner and identical(piece.end, points[corner])
+  }
+}
+
+// Both ends of an edge, and its midpoint, are near pieces whose source ranges include the edge.
+pub spec fn covers_edge(job: Job, pieces: [Piece], edge: Int) -> Bool {
+  0 <= edge < job.points.size - 1
+    and covers_point(job, pieces, edge, job.points[edge])
+    and covers_point(job, pieces, edge, midpoint(job.points[edge], job.points[edge + 1]))
+    and covers_point(job, pieces, edge, job.points[edge + 1])
+}
+
+pub spec fn covers_point(job: Job, pieces: [Piece], edge: Int, point: Point) -> Bool {
+  any piece in pieces {
+    piece.first <= edge < piece.last
+      and (is_within(job, piece, point) or is_source_edge(job.points, piece))
+  }
+}
+
+pub spec fn is_within(job: Job, piece: Piece, point: Point) -> Bool {
+  piece.distance_to(point) <= job.tolerance
+}
+
+// A piece that's one of the polyline's own edges covers it, however its distance would round.
+pub spec fn is_source_edge(points: [Point], piece: Piece) -> Bool {
+  piece.shape is :line
+    and piece.last == piece.first + 1
+    and piece.last < points.size
+    and identical(piece.start, points[piece.first])
+    and identical(piece.end, points[piece.last])
+}
+
+// If the piece is an arc, its radius is within the limits, and a line couldn't cover its range.
+pub spec fn is_justified(job: Job, piece: Piece) -> Bool {
+  :arc(arc) = piece.shape else return true
+  job.min_radius <= arc.radius <= job.max_radius
+    and piece.first < piece.last < job.points.size
+    and not line_covers(job, piece.first, piece.last)
+}
+
+pub spec fn line_covers(job: Job, first: Size, last: Size) -> Bool {
+  last < job.points.size and first < last and every edge in first..last {
+    is_within(job, job.chord(first, last), job.points[edge])
+      and is_within(job, job.chord(first, last), midpoint(job.points[edge], job.points[edge + 1]))
+      and is_within(job, job.chord(first, last), job.points[edge + 1])
+  }
+}
+
+// Two pieces in a row are either a biarc with a smooth joint, or have ranges that meet.
+pub spec fn has_ordered_ranges(pieces: [Piece]) -> Bool {
+  every at in 1..pieces.size {
+    pieces[at].first == pieces[at - 1].last or is_biarc(pieces[at - 1], pieces[at])
+  }
+}
+
+pub spec fn is_biarc(head: Piece, tail: Piece) -> Bool {
+  head.first == tail.first and head.last == tail.last and head.flows_into(tail)
+}
+
+// What each run promises, on the way there.
+
+// The run has the chord's ends and range, and no gap at its joint.
+pub spec fn spans(run: Run, chord: Piece) -> Bool {
+  run.head.first == chord.first
+    and run.head.last == chord.last
+    and identical(run.head.start, chord.start)
+    and match run.tail {
+      none => identical(run.head.end, chord.end)
+      some(tail) => tail.first == chord.first
+        and tail.last == chord.last
+        and identical(tail.start, run.head.end)
+        and identical(tail.end, chord.end)
+    }
+}
+
+pub spec fn is_anchored(job: Job, run: Run) -> Bool {
+  run.head.first < run.head.last < job.points.size
+    and spans(run, job.chord(run.head.first, run.head.last))
+}
+
+pub spec fn run_is_within(job: Job, run: Run, point: Point) -> Bool {
+  is_within(job, run.head, point) or (run.tail is some(tail) and is_within(job, tail, point))
+}
+
+pub spec fn run_covers(job: Job, run: Run) -> Bool {
+  run.head.last < job.points.size and every edge in run.head.first..run.head.last {
+    run_is_within(job, run, job.points[edge])
+      and run_is_within(job, run, midpoint(job.points[edge], job.points[edge + 1]))
+      and run_is_within(job, run, job.points[edge + 1])
+  }
+}
+
+pub spec fn is_sound(job: Job, run: Run) -> Bool {
+  opaque
+  is_anchored(job, run)
+    and (run_covers(job, run) or is_source_edge(job.points, run.head))
+    and is_justified(job, run.head)
+    and if run.tail is some(tail) {
+      is_justified(job, tail) and is_biarc(run.head, tail)
+    } else {
+      true
+    }
+}
+
+pub spec fn is_run(job: Job, run: Run, first: Int, last: Int) -> Bool {
+  is_sound(job, run) and run.head.first == first and run.head.last == last
+}
+
+// Sound runs, each starting where the one before ended, from `first` to `last`.
+pub spec fn is_chain(job: Job, runs: [Run], first: Int, last: Int) -> Bool {
+  if runs.is_empty() { return first == last }
+  runs[0].head.first == first
+    and runs[runs.size - 1].head.last == last
+    and (every run in runs { is_sound(job, run) })
+    and every at in 1..runs.size { runs[at].head.first == runs[at - 1].head.last }
+}
