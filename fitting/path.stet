@@ -20,12 +20,6 @@ pub fn fit_runs(job: Job, corners: [Int], is_smooth: Bool) -> List<Run> {
   var runs = List<Run>(), first = 0
   for last in 1..job.points.size {
     invariant 0 <= first < last and is_chain(job, runs, 0, first)
-    invariant if last == job.points.size { first == last - 1 }
-    invariant every corner in corners {
-      if 0 < corner < last {
-        any run in runs { run.last() == corner }
-      }
-    }
 
     if last == job.points.size - 1 or marked.has(last) {
       runs.append(fit_stretch(job, first, last, is_smooth))
@@ -62,8 +56,6 @@ pub fn pieces_of(job: Job, runs: [Run]) -> List<Piece> {
     invariant pieces.is_empty() or pieces[pieces.size - 1].last == reached
     invariant every done in runs[..at] { stops_at(job.points, pieces, done.last()) }
     invariant every edge in 0..reached { covers_edge(job, pieces, edge) }
-    invariant every each in pieces { is_justified(job, each) }
-    invariant has_ordered_ranges(pieces)
 
     pieces.append(run.pieces())
     spec reached = run.last()

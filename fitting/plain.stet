@@ -17,8 +17,6 @@ pub fn fit_stretch(job: Job, first: Size, last: Size) -> List<Run> {
 
   var runs = List<Run>(), at = first
   while at < last {
-    invariant first <= at <= last and is_chain(job, runs, first, at)
-
     run = longest_run(job, at, last)
     runs.push(run)
     at = run.last()

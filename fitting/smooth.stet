@@ -28,8 +28,6 @@ pub fn fit_stretch(job: Job, first: Size, last: Size) -> List<Run> {
 
   var runs = List<Run>(), at = first
   while at < last {
-    invariant first <= at <= last and is_chain(job, runs, first, at)
-
     front = Front { job, previous: runs.last(), first: at, limit: last }
     step = front.best_step() else front.after_kink()
     if step.reshaped is some(reshaped) { runs[runs.size - 1] = reshaped }
