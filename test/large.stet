@@ -1,0 +1,34 @@
+// Fits polylines that would take hours if any part of the search were quadratic.
+
+import arcs { Options, Point, point }
+import math { tau }
+import random
+
+const edges = 200_000
+
+data TooManyPieces { count: Size }
+
+fn check(name: Str, most_pieces: Size, curve: fn(F64) -> Point) {
+  points = List.filled_by(edges + 1, at => curve(F64(at) / F64(edges)))
+  for is_smooth in [false, true] {
+    start = Clock.monotonic()
+    count = arcs.fit(points, Options {
+      tolerance: 0.01,
+      min_radius: 0.5,
+      max_radius: 1e4,
+      is_smooth,
+    }).size
+
+    Console.print("{name}, smooth {is_smooth}: {count} pieces in {Clock.monotonic() - start}")
+    if count > most_pieces { fail TooManyPieces { count } }
+  }
+}
+
+fn main() {
+  var rng = random.new(1)
+  check("line", 1, t => point(1000.0 * t, 0.0))
+  check("circle", 2, t => point((tau * t).cos(), (tau * t).sin()) * 100.0)
+  check("wave", 1600, t => point(4000.0 * t, 5.0 * (100.0 * tau * t).sin()))
+  check("zigzag", 20, t => point(1000.0 * t, 50.0 * ((10.0 * t).floor_mod(1.0) - 0.5).abs()))
+  check("scribble", edges, _ => point(rng.float(), rng.float()) * 100.0)
+}
