@@ -8,6 +8,11 @@
   report it as their source range. One arc of a pair may be nearly flat, if the run isn't.
 - **Which straight lines count as covering a run?** Only the one from its first vertex to its last,
   since every run starts and ends on a source vertex.
+- **Should an arc win whenever it gets farther than a line?** No. A very flat arc always gets a
+  little farther into the next bend, which would bow every straight side. So outside smooth mode, an
+  arc has to be a quarter longer than the line, or else reach the next corner or the end.
+- **Should a closed outline be smooth where it closes?** It isn't made so. The first and last points
+  are treated as corners.
 
 ## Rules that must always hold
 1. The path has no gaps: it starts on my first point and ends on my last, and each piece starts
@@ -18,3 +23,18 @@
 5. No arc's radius is outside my limits.
 6. The tool never goes where my polyline didn't, and doesn't skip a stroke that doubles back.
 7. In smooth mode, the two pieces of a biarc share a tangent.
+
+## Other rules
+- If one line covers everything between two corners, it's the only piece there.
+- Otherwise runs grow greedily, so the chain is short but not always the shortest. On points whose
+  noise is close to the tolerance, a run may stop short of an end that would have fitted.
+- An arc's ends are more than two tolerances apart, so there's never a full circle. A closed circle
+  becomes a long arc and a short line, or two arcs in smooth mode.
+- A step back of up to two tolerances counts as noise, and a longer one as a stroke to keep.
+- Repeated points are merged. If a stretch between corners has nothing else, it becomes a line of no
+  length, which has no heading.
+- Corners may be repeated or in any order.
+- Either piece of a biarc may be a line. The longer piece is never an arc that's within the tolerance
+  of being straight.
+- Smooth mode may end a run early so that the next one can follow it without a kink. It may round
+  off an unmarked corner, within the tolerance.
