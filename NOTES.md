@@ -37,4 +37,4 @@
 - Either piece of a biarc may be a line. The longer piece is never an arc that's within the tolerance
   of being straight.
 - Smooth mode may end a run early so that the next one can follow it without a kink. It may round
-  off an unmarked corner, within the tolerance.
+  off an unmarked corner, if the tolerance and the smallest radius leave room.

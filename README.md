@@ -48,8 +48,8 @@ which takes y to point up. A piece also has `length()`, `sweep()`, `start_headin
 at a sharp turn, where the polyline is coarser or noisier than the tolerance, or where the radius
 limits leave no room. `piece.flows_into(next)` says whether a join is smooth.
 
-A million points on a curve take about a second, or about four in smooth mode. Smooth mode is
-slowest on pure noise, at about 20 seconds.
+A million points take one to three seconds, or four to twelve in smooth mode. Smooth mode is slowest
+on pure noise, at about 20 seconds.
 
 ## What's proved
 `fit` fails exactly when its input is bad, as above. Whenever it returns:

@@ -9,6 +9,10 @@ import ./growth { grow }
 import ./plain
 import ./promises { is_chain, is_run, is_sound }
 import ./rules { Job }
+import ./tangents
+
+// How many tolerances a run can get around a sharp turn without really taking it.
+const creep = 8.0
 
 // A run, and what the one before it has to become in order to flow into it, if that has to change.
 type Step { run: Run, reshaped: Run? = none }
@@ -65,17 +69,33 @@ fn Front.best_step(self) -> Step? {
   farthest = try @farthest_step(plans)
   if farthest.run.last() == @limit { return farthest }
 
+  goal = @well_past(farthest.run.last())
   var doubtful: Step? = none
   for plan in plans {
     step = @step_for(plan) else continue
-    match @after(step).outlook(farthest.run.last() + 1) {
+    match @after(step).outlook(goal) {
       :clear => return step
       :doubtful => doubtful = doubtful else step
       :blocked => {}
     }
   }
 
-  doubtful else farthest
+  doubtful else @before_kink(farthest)
+}
+
+// Where a kink is coming anyway, a line that gets about as far as a biarc saves a piece.
+fn Front.before_kink(self, farthest: Step) -> Step {
+  claim if @can_take(farthest) { @can_take(result) }
+
+  line = @line_to(plain.longest_line(@job, @first, @limit).last()) else return farthest
+  if @well_past(line.run.last()) > farthest.run.last() { line } else { farthest }
+}
+
+// Any run can creep a few tolerances around a sharp turn, so that doesn't count as getting past it.
+// This looks only one run's length ahead, or points that jitter in one place would be quadratic.
+fn Front.well_past(self, at: Size) -> Size {
+  horizon = min(at + (at - @first), @limit)
+  tangents.neighbor(@job.points[..horizon + 1], at, 1, creep * @job.tolerance)
 }
 
 fn Front.after(self, step: Step) -> Front {

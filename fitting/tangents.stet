@@ -24,7 +24,7 @@ fn inward(points: [Point], at: Size, step: Int, spacing: F64) -> Heading? {
 }
 
 // The first point in one direction that's `spacing` away, or else the last one there is.
-fn neighbor(points: [Point], from: Size, step: Int, spacing: F64) -> Size {
+pub fn neighbor(points: [Point], from: Size, step: Int, spacing: F64) -> Size {
   var at = from
   while 0 <= at + step < points.size and distance(points[from], points[at]) <= spacing {
     at += step

@@ -30,5 +30,6 @@ fn main() {
   check("circle", 2, t => point((tau * t).cos(), (tau * t).sin()) * 100.0)
   check("wave", 1600, t => point(4000.0 * t, 5.0 * (100.0 * tau * t).sin()))
   check("zigzag", 20, t => point(1000.0 * t, 50.0 * ((10.0 * t).floor_mod(1.0) - 0.5).abs()))
+  check("jitter", edges, _ => point(rng.float(), rng.float()) * 0.04)
   check("scribble", edges, _ => point(rng.float(), rng.float()) * 100.0)
 }

@@ -50,6 +50,12 @@ test "a sharp turn stays sharp, whether or not it's marked, and is the only kink
   expect kinks(checked_fit(points, Options { ..options, corners })) == [points[600]]
 }
 
+test "a turn that's too sharp to round gets no extra pieces, however finely it's chopped" {
+  slope = each(0.5, 1.0)
+  points = chopped(2000, t => point(2.0 * t, 2.0 * slope * (t - 0.5).abs()))
+  expect letters(checked_fit(points, Options { ..options, tolerance: each(0.003, 0.01) })) == "LL"
+}
+
 test "a polygon keeps its straight sides" {
   expect letters(checked_fit(circle(10.0, 1.0, 6), options)) == "LLLLLL"
 }
