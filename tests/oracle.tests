@@ -42,8 +42,22 @@ fn check_run(source: [Point], run: [Piece], options: Options) {
       expect (piece.start - arc.center).length().is_near(arc.radius, rounding)
       expect (piece.end - arc.center).length().is_near(arc.radius, rounding)
       expect not is_straight(source, options.tolerance - rounding)
+      expect (piece.end - piece.start).length() > 2.0 * options.tolerance - rounding
     }
   }
+
+  if run is [head, tail] {
+    expect not bends_a_straight(head, tail, options.tolerance)
+    expect not bends_a_straight(tail, head, options.tolerance)
+  }
+}
+
+// Whether one piece of a biarc is clearly the longer, and is an arc that's all but straight.
+fn bends_a_straight(piece: Piece, other: Piece, tolerance: F64) -> Bool {
+  height = gap_to_edge(piece.start, piece.end, along(piece, 0.5))
+  piece.shape is :arc(_)
+    and length(piece) > length(other) + rounding
+    and height < tolerance - rounding
 }
 
 pub fn is_covered(source: [Point], run: [Piece], tolerance: F64) -> Bool {
@@ -114,6 +128,11 @@ fn along(piece: Piece, fraction: F64) -> Point {
   :arc(arc) = piece.shape else return piece.start.mix(piece.end, fraction)
   angle = bearing(arc, piece.start) + sign(arc) * fraction * turn(arc, piece.start, piece.end)
   arc.center + Point { x: angle.cos(), y: angle.sin() } * arc.radius
+}
+
+fn length(piece: Piece) -> F64 {
+  :arc(arc) = piece.shape else return (piece.end - piece.start).length()
+  arc.radius * turn(arc, piece.start, piece.end)
 }
 
 fn turn(arc: Arc, from: Point, to: Point) -> F64 {

@@ -96,3 +96,10 @@ test "the rules hold on a wandering path" (seed: Int, noise: u8, looseness: u8) 
   points = shaken(wandering(seed, 8), tolerance * F64(noise % 4) / 3.0, seed)
   _ = checked_fit(points, Options { tolerance, min_radius: 1.0, max_radius: 50.0 })
 }
+
+test "an arc's ends are more than two tolerances apart" {
+  (tolerances, is_smooth) = (each(0.5, 1.5, 1.99, 2.01, 3.0), each(false, true))
+  nearly_closed = circle(1.0, 1.0 - tolerances * options.tolerance / tau, 100)
+  pieces = checked_fit(nearly_closed, Options { ..options, is_smooth })
+  expect (letters(pieces) == "A") == (tolerances > 2.0)
+}
