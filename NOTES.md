@@ -30,7 +30,8 @@
   noise is close to the tolerance, a run may stop short of an end that would have fitted.
 - An arc's ends are more than two tolerances apart, so there's never a full circle. A closed circle
   becomes a long arc and a short line, or two arcs in smooth mode.
-- A step back of up to two tolerances counts as noise, and a longer one as a stroke to keep.
+- A step back of up to two tolerances counts as noise, and a longer one as a stroke to keep. It's
+  measured along the run, and includes any part that's past the run's ends.
 - Repeated points are merged. If a stretch between corners has nothing else, it becomes a line of no
   length, which has no heading.
 - Corners may be repeated or in any order.

@@ -45,7 +45,7 @@ fn Walk.step_to(edit self, sample: Point) -> Bool {
   if position < @farthest - 2.0 * @tolerance { return false }
   if min(position, @joint_position) - @position > @longest_head_step { return false }
   if position - max(@position, @joint_position) > @longest_tail_step { return false }
-  if @position < @joint_position < position {
+  if @run.tail is not none and @position < @joint_position < position {
     half_edge = Piece { ..@run.head, start: @sample, end: sample, shape: :line }
     if half_edge.distance_to(@run.head.end) > @tolerance { return false }
   }

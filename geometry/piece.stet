@@ -120,14 +120,15 @@ fn Piece.is_within_sweep(self, arc: Arc, point: Point) -> Bool {
   if is_over_half_turn { is_after_start or is_before_end } else { is_after_start and is_before_end }
 }
 
-// How far along the piece its nearest point to `point` is.
+// How far along the piece its nearest point to `point` is. Past an end, the count carries straight
+// on, so that a move out there still has its length.
 pub fn Piece.position_of(self, point: Point) -> F64 {
-  match @shape {
-    :line => if heading_from(@start, @end) is some(heading) and @is_between_ends(heading, point) {
-      return heading.dot(point - @start)
-    }
-    :arc(arc) => if @is_within_sweep(arc, point) { return arc.angle_to(@start, point) * arc.radius }
+  :arc(arc) = @shape else return heading_from(@start, @end)?.dot(point - @start) else 0.0
+  if @is_within_sweep(arc, point) {
+    arc.angle_to(@start, point) * arc.radius
+  } else if distance(@start, point) <= distance(@end, point) {
+    arc.heading_at(@start).dot(point - @start)
+  } else {
+    @length() + arc.heading_at(@end).dot(point - @end)
   }
-
-  if distance(@start, point) <= distance(@end, point) { 0.0 } else { @length() }
 }

@@ -13,8 +13,8 @@ test "a line is measured from its side, or from the nearer end" {
   piece = line(vec2(0.0, 0.0), vec2(10.0, 0.0))
   expect piece.length() == 10.0 and piece.sweep() == 0.0
   expect piece.distance_to(vec2(4.0, -2.0)) == 2.0 and piece.position_of(vec2(4.0, -2.0)) == 4.0
-  expect piece.distance_to(vec2(-3.0, 4.0)) == 5.0 and piece.position_of(vec2(-3.0, 4.0)) == 0.0
-  expect piece.distance_to(vec2(13.0, 4.0)) == 5.0 and piece.position_of(vec2(13.0, 4.0)) == 10.0
+  expect piece.distance_to(vec2(-3.0, 4.0)) == 5.0 and piece.position_of(vec2(-3.0, 4.0)) == -3.0
+  expect piece.distance_to(vec2(13.0, 4.0)) == 5.0 and piece.position_of(vec2(13.0, 4.0)) == 13.0
 }
 
 test "a line of no length is a point" {
@@ -35,6 +35,8 @@ test "an arc's direction decides which part of the circle it is" {
   expect short.distance_to(vec2(3.0, -4.0)).is_near(20.0.sqrt(), 1e-12)
   expect long.distance_to(vec2(3.0, 4.0)).is_near(10.0.sqrt(), 1e-12)
   expect long.position_of(vec2(-9.0, 0.0)).is_near(5.0 * pi, 1e-12)
+  expect short.position_of(vec2(6.0, -2.0)) == -2.0
+  expect short.position_of(vec2(-2.0, 6.0)).is_near(2.5 * pi + 2.0, 1e-12)
 }
 
 test "an arc's distance agrees with a walk along it" (direction: Direction, x: i8, y: i8) {

@@ -30,6 +30,7 @@ pub fn checked_fit(points: [Point], options: Options) -> List<Piece> {
 
 fn check_run(source: [Point], run: [Piece], options: Options) {
   expect is_covered(source, run, options.tolerance + rounding)
+  expect longest_step_back(source, run) <= 2.0 * options.tolerance + rounding
   for piece in run {
     // The tool stays by the polyline between the samples too.
     for step in 0..=16 {
@@ -64,6 +65,50 @@ pub fn is_covered(source: [Point], run: [Piece], tolerance: F64) -> Bool {
   samples(source).all(sample => run.any(piece => gap(piece, sample) <= tolerance))
 }
 
+// How far the polyline ever gets behind the farthest place that it has reached along the run. A
+// sample that's equally near to two places, such as an arc's center, is given the better one.
+fn longest_step_back(source: [Point], run: [Piece]) -> F64 {
+  var reached = -F64.infinity(), longest = 0.0
+  for sample in samples(source) {
+    positions = nearest_positions(run, sample)
+    longest = max(longest, reached - (positions.max() else panic("some place is nearest")))
+    reached = max(reached, positions.min() else panic("some place is nearest"))
+  }
+
+  longest
+}
+
+// A position is a distance along the run, and is `gap` away from some point.
+type Place { position: F64, gap: F64 }
+
+fn nearest_positions(run: [Piece], point: Point) -> List<F64> {
+  var found = places(run[0], point, 0.0)
+  if run is [head, tail] { found.append(places(tail, point, length(head))) }
+  nearest = found.min_by(place => place.gap) else panic("a piece has ends")
+  found.filter(place => place.gap <= nearest.gap + rounding).map(place => place.position)
+}
+
+// The places on a piece that may be nearest to a point. Past an end, the count goes straight on.
+fn places(piece: Piece, point: Point, offset: F64) -> List<Place> {
+  if piece.start == piece.end { return [Place { position: offset, gap: gap(piece, point) }] }
+  (from_start, from_end) = (point - piece.start, point - piece.end)
+  past_start = offset + from_start.dot(tangent(piece, piece.start))
+  :arc(arc) = piece.shape else return [Place { position: past_start, gap: gap(piece, point) }]
+
+  past_end = offset + length(piece) + from_end.dot(tangent(piece, piece.end))
+  around = arc.radius * turn(arc, piece.start, point)
+  var found: List<Place> = [
+    Place { position: past_start, gap: from_start.length() },
+    Place { position: past_end, gap: from_end.length() },
+  ]
+
+  if around <= length(piece) {
+    found.push(Place { position: offset + around, gap: gap(piece, point) })
+  }
+
+  found
+}
+
 fn is_straight(source: [Point], tolerance: F64) -> Bool {
   source.all(each => gap_to_edge(source[0], source[source.size - 1], each) <= tolerance)
 }
@@ -95,8 +140,9 @@ pub fn ranges(pieces: [Piece]) -> List<(Int, Int)> {
   pieces.map(piece => (Int(piece.first), Int(piece.last)))
 }
 
+// The vertices and the midpoints, in the order in which they're drawn.
 fn samples(points: [Point]) -> List<Point> {
-  List.filled_by(points.size - 1, at => (points[at] + points[at + 1]) / 2.0) + points
+  List.filled_by(2 * points.size - 1, at => (points[at / 2] + points[(at + 1) / 2]) / 2.0)
 }
 
 fn gap_to_edge(a: Point, b: Point, point: Point) -> F64 {
