@@ -1,9 +1,9 @@
 # Notes
 
 ## Open questions about the spec
-- **Which wins in smooth mode, a smooth join or the other rules?** The other rules do. Where no
-  biarc fits within the tolerance and the radius limits, or where two straight runs meet, the join
-  stays sharp, and the call still succeeds.
+- **Which wins in smooth mode, a smooth join or the other rules?** The other rules do. Where the
+  search finds no biarc that fits within the tolerance and the radius limits, or where two straight
+  runs meet, the join stays sharp, and the call still succeeds.
 - **What's the "run" of a biarc?** It's the whole stretch that the pair replaces, and both pieces
   report it as their source range. One arc of a pair may be nearly flat, if the run isn't.
 - **Which straight lines count as covering a run?** Only the one from its first vertex to its last,
@@ -39,3 +39,5 @@
   of being straight.
 - Smooth mode may end a run early so that the next one can follow it without a kink. It may round
   off an unmarked corner, if the tolerance and the smallest radius leave room.
+- If smooth mode is left with a lone kink of under 17 degrees, it tries dividing the last few runs
+  another way. It doesn't where such kinks come close together, as they do on a rough polyline.

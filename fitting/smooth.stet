@@ -3,6 +3,9 @@
 // The longest run often ends where nothing can follow it smoothly, such as partway into a tight
 // bend. So this looks one run ahead, and settles for a shorter run if that gets past the spot.
 
+part mending
+
+import ../geometry/piece { distance, max_kink }
 import ../geometry/run { Run }
 import ./curves
 import ./growth { grow }
@@ -34,12 +37,17 @@ pub fn fit_stretch(job: Job, first: Size, last: Size) -> List<Run> {
   while at < last {
     front = Front { job, previous: runs.last(), first: at, limit: last }
     step = front.best_step() else front.after_kink()
-    if step.reshaped is some(reshaped) { runs[runs.size - 1] = reshaped }
-    runs.push(step.run)
+    add_step(edit runs, step)
+    if needs_mending(runs) { mend(job, edit runs, last) }
     at = step.run.last()
   }
 
   runs
+}
+
+fn add_step(edit runs: List<Run>, step: Step) {
+  if step.reshaped is some(reshaped) { runs[runs.size - 1] = reshaped }
+  runs.push(step.run)
 }
 
 // The step's run starts at the front, and a reshaped run has the same range as before.
@@ -162,7 +170,7 @@ fn Front.line_to(self, last: Size) -> Step? {
   }
 
   previous = @previous else return Step { run }
-  if previous.final_piece().flows_into(run.head) { return Step { run } }
+  if previous.flows_into(run) { return Step { run } }
   if previous.is_line() { return none }
   (start, end) = (try previous.start_heading(), try run.start_heading())
   Step { run, reshaped: try curves.between(@job, previous.first(), start, @first, end) }

@@ -19,6 +19,8 @@ pub fn Run.is_line(self) -> Bool { @head.shape is :line and @tail is none }
 pub fn Run.start_heading(self) -> Heading? { @head.start_heading() }
 pub fn Run.end_heading(self) -> Heading? { @final_piece().end_heading() }
 
+pub fn Run.flows_into(self, next: Run) -> Bool { @final_piece().flows_into(next.head) }
+
 pub fn Run.length(self) -> F64 { @head.length() + (@tail?.length() else 0.0) }
 
 // How far along the run its nearest point to `point` is.

@@ -57,3 +57,23 @@ pub fn shaken(points: [Point], amount: F64, seed: Int) -> List<Point> {
 pub fn on_grid(cells: [(u8, u8)]) -> List<Point> {
   cells.map(((x, y)) => point(F64(x % 6), F64(y % 6)))
 }
+
+// A closed outline with no noise and no corners: a circle of radius 30, with up to four ripples.
+pub fn wavy_outline(seed: Int) -> List<Point> {
+  var rng = random.new(seed)
+  edges = rng.between(600, 4000)
+  ripples = List.filled_by(rng.between(1, 4), _ => {
+    Ripple { lobes: F64(rng.between(2, 12)), height: 3.0 * rng.float(), phase: tau * rng.float() }
+  })
+
+  chopped(edges, t => {
+    var radius = 30.0
+    for each in ripples {
+      radius += each.height * (each.lobes * tau * t + each.phase).sin()
+    }
+
+    polar(radius, tau * t)
+  })
+}
+
+type Ripple { lobes: F64, height: F64, phase: F64 }

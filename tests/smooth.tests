@@ -1,7 +1,9 @@
 import arcs { Options, Point, point }
 import math { tau }
 import ./oracle { checked_fit, kinks, letters }
-import ./shapes { chopped, circle, on_grid, polar, polyline, rounded_rectangle, shaken, wandering }
+import ./shapes {
+  chopped, circle, on_grid, polar, polyline, rounded_rectangle, shaken, wandering, wavy_outline,
+}
 
 const options = Options { tolerance: 0.02, min_radius: 0.5, max_radius: 1e4, is_smooth: true }
 
@@ -26,6 +28,39 @@ test "a smooth curve has no kinks, and takes fewer than twice as many pieces as 
 test "noise and repeated points add no kinks" {
   expect kinks(checked_fit(shaken(wave(), 0.005, each(0..4)), options)) == []
   expect kinks(checked_fit(ellipse().flat_map(each => [each, each]), options)) == []
+}
+
+const wavy_options = Options {
+  tolerance: 0.05,
+  min_radius: 0.2,
+  max_radius: 5000.0,
+  is_smooth: true,
+}
+
+test "a wavy outline has no kinks, and takes fewer than twice as many pieces as without" (
+  seed: Int,
+) {
+  points = wavy_outline(seed)
+  smooth = checked_fit(points, wavy_options)
+  expect kinks(smooth) == []
+  expect smooth.size < 2 * arcs.fit(points, Options { ..wavy_options, is_smooth: false }).size
+}
+
+test "noise of under half the tolerance adds no kinks to a wavy outline" {
+  seed = each(0..24)
+  expect kinks(checked_fit(shaken(wavy_outline(seed), 0.02, seed), wavy_options)) == []
+}
+
+// Looking one run ahead leaves a kink in each of these, mostly just before the end.
+test "a kink that the search didn't see coming is mended" {
+  seed = each(131, 262, 393, 400, 701, 1193, 1396, 1974, 2934, 10445, 10469, 21254, 30839, 31361)
+  expect kinks(checked_fit(wavy_outline(seed), wavy_options)) == []
+}
+
+test "a kink is mended just after a sharp turn too" {
+  points = wavy_outline(131)[1192..]
+  lead_in = points[0] + (points[1] - points[0]).perpendicular() * 100.0
+  expect kinks(checked_fit([lead_in][..] + points, wavy_options)) == [points[0]]
 }
 
 test "a line or an arc that covers everything is left as one piece" {
