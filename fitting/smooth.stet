@@ -132,10 +132,10 @@ fn Front.farthest_step(self, plans: [Plan]) -> Step? {
 // The runs that are worth trying next, with the most desirable first.
 fn Front.plans(self) -> List<Plan> {
   straight = plain.longest_line(@job, @first, @limit)
-  lines = ends_to_try(straight).map(last => Plan { last, is_line: true })
+  lines = @ends_to_try(straight).map(last => Plan { last, is_line: true })
   curved = grow(straight, @limit, last => @curve_to(last))
   if curved.last() == straight.last() { return lines }
-  bends = ends_to_try(curved).map(last => Plan { last, is_line: false })
+  bends = @ends_to_try(curved).map(last => Plan { last, is_line: false })
 
   // A line is one piece where a biarc is two, so it only has to go half as far.
   if 2.0 * straight.length() >= curved.length() { lines + bends } else { bends + lines }
@@ -148,10 +148,12 @@ fn Front.step_for(self, plan: Plan) -> Step? {
 }
 
 // A run's own end, and then ends that fall short of it by more and more, down to half of the run.
-fn ends_to_try(run: Run) -> List<Size> {
+// One that's within the tolerance of the run's own would cost a whole search, and find the same.
+fn Front.ends_to_try(self, run: Run) -> List<Size> {
   var ends: List<Size> = [run.last()], shortfall = 1
   while shortfall <= (run.last() - run.first()) / 2 {
-    ends.push(run.last() - shortfall)
+    end = run.last() - shortfall
+    if distance(@job.points[end], @job.points[run.last()]) > @job.tolerance { ends.push(end) }
     shortfall *= 2
   }
 

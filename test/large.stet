@@ -24,12 +24,19 @@ fn check(name: Str, most_pieces: Size, curve: fn(F64) -> Point) {
   }
 }
 
+// The corners aren't marked, and 500 points lie within the tolerance on each side of one.
+fn square(t: F64) -> Point {
+  side = 4.0 * t
+  point(min(side, 3.0 - side).clamp(0.0, 1.0), min(side - 1.0, 4.0 - side).clamp(0.0, 1.0))
+}
+
 fn main() {
   var rng = random.new(1)
   check("line", 1, t => point(1000.0 * t, 0.0))
   check("circle", 2, t => point((tau * t).cos(), (tau * t).sin()) * 100.0)
   check("wave", 1600, t => point(4000.0 * t, 5.0 * (100.0 * tau * t).sin()))
   check("zigzag", 20, t => point(1000.0 * t, 50.0 * ((10.0 * t).floor_mod(1.0) - 0.5).abs()))
+  check("square", 4, square)
   check("jitter", edges, _ => point(rng.float(), rng.float()) * 0.04)
   check("scribble", edges, _ => point(rng.float(), rng.float()) * 100.0)
 }
