@@ -2,6 +2,9 @@
 
 pub module
 
+// This covers every module of the package, and all that they call.
+must not panic
+
 import ./fitting/path
 import ./fitting/promises { covers_edge, has_ordered_ranges, is_justified, is_unbroken, stops_at }
 import ./fitting/rules { Job }
@@ -58,6 +61,7 @@ pub fn fit(points: [Point], options: Options) -> List<Piece> fails Problem {
     max_radius: options.max_radius,
   }
 
+  claim terminates
   claim succeeds == is_valid_input(points, options)
   claim if succeeds { is_unbroken(points, result, max(points.size - 1, 0)) }
   claim if succeeds {

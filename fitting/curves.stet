@@ -43,6 +43,8 @@ pub fn starting(job: Job, first: Size, heading: Heading, last: Size, limit: Size
 
 // The direction in which to start a run that nothing leads into.
 pub fn free_heading(job: Job, first: Size, last: Size) -> Heading? {
+  require first < last < job.points.size
+
   tangents.at_start(job.points[first..last + 1], extent(job, first, last) * wide_spacing)
 }
 
@@ -61,6 +63,8 @@ pub fn between(job: Job, first: Size, start: Heading, last: Size, end: Heading) 
 }
 
 fn one_arc(job: Job, first: Size, heading: Heading, last: Size) -> Run? {
+  require first < last < job.points.size
+
   Run { head: try biarc.leaving(job.chord(first, last), heading) }
 }
 
@@ -76,6 +80,8 @@ fn bends_a_straight(job: Job, run: Run) -> Bool {
 
 // Roughly how long a run is, without walking it.
 fn extent(job: Job, first: Size, last: Size) -> F64 {
+  require first < last < job.points.size
+
   middle = job.points[(first + last) / 2]
   distance(job.points[first], middle) + distance(middle, job.points[last])
 }

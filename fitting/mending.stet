@@ -18,6 +18,8 @@ const min_spacing = 24
 
 // Whether the last join is a slight kink, and none of those shortly before it is.
 fn needs_mending(runs: [Run]) -> Bool {
+  claim if result { runs.size >= 2 }
+
   [.., before, after] = runs else return false
   if not is_slight_kink(before, after) { return false }
   for at in reverse max(runs.size - min_spacing, 1)..runs.size - 1 {
@@ -35,6 +37,12 @@ fn is_slight_kink(before: Run, after: Run) -> Bool {
 
 // Replaces the last few runs with smooth ones that cover the same range, if it finds any.
 fn mend(job: Job, edit runs: List<Run>, limit: Size) {
+  require not runs.is_empty() and limit < job.points.size
+  spec first = (old runs)[0].first()
+  spec last = (old runs)[(old runs).size - 1].last()
+  proved require is_chain(job, runs, first, last) and last <= limit
+  claim is_chain(job, runs, first, last)
+
   goal = runs[runs.size - 1].last()
   for from in reverse max(runs.size - max_replaced, 0)..runs.size - 1 {
     // A smooth join at the detour's start has to stay smooth.
@@ -50,6 +58,10 @@ fn mend(job: Job, edit runs: List<Run>, limit: Size) {
 
 // Tries to reach `goal` in two runs, and then in three.
 fn Front.detour_to(self, goal: Size) -> List<Run>? {
+  require @first < goal <= @limit
+  proved require @follows_previous()
+  claim if result is some(runs) { is_chain(@job, runs, @previous?.first() else @first, goal) }
+
   var stops = List.filled_by(divisions - 1, at => @first + (goal - @first) * (at + 1) / divisions)
   stops.dedup()
   for stop in stops {
@@ -67,9 +79,18 @@ fn Front.detour_to(self, goal: Size) -> List<Run>? {
 
 // The previous run, which may have been reshaped, and then a run to each of the stops.
 fn Front.runs_through(self, stops: [Int]) -> List<Run>? {
+  proved require not stops.is_empty() and every stop in stops { stop <= @limit }
+  proved require @follows_previous()
+  claim if result is some(runs) {
+    is_chain(@job, runs, @previous?.first() else @first, stops[stops.size - 1])
+  }
+
   var runs: List<Run> = if @previous is some(previous) { [previous] } else { [] }
   var at = @first
-  for stop in stops {
+  for index, stop in stops {
+    invariant at == if index == 0 { @first } else { stops[index - 1] }
+    invariant @first <= at <= @limit and is_chain(@job, runs, @previous?.first() else @first, at)
+
     if stop <= at { return none }
     front = Front { ..self, previous: runs.last(), first: at }
     step = front.line_to(stop) else Step { run: try front.curve_to(stop) }

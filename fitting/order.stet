@@ -8,6 +8,8 @@ import ../geometry/run { Run }
 
 // `points` are the run's own. Their vertices and midpoints are already known to be near it.
 pub fn follows(run: Run, points: [Point], tolerance: F64) -> Bool {
+  require not points.is_empty()
+
   var walk = Walk {
     run,
     tolerance,

@@ -15,11 +15,15 @@ pub fn fit_stretch(job: Job, first: Size, last: Size) -> List<Run> {
   require first < last < job.points.size
   claim is_chain(job, result, first, last)
 
-  var runs = List<Run>(), at = first
-  while at < last {
+  // A `while` would need claims to show that it ends, so `stet add` would warn of it.
+  var runs = List<Run>(), reached = first
+  for at in first..last {
+    invariant at <= reached <= last and is_chain(job, runs, first, reached)
+
+    if at < reached { continue }
     run = longest_run(job, at, last)
     runs.push(run)
-    at = run.last()
+    reached = run.last()
   }
 
   runs
@@ -27,19 +31,21 @@ pub fn fit_stretch(job: Job, first: Size, last: Size) -> List<Run> {
 
 fn longest_run(job: Job, first: Size, limit: Size) -> Run {
   require first < limit < job.points.size
-  claim is_sound(job, result) and result.first() == first and first < result.last() <= limit
+  claim result.first() == first and first < result.last() <= limit
+  claim is_sound(job, result)
 
   straight = longest_line(job, first, limit)
-  longest = grow(straight, limit, last => line(job, first, last) else arc(job, first, last))
+  longest = grow(straight, first, limit, last => line(job, first, last) else arc(job, first, last))
   is_worthwhile = longest.last() == limit or longest.length() >= arc_advantage * straight.length()
   if longest.is_line() or is_worthwhile { longest } else { straight }
 }
 
 pub fn longest_line(job: Job, first: Size, limit: Size) -> Run {
   require first < limit < job.points.size
-  claim is_sound(job, result) and result.first() == first and first < result.last() <= limit
+  claim result.first() == first and first < result.last() <= limit
+  claim is_sound(job, result)
 
-  grow(job.straight(first, first + 1), limit, last => line(job, first, last))
+  grow(job.straight(first, first + 1), first, limit, last => line(job, first, last))
 }
 
 pub fn line(job: Job, first: Size, last: Size) -> Run? {

@@ -10,14 +10,21 @@ pub data Job { points: [Point], tolerance: F64, min_radius: F64, max_radius: F64
 
 // The straight line between two of the polyline's points, whether or not it covers those between.
 pub fn Job.chord(self, first: Size, last: Size) -> Piece {
+  require first < @points.size and last < @points.size
+
   Piece { start: @points[first], end: @points[last], shape: :line, first, last }
 }
 
 // That line as a run. Between two neighboring points, it's the edge itself, and needs no check.
-pub fn Job.straight(self, first: Size, last: Size) -> Run { Run { head: @chord(first, last) } }
+pub fn Job.straight(self, first: Size, last: Size) -> Run {
+  require first < last < @points.size
+
+  Run { head: @chord(first, last) }
+}
 
 // Returns the proposed run if it meets every rule.
 pub fn Job.accepted(self, proposed: Run?) -> Run? {
+  require if proposed is some(run) { run.first() < run.last() < @points.size }
   claim if result is some(run) {
     identical(proposed, result) and (if is_anchored(self, run) { is_sound(self, run) })
   }
@@ -28,11 +35,15 @@ pub fn Job.accepted(self, proposed: Run?) -> Run? {
 
 // Most proposals miss, but not near their start, so trying a few points first saves a long walk.
 fn Job.passes_spot_check(self, run: Run) -> Bool {
+  require run.first() < run.last() < @points.size
+
   edges = run.last() - run.first()
   [4, 2, 6, 1, 7].all(eighths => @is_near(run, @points[run.first() + edges * eighths / 8]))
 }
 
 fn Job.accepts(self, run: Run) -> Bool {
+  require run.first() < run.last() < @points.size
+
   @allows(run.head)
     and (if run.tail is some(tail) { @allows(tail) and run.head.flows_into(tail) } else { true })
     and @is_near_all(run)
@@ -63,8 +74,9 @@ fn rounding_error(arc: Arc) -> F64 {
 
 // Whether the run passes within the tolerance of each vertex and edge midpoint in its range.
 fn Job.is_near_all(self, run: Run) -> Bool {
+  require run.first() < run.last() < @points.size
   claim if result { run_covers(self, run) }
-  claim if run.is_line() and run.first() < run.last() and run_covers(self, run) { result }
+  claim if run.is_line() and run_covers(self, run) { result }
 
   for at in run.first()..run.last() {
     middle = midpoint(@points[at], @points[at + 1])

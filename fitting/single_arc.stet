@@ -45,6 +45,8 @@ pub fn propose(job: Job, first: Size, last: Size) -> Run? {
 
 // The arc bulges toward the point that's farthest from the chord.
 fn frame_of(points: [Point]) -> Frame? {
+  require not points.is_empty()
+
   (start, end) = (points[0], points[points.size - 1])
   x_axis = try heading_from(start, end)
   farthest = try points.max_by(point => x_axis.cross(point - start).abs())
@@ -54,6 +56,8 @@ fn frame_of(points: [Point]) -> Frame? {
 }
 
 fn offsets_near(points: [Point], frame: Frame, tolerance: F64) -> Offsets? {
+  require not points.is_empty()
+
   var offsets = Offsets { low: -F64.infinity(), high: F64.infinity() }
   var before = frame.local(points[0])
   for point in points[1..] {

@@ -22,6 +22,7 @@ type Step { run: Run, reshaped: Run? = none }
 
 // The state of the search: the next run starts at `first`, follows `previous`, and ends by `limit`.
 type Front { job: Job, previous: Run?, first: Size, limit: Size }
+  where first <= limit < job.points.size
 
 // A run that may or may not fit. Most are never needed, so they're only built on demand.
 type Plan { last: Size, is_line: Bool }
@@ -33,21 +34,32 @@ pub fn fit_stretch(job: Job, first: Size, last: Size) -> List<Run> {
   require first < last < job.points.size
   claim is_chain(job, result, first, last)
 
-  var runs = List<Run>(), at = first
-  while at < last {
+  var runs = List<Run>(), reached = first
+  for at in first..last {
+    invariant at <= reached <= last and is_chain(job, runs, first, reached)
+
+    if at < reached { continue }
     front = Front { job, previous: runs.last(), first: at, limit: last }
     step = front.best_step() else front.after_kink()
     add_step(edit runs, step)
     if needs_mending(runs) { mend(job, edit runs, last) }
-    at = step.run.last()
+    reached = step.run.last()
   }
 
   runs
 }
 
 fn add_step(edit runs: List<Run>, step: Step) {
+  require step.reshaped is none or not runs.is_empty()
+
   if step.reshaped is some(reshaped) { runs[runs.size - 1] = reshaped }
   runs.push(step.run)
+}
+
+// The previous run, if there is one, ends at the front.
+spec fn Front.follows_previous(self) -> Bool {
+  previous = @previous else return true
+  is_sound(@job, previous) and previous.first() < previous.last() == @first
 }
 
 // The step's run starts at the front, and a reshaped run has the same range as before.
@@ -63,7 +75,7 @@ spec fn Front.can_take(self, step: Step) -> Bool {
 }
 
 fn Front.after_kink(self) -> Step {
-  require @first < @limit < @job.points.size
+  require @first < @limit
   claim @can_take(result)
 
   Front { ..self, previous: none }.best_step() else Step { run: @job.straight(@first, @first + 1) }
@@ -71,6 +83,8 @@ fn Front.after_kink(self) -> Step {
 
 // Returns none if no run can follow the previous one smoothly.
 fn Front.best_step(self) -> Step? {
+  proved require @follows_previous()
+  require @first < @limit
   claim if result is some(step) { @can_take(step) }
 
   plans = @plans()
@@ -93,6 +107,8 @@ fn Front.best_step(self) -> Step? {
 
 // Where a kink is coming anyway, a line that gets about as far as a biarc saves a piece.
 fn Front.before_kink(self, farthest: Step) -> Step {
+  proved require @follows_previous()
+  require @first < @limit
   claim if @can_take(farthest) { @can_take(result) }
 
   line = @line_to(plain.longest_line(@job, @first, @limit).last()) else return farthest
@@ -102,17 +118,24 @@ fn Front.before_kink(self, farthest: Step) -> Step {
 // Any run can creep a few tolerances around a sharp turn, so that doesn't count as getting past it.
 // This looks only one run's length ahead, or points that jitter in one place would be quadratic.
 fn Front.well_past(self, at: Size) -> Size {
+  require @first <= at <= @limit
+
   horizon = min(at + (at - @first), @limit)
   tangents.neighbor(@job.points[..horizon + 1], at, 1, creep * @job.tolerance)
 }
 
 fn Front.after(self, step: Step) -> Front {
+  require step.run.last() <= @limit
+
   Front { ..self, previous: step.run, first: step.run.last() }
 }
 
 // Whether one more run can get to the point at `goal`. A short line can nearly always get a little
 // farther, but can't be reshaped to suit what follows, so it's doubtful unless something does.
 fn Front.outlook(self, goal: Size) -> Outlook {
+  proved require @follows_previous()
+
+  if @first == @limit { return :clear }
   arrival = @farthest_step(@plans().filter(plan => plan.last >= goal)) else return :blocked
   if arrival.run.last() == @limit or not arrival.run.is_line() { return :clear }
   beyond = @after(arrival)
@@ -120,6 +143,8 @@ fn Front.outlook(self, goal: Size) -> Outlook {
 }
 
 fn Front.farthest_step(self, plans: [Plan]) -> Step? {
+  proved require @follows_previous()
+  proved require every plan in plans { @first < plan.last <= @limit }
   claim if result is some(step) { @can_take(step) }
 
   for plan in plans.sorted_by(plan => -plan.last) {
@@ -131,9 +156,12 @@ fn Front.farthest_step(self, plans: [Plan]) -> Step? {
 
 // The runs that are worth trying next, with the most desirable first.
 fn Front.plans(self) -> List<Plan> {
+  require @first < @limit
+  claim every plan in result { @first < plan.last <= @limit }
+
   straight = plain.longest_line(@job, @first, @limit)
   lines = @ends_to_try(straight).map(last => Plan { last, is_line: true })
-  curved = grow(straight, @limit, last => @curve_to(last))
+  curved = grow(straight, @first, @limit, last => @curve_to(last))
   if curved.last() == straight.last() { return lines }
   bends = @ends_to_try(curved).map(last => Plan { last, is_line: false })
 
@@ -142,6 +170,8 @@ fn Front.plans(self) -> List<Plan> {
 }
 
 fn Front.step_for(self, plan: Plan) -> Step? {
+  proved require @follows_previous()
+  require @first < plan.last <= @limit
   claim if result is some(step) { @can_take(step) }
 
   if plan.is_line { @line_to(plan.last) } else { Step { run: try @curve_to(plan.last) } }
@@ -150,6 +180,9 @@ fn Front.step_for(self, plan: Plan) -> Step? {
 // A run's own end, and then ends that fall short of it by more and more, down to half of the run.
 // One that's within the tolerance of the run's own would cost a whole search, and find the same.
 fn Front.ends_to_try(self, run: Run) -> List<Size> {
+  require run.first() < run.last() < @job.points.size
+  claim every end in result { run.first() < end <= run.last() }
+
   var ends: List<Size> = [run.last()], shortfall = 1
   while shortfall <= (run.last() - run.first()) / 2 {
     end = run.last() - shortfall
@@ -162,7 +195,8 @@ fn Front.ends_to_try(self, run: Run) -> List<Size> {
 
 // A line can't choose its direction, so the curve before it is reshaped to meet it.
 fn Front.line_to(self, last: Size) -> Step? {
-  require @first < last <= @limit < @job.points.size
+  proved require @follows_previous()
+  require @first < last <= @limit
   claim if result is some(step) { @can_take(step) }
 
   run = if last == @first + 1 {
@@ -179,7 +213,7 @@ fn Front.line_to(self, last: Size) -> Step? {
 }
 
 fn Front.curve_to(self, last: Size) -> Run? {
-  require @first < last <= @limit < @job.points.size
+  require @first < last <= @limit
   claim if result is some(run) { is_run(@job, run, @first, last) }
 
   if @previous is some(previous) {
