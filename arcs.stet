@@ -6,7 +6,9 @@ pub module
 must not panic
 
 import ./fitting/path
-import ./fitting/promises { covers_edge, has_ordered_ranges, is_justified, is_unbroken, stops_at }
+import ./fitting/promises {
+  covers_edge, has_ordered_ranges, is_cuttable, is_justified, is_unbroken, stops_at,
+}
 import ./fitting/rules { Job }
 import ./geometry/piece
 
@@ -73,7 +75,7 @@ pub fn fit(points: [Point], options: Options) -> List<Piece> fails Problem {
   }
 
   claim if succeeds {
-    every each in result { is_justified(asked, each) }
+    every each in result { is_justified(asked, each) and is_cuttable(asked, each) }
   }
 
   claim if succeeds { has_ordered_ranges(result) }

@@ -3,7 +3,9 @@
 import ../geometry/piece { Piece }
 import ../geometry/run { Run }
 import ./plain
-import ./promises { covers_edge, has_ordered_ranges, is_chain, is_justified, is_unbroken, stops_at }
+import ./promises {
+  covers_edge, has_ordered_ranges, is_chain, is_cuttable, is_justified, is_unbroken, stops_at,
+}
 import ./rules { Job }
 import ./smooth
 
@@ -45,7 +47,7 @@ pub fn pieces_of(job: Job, runs: [Run]) -> List<Piece> {
   claim is_unbroken(job.points, result, last)
   claim every run in runs { stops_at(job.points, result, run.last()) }
   claim every edge in 0..last { covers_edge(job, result, edge) }
-  claim every each in result { is_justified(job, each) }
+  claim every each in result { is_justified(job, each) and is_cuttable(job, each) }
   claim has_ordered_ranges(result)
 
   var pieces = List<Piece>()

@@ -1,6 +1,6 @@
 // The terms in which the package's claims are stated. None of this is compiled.
 
-import ../geometry/piece { Piece, Point, midpoint }
+import ../geometry/piece { Arc, Piece, Point, distance, midpoint }
 import ../geometry/run { Run }
 import ./rules { Job }
 
@@ -55,6 +55,21 @@ pub spec fn is_justified(job: Job, piece: Piece) -> Bool {
   job.min_radius <= arc.radius <= job.max_radius
     and piece.first < piece.last < job.points.size
     and not line_covers(job, piece.first, piece.last)
+}
+
+// If the piece is an arc, a machine can cut it: its ends are well apart, and lie on its circle.
+pub spec fn is_cuttable(job: Job, piece: Piece) -> Bool {
+  :arc(arc) = piece.shape else return true
+  distance(piece.start, piece.end) > 2.0 * job.tolerance
+    and lies_on(job, arc, piece.start)
+    and lies_on(job, arc, piece.end)
+}
+
+// The point is off the circle by no more than rounding explains, and never beyond the tolerance.
+spec fn lies_on(job: Job, arc: Arc, point: Point) -> Bool {
+  gap = (distance(arc.center, point) - arc.radius).abs()
+  gap <= 16.0 * F64.epsilon() * (arc.radius + arc.center.max_abs_component())
+    and gap <= job.tolerance
 }
 
 pub spec fn line_covers(job: Job, first: Size, last: Size) -> Bool {
@@ -114,8 +129,9 @@ pub spec fn is_sound(job: Job, run: Run) -> Bool {
   is_anchored(job, run)
     and (run_covers(job, run) or is_source_edge(job.points, run.head))
     and is_justified(job, run.head)
+    and is_cuttable(job, run.head)
     and if run.tail is some(tail) {
-      is_justified(job, tail) and is_biarc(run.head, tail)
+      is_justified(job, tail) and is_cuttable(job, tail) and is_biarc(run.head, tail)
     } else {
       true
     }

@@ -58,12 +58,13 @@ fn Job.allows(self, piece: Piece) -> Bool {
   // If a machine rounded an arc's ends together, it couldn't tell a full circle from nothing.
   distance(piece.start, piece.end) > 2.0 * @tolerance
     and @min_radius <= arc.radius <= @max_radius
-    and is_on_circle(arc, piece.start)
-    and is_on_circle(arc, piece.end)
+    and @is_on_circle(arc, piece.start)
+    and @is_on_circle(arc, piece.end)
 }
 
-fn is_on_circle(arc: Arc, point: Point) -> Bool {
-  distance(arc.center, point).is_near(arc.radius, rounding_error(arc))
+fn Job.is_on_circle(self, arc: Arc, point: Point) -> Bool {
+  gap = (distance(arc.center, point) - arc.radius).abs()
+  gap <= rounding_error(arc) and gap <= @tolerance
 }
 
 // A distance from an arc is the difference of two numbers that may be far larger than the drawing,

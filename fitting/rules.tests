@@ -34,6 +34,14 @@ test "an arc has to be within the radius limits, and have its ends on its circle
   expect not job.accepts(arc_around(job, vec2(0.001, 0.0)))
 }
 
+test "an end can't miss its circle by more than the tolerance, even where rounding explains it" {
+  (radius, miss) = (1e14, each(0.0625, 0.25))
+  points = [vec2(0.0, 0.0), vec2(10.0, -miss)]
+  arc = Arc { center: vec2(0.0, radius), radius, direction: :counterclockwise }
+  job = job_for(points)
+  expect job.allows(Piece { ..job.chord(0, 1), shape: :arc(arc) }) == (miss < job.tolerance)
+}
+
 test "an arc is refused where a line would do" {
   points = on_circle([0.0, 10.0, 20.0])
   expect not job_for(points).accepts(arc_around(job_for(points), origin))
