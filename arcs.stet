@@ -7,7 +7,8 @@ must not panic
 
 import ./fitting/path
 import ./fitting/promises {
-  covers_edge, has_ordered_ranges, is_cuttable, is_justified, is_unbroken, stops_at,
+  covers_edge, has_no_biarcs, has_ordered_ranges, is_anchored, is_cuttable, is_justified,
+  is_unbroken, ranges_add_up, run_at, stops_at,
 }
 import ./fitting/rules { Job }
 import ./geometry/piece
@@ -78,7 +79,14 @@ pub fn fit(points: [Point], options: Options) -> List<Piece> fails Problem {
     every each in result { is_justified(asked, each) and is_cuttable(asked, each) }
   }
 
-  claim if succeeds { has_ordered_ranges(result) }
+  claim if succeeds {
+    has_ordered_ranges(result) and ranges_add_up(result, max(points.size - 1, 0))
+  }
+
+  claim if succeeds and not options.is_smooth { has_no_biarcs(result) }
+  claim if succeeds {
+    every at in 0..result.size { is_anchored(asked, run_at(result, at)) }
+  }
 
   check_input(points, options)
   Options { tolerance, min_radius, max_radius, corners, is_smooth } = options

@@ -4,7 +4,8 @@ import ../geometry/piece { Piece }
 import ../geometry/run { Run }
 import ./plain
 import ./promises {
-  covers_edge, has_ordered_ranges, is_chain, is_cuttable, is_justified, is_unbroken, stops_at,
+  covers_edge, has_no_biarcs, has_ordered_ranges, is_chain, is_cuttable, is_justified, is_sound,
+  is_unbroken, ranges_add_up, run_at, stops_at,
 }
 import ./rules { Job }
 import ./smooth
@@ -12,6 +13,7 @@ import ./smooth
 // Each stretch between two corners is fitted by itself.
 pub fn fit_runs(job: Job, corners: [Int], is_smooth: Bool) -> List<Run> {
   claim is_chain(job, result, 0, max(job.points.size - 1, 0))
+  claim is_smooth or every run in result { run.tail is none }
   claim every corner in corners {
     if 0 < corner < job.points.size {
       any run in result { run.last() == corner }
@@ -35,6 +37,7 @@ pub fn fit_runs(job: Job, corners: [Int], is_smooth: Bool) -> List<Run> {
 fn fit_stretch(job: Job, first: Size, last: Size, is_smooth: Bool) -> List<Run> {
   require first < last < job.points.size
   claim is_chain(job, result, first, last)
+  claim is_smooth or every run in result { run.tail is none }
 
   // On noisy points, a growing line can get stuck short of an end that it would have reached.
   if plain.line(job, first, last) is some(line) { return [line] }
@@ -48,7 +51,9 @@ pub fn pieces_of(job: Job, runs: [Run]) -> List<Piece> {
   claim every run in runs { stops_at(job.points, result, run.last()) }
   claim every edge in 0..last { covers_edge(job, result, edge) }
   claim every each in result { is_justified(job, each) and is_cuttable(job, each) }
-  claim has_ordered_ranges(result)
+  claim has_ordered_ranges(result) and ranges_add_up(result, last)
+  claim every at in 0..result.size { is_sound(job, run_at(result, at)) }
+  claim has_no_biarcs(result) or any run in runs { run.tail is not none }
 
   var pieces = List<Piece>()
   spec var reached = 0
@@ -58,6 +63,10 @@ pub fn pieces_of(job: Job, runs: [Run]) -> List<Piece> {
     invariant pieces.is_empty() or pieces[pieces.size - 1].last == reached
     invariant every done in runs[..at] { stops_at(job.points, pieces, done.last()) }
     invariant every edge in 0..reached { covers_edge(job, pieces, edge) }
+    invariant every piece in pieces { piece.first < piece.last <= reached }
+    invariant ranges_add_up(pieces, reached)
+    invariant every each in 0..pieces.size { is_sound(job, run_at(pieces, each)) }
+    invariant has_no_biarcs(pieces) or any done in runs[..at] { done.tail is not none }
 
     pieces.append(run.pieces())
     spec reached = run.last()

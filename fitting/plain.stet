@@ -14,6 +14,7 @@ const arc_advantage = 1.25
 pub fn fit_stretch(job: Job, first: Size, last: Size) -> List<Run> {
   require first < last < job.points.size
   claim is_chain(job, result, first, last)
+  claim every run in result { run.tail is none }
 
   // A `while` would need claims to show that it ends, so `stet add` would warn of it.
   var runs = List<Run>(), reached = first
@@ -32,7 +33,7 @@ pub fn fit_stretch(job: Job, first: Size, last: Size) -> List<Run> {
 fn longest_run(job: Job, first: Size, limit: Size) -> Run {
   require first < limit < job.points.size
   claim result.first() == first and first < result.last() <= limit
-  claim is_sound(job, result)
+  claim is_sound(job, result) and result.tail is none
 
   straight = longest_line(job, first, limit)
   longest = grow(straight, first, limit, last => line(job, first, last) else arc(job, first, last))
@@ -43,21 +44,21 @@ fn longest_run(job: Job, first: Size, limit: Size) -> Run {
 pub fn longest_line(job: Job, first: Size, limit: Size) -> Run {
   require first < limit < job.points.size
   claim result.first() == first and first < result.last() <= limit
-  claim is_sound(job, result)
+  claim is_sound(job, result) and result.tail is none
 
   grow(job.straight(first, first + 1), first, limit, last => line(job, first, last))
 }
 
 pub fn line(job: Job, first: Size, last: Size) -> Run? {
   require first < last < job.points.size
-  claim if result is some(run) { is_run(job, run, first, last) }
+  claim if result is some(run) { is_run(job, run, first, last) and run.tail is none }
 
   job.accepted(job.straight(first, last))
 }
 
 pub fn arc(job: Job, first: Size, last: Size) -> Run? {
   require first < last < job.points.size
-  claim if result is some(run) { is_run(job, run, first, last) }
+  claim if result is some(run) { is_run(job, run, first, last) and run.tail is none }
 
   job.accepted(single_arc.propose(job, first, last))
 }

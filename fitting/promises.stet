@@ -88,8 +88,35 @@ pub spec fn has_ordered_ranges(pieces: [Piece]) -> Bool {
 }
 
 pub spec fn is_biarc(head: Piece, tail: Piece) -> Bool {
-  head.first == tail.first and head.last == tail.last and head.flows_into(tail)
+  shares_range(head, tail) and head.flows_into(tail)
 }
+
+// The ranges go from the first point to the one at `last`, and no three pieces share one.
+pub spec fn ranges_add_up(pieces: [Piece], last: Int) -> Bool {
+  if pieces.is_empty() { return last == 0 }
+  pieces[0].first == 0 and pieces[pieces.size - 1].last == last and every later in 0..pieces.size {
+    every earlier in 0..later - 1 { pieces[earlier].last <= pieces[later].first }
+  }
+}
+
+pub spec fn has_no_biarcs(pieces: [Piece]) -> Bool {
+  every at in 1..pieces.size { pieces[at].first == pieces[at - 1].last }
+}
+
+// The run that a piece belongs to: itself, and any neighbor that has the same range.
+pub spec fn run_at(pieces: [Piece], at: Int) -> Run {
+  require 0 <= at < pieces.size
+
+  if at > 0 and shares_range(pieces[at - 1], pieces[at]) {
+    Run { head: pieces[at - 1], tail: pieces[at] }
+  } else if at + 1 < pieces.size and shares_range(pieces[at], pieces[at + 1]) {
+    Run { head: pieces[at], tail: pieces[at + 1] }
+  } else {
+    Run { head: pieces[at] }
+  }
+}
+
+spec fn shares_range(a: Piece, b: Piece) -> Bool { a.first == b.first and a.last == b.last }
 
 // What each run promises, on the way there.
 
@@ -107,9 +134,16 @@ pub spec fn spans(run: Run, chord: Piece) -> Bool {
     }
 }
 
+// The run starts and ends on the points that its range names.
 pub spec fn is_anchored(job: Job, run: Run) -> Bool {
-  run.head.first < run.head.last < job.points.size
-    and spans(run, job.chord(run.head.first, run.head.last))
+  (first, last) = (run.head.first, run.head.last)
+  first < last < job.points.size and spans(run, Piece {
+    start: job.points[first],
+    end: job.points[last],
+    shape: :line,
+    first,
+    last,
+  })
 }
 
 pub spec fn run_is_within(job: Job, run: Run, point: Point) -> Bool {

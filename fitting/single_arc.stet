@@ -26,7 +26,7 @@ type Offsets { low: F64, high: F64 }
 // Returns none if no arc within the radius limits passes near every vertex and midpoint.
 pub fn propose(job: Job, first: Size, last: Size) -> Run? {
   require first < last < job.points.size
-  claim if result is some(run) { spans(run, job.chord(first, last)) }
+  claim if result is some(run) { spans(run, job.chord(first, last)) and run.tail is none }
 
   points = job.points[first..last + 1]
   frame = try frame_of(points)
