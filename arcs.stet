@@ -7,8 +7,8 @@ must not panic
 
 import ./fitting/path
 import ./fitting/promises {
-  covers_edge, has_no_biarcs, has_ordered_ranges, is_anchored, is_cuttable, is_justified,
-  is_unbroken, ranges_add_up, run_at, stops_at,
+  covers_edge, follows_stroke, has_no_biarcs, has_ordered_ranges, is_anchored, is_cuttable,
+  is_justified, is_unbroken, ranges_add_up, run_at, stops_at,
 }
 import ./fitting/rules { Job }
 import ./geometry/piece
@@ -86,6 +86,10 @@ pub fn fit(points: [Point], options: Options) -> List<Piece> fails Problem {
   claim if succeeds and not options.is_smooth { has_no_biarcs(result) }
   claim if succeeds {
     every at in 0..result.size { is_anchored(asked, run_at(result, at)) }
+  }
+
+  claim if succeeds {
+    every at in 0..result.size { follows_stroke(asked, run_at(result, at)) }
   }
 
   check_input(points, options)

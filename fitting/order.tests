@@ -24,7 +24,12 @@ fn leaving(angle: F64) -> Piece {
   line(on_circle(angle), on_circle(angle) + on_circle(angle).perpendicular() / 5.0)
 }
 
-fn follows_points(run: Run, points: [Point]) -> Bool { follows(run, points, tolerance) }
+fn follows_points(run: Run, points: [Point]) -> Bool {
+  last = points.size - 1
+  head = Piece { ..run.head, last }
+  job = Job { points, tolerance, min_radius: 0.0, max_radius: F64.infinity() }
+  follows(job, Run { head, tail: run.tail.map(tail => Piece { ..tail, last }) })
+}
 
 test "an arc can't bow out between two samples, whether it's alone, a head or a tail" {
   step = each(0.399, 0.401)

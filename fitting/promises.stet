@@ -118,6 +118,70 @@ pub spec fn run_at(pieces: [Piece], at: Int) -> Run {
 
 spec fn shares_range(a: Piece, b: Piece) -> Bool { a.first == b.first and a.last == b.last }
 
+// How the path follows the stroke.
+
+// The polyline's vertices and midpoints, in the order in which they're drawn. Vertex n is sample
+// 2n.
+pub spec fn sample(job: Job, at: Int) -> Point {
+  require 0 <= at < 2 * job.points.size - 1
+
+  if at % 2 == 0 {
+    job.points[at / 2]
+  } else {
+    midpoint(job.points[at / 2], job.points[at / 2 + 1])
+  }
+}
+
+pub spec fn follows_stroke(job: Job, run: Run) -> Bool {
+  (never_doubles_back(job, run) and never_strays(job, run))
+    or (run.tail is none and is_source_edge(job.points, run.head))
+}
+
+// No sample is more than two tolerances behind an earlier one, as measured along the run.
+pub spec fn never_doubles_back(job: Job, run: Run) -> Bool {
+  run.head.last < job.points.size
+    and every at in 2 * run.head.first + 1..2 * run.head.last + 1 { is_caught_up(job, run, at) }
+}
+
+pub spec fn is_caught_up(job: Job, run: Run, at: Int) -> Bool {
+  require 0 <= at < 2 * job.points.size - 1
+
+  every earlier in 2 * run.head.first..at {
+    run.position_of(sample(job, at)) >= setback_limit(job, run, earlier)
+  }
+}
+
+pub spec fn setback_limit(job: Job, run: Run, at: Int) -> F64 {
+  require 0 <= at < 2 * job.points.size - 1
+
+  run.position_of(sample(job, at)) - 2.0 * job.tolerance
+}
+
+pub spec fn never_strays(job: Job, run: Run) -> Bool {
+  run.head.last < job.points.size
+    and every at in 2 * run.head.first + 1..2 * run.head.last + 1 { stays_close(job, run, at) }
+}
+
+// On the way to a sample from the one before, neither piece bows out by more than the tolerance,
+// and a joint is within the tolerance of the line between the two samples.
+pub spec fn stays_close(job: Job, run: Run, at: Int) -> Bool {
+  require 0 < at < 2 * job.points.size - 1
+
+  half_edge = Piece { ..run.head, start: sample(job, at - 1), end: sample(job, at), shape: :line }
+  (from, to) = (run.position_of(half_edge.start), run.position_of(half_edge.end))
+  joint = run.head.length()
+  bows_little(job, run.head, min(to, joint) - from)
+    and if run.tail is some(tail) {
+      bows_little(job, tail, to - max(from, joint))
+        and if from < joint < to { is_within(job, half_edge, run.head.end) }
+    }
+}
+
+// This says that length² / 8r is within the tolerance, in a way that can't overflow.
+spec fn bows_little(job: Job, piece: Piece, length: F64) -> Bool {
+  if piece.shape is :arc(arc) { length <= arc.radius.sqrt() * (8.0 * job.tolerance).sqrt() }
+}
+
 // What each run promises, on the way there.
 
 // The run has the chord's ends and range, and no gap at its joint.
@@ -162,6 +226,7 @@ pub spec fn is_sound(job: Job, run: Run) -> Bool {
   opaque
   is_anchored(job, run)
     and (run_covers(job, run) or is_source_edge(job.points, run.head))
+    and follows_stroke(job, run)
     and is_justified(job, run.head)
     and is_cuttable(job, run.head)
     and if run.tail is some(tail) {

@@ -48,7 +48,7 @@ fn Job.accepts(self, run: Run) -> Bool {
     and (if run.tail is some(tail) { @allows(tail) and run.head.flows_into(tail) } else { true })
     and @is_near_all(run)
     and (run.is_line() or not @is_near_all(@straight(run.first(), run.last())))
-    and order.follows(run, @points[run.first()..run.last() + 1], @tolerance)
+    and order.follows(self, run)
 }
 
 // Whether a piece is fit to send to a machine, whatever it stands for.
