@@ -8,7 +8,7 @@ must not panic
 import ./fitting/path
 import ./fitting/promises {
   covers_edge, follows_stroke, has_no_biarcs, has_ordered_ranges, is_anchored, is_cuttable,
-  is_justified, is_unbroken, ranges_add_up, run_at, stops_at,
+  is_justified, is_unbroken, keeps_straights, ranges_add_up, run_at, stops_at,
 }
 import ./fitting/rules { Job }
 import ./geometry/piece
@@ -90,6 +90,10 @@ pub fn fit(points: [Point], options: Options) -> List<Piece> fails Problem {
 
   claim if succeeds {
     every at in 0..result.size { follows_stroke(asked, run_at(result, at)) }
+  }
+
+  claim if succeeds {
+    every at in 0..result.size { keeps_straights(asked, run_at(result, at)) }
   }
 
   check_input(points, options)

@@ -55,8 +55,7 @@ pub fn between(job: Job, first: Size, start: Heading, last: Size, end: Heading) 
 
   family = try Family.of(job.chord(first, last), start, end)
   for fraction in family.straight_fractions()[..] + joint_fractions {
-    run = job.accepted(family.biarc_at(fraction)) else continue
-    if not bends_a_straight(job, run) { return run }
+    if job.accepted(family.biarc_at(fraction)) is some(run) { return run }
   }
 
   none
@@ -66,16 +65,6 @@ fn one_arc(job: Job, first: Size, heading: Heading, last: Size) -> Run? {
   require first < last < job.points.size
 
   Run { head: try biarc.leaving(job.chord(first, last), heading) }
-}
-
-// Whether a biarc's longer piece is an arc that's within the tolerance of being straight. That
-// would be a straight side of the drawing, which should come out as a line.
-fn bends_a_straight(job: Job, run: Run) -> Bool {
-  tail = run.final_piece()
-  longer = if run.head.length() >= tail.length() { run.head } else { tail }
-  :arc(arc) = longer.shape else return false
-  height = 2.0 * arc.radius * (longer.sweep() / 4.0).sin().powi(2)
-  height <= job.tolerance
 }
 
 // Roughly how long a run is, without walking it.

@@ -118,6 +118,18 @@ pub spec fn run_at(pieces: [Piece], at: Int) -> Run {
 
 spec fn shares_range(a: Piece, b: Piece) -> Bool { a.first == b.first and a.last == b.last }
 
+// The longer piece of a biarc is a line, or else rises more than the tolerance from its chord.
+pub spec fn keeps_straights(job: Job, run: Run) -> Bool {
+  tail = run.tail else return true
+  (if run.head.length() > tail.length() { not is_flat_arc(job, run.head) })
+    and if tail.length() > run.head.length() { not is_flat_arc(job, tail) }
+}
+
+spec fn is_flat_arc(job: Job, piece: Piece) -> Bool {
+  piece.shape is :arc(arc)
+    and 2.0 * arc.radius * (piece.sweep() / 4.0).sin().powi(2) <= job.tolerance
+}
+
 // How the path follows the stroke.
 
 // The polyline's vertices and midpoints, in the order in which they're drawn. Vertex n is sample
@@ -227,6 +239,7 @@ pub spec fn is_sound(job: Job, run: Run) -> Bool {
   is_anchored(job, run)
     and (run_covers(job, run) or is_source_edge(job.points, run.head))
     and follows_stroke(job, run)
+    and keeps_straights(job, run)
     and is_justified(job, run.head)
     and is_cuttable(job, run.head)
     and if run.tail is some(tail) {

@@ -3,7 +3,7 @@
 import ../geometry/piece { Arc, Piece, Point, distance, midpoint }
 import ../geometry/run { Run }
 import ./order
-import ./promises { is_anchored, is_sound, line_covers, run_covers }
+import ./promises { is_anchored, is_sound, keeps_straights, line_covers, run_covers }
 
 // A polyline, and the limits on fitting it.
 pub data Job { points: [Point], tolerance: F64, min_radius: F64, max_radius: F64 }
@@ -46,6 +46,7 @@ fn Job.accepts(self, run: Run) -> Bool {
 
   @allows(run.head)
     and (if run.tail is some(tail) { @allows(tail) and run.head.flows_into(tail) } else { true })
+    and not @bends_a_straight(run)
     and @is_near_all(run)
     and (run.is_line() or not @is_near_all(@straight(run.first(), run.last())))
     and order.follows(self, run)
@@ -71,6 +72,21 @@ fn Job.is_on_circle(self, arc: Arc, point: Point) -> Bool {
 // so this much of it can't be trusted.
 fn rounding_error(arc: Arc) -> F64 {
   16.0 * F64.epsilon() * (arc.radius + arc.center.max_abs_component())
+}
+
+// Whether a biarc's longer piece is an arc that's within the tolerance of being straight. That
+// would be a straight side of the drawing, which should come out as a line.
+fn Job.bends_a_straight(self, run: Run) -> Bool {
+  claim result or keeps_straights(self, run)
+
+  tail = run.tail else return false
+  if run.head.length() >= tail.length() { @is_flat_arc(run.head) } else { @is_flat_arc(tail) }
+}
+
+fn Job.is_flat_arc(self, piece: Piece) -> Bool {
+  :arc(arc) = piece.shape else return false
+  height = 2.0 * arc.radius * (piece.sweep() / 4.0).sin().powi(2)
+  height <= @tolerance
 }
 
 // Whether the run passes within the tolerance of each vertex and edge midpoint in its range.
