@@ -4,8 +4,8 @@ import ../geometry/piece { Piece }
 import ../geometry/run { Run }
 import ./plain
 import ./promises {
-  covers_edge, has_no_biarcs, has_ordered_ranges, is_chain, is_cuttable, is_justified, is_sound,
-  is_unbroken, ranges_add_up, run_at, stops_at,
+  covers_edge, has_no_biarcs, has_ordered_ranges, has_run, is_chain, is_cuttable, is_justified,
+  is_sound, is_stretch, is_unbroken, line_will_do, ranges_add_up, run_at, stops_at,
 }
 import ./rules { Job }
 import ./smooth
@@ -20,10 +20,28 @@ pub fn fit_runs(job: Job, corners: [Int], is_smooth: Bool) -> List<Run> {
     }
   }
 
+  claim every last in 0..job.points.size {
+    every first in 0..last {
+      if is_stretch(job, corners, first, last) and line_will_do(job, first, last) {
+        any run in result { identical(run, job.straight(first, last)) }
+      }
+    }
+  }
+
   marked = Set.of(corners)
   var runs = List<Run>(), first = 0
   for last in 1..job.points.size {
     invariant 0 <= first < last and is_chain(job, runs, 0, first)
+    invariant first == 0 or first == job.points.size - 1 or corners.has(first)
+    invariant every corner in corners { corner <= first or last <= corner }
+    invariant last < job.points.size or first == last - 1
+    invariant every end in 0..first + 1 {
+      every start in 0..end {
+        if is_stretch(job, corners, start, end) and line_will_do(job, start, end) {
+          any run in runs { identical(run, job.straight(start, end)) }
+        }
+      }
+    }
 
     if last == job.points.size - 1 or marked.has(last) {
       runs.append(fit_stretch(job, first, last, is_smooth))
@@ -38,6 +56,7 @@ fn fit_stretch(job: Job, first: Size, last: Size, is_smooth: Bool) -> List<Run> 
   require first < last < job.points.size
   claim is_chain(job, result, first, last)
   claim is_smooth or every run in result { run.tail is none }
+  claim if line_will_do(job, first, last) { identical(result[0], job.straight(first, last)) }
 
   // On noisy points, a growing line can get stuck short of an end that it would have reached.
   if plain.line(job, first, last) is some(line) { return [line] }
@@ -53,6 +72,7 @@ pub fn pieces_of(job: Job, runs: [Run]) -> List<Piece> {
   claim every each in result { is_justified(job, each) and is_cuttable(job, each) }
   claim has_ordered_ranges(result) and ranges_add_up(result, last)
   claim every at in 0..result.size { is_sound(job, run_at(result, at)) }
+  claim every run in runs { has_run(result, run) }
   claim has_no_biarcs(result) or any run in runs { run.tail is not none }
 
   var pieces = List<Piece>()
@@ -66,6 +86,7 @@ pub fn pieces_of(job: Job, runs: [Run]) -> List<Piece> {
     invariant every piece in pieces { piece.first < piece.last <= reached }
     invariant ranges_add_up(pieces, reached)
     invariant every each in 0..pieces.size { is_sound(job, run_at(pieces, each)) }
+    invariant every done in runs[..at] { has_run(pieces, done) }
     invariant has_no_biarcs(pieces) or any done in runs[..at] { done.tail is not none }
 
     pieces.append(run.pieces())

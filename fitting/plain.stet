@@ -2,7 +2,7 @@
 
 import ../geometry/run { Run }
 import ./growth { grow }
-import ./promises { is_chain, is_run, is_sound }
+import ./promises { is_chain, is_run, is_sound, line_will_do }
 import ./rules { Job }
 import ./single_arc
 
@@ -52,6 +52,7 @@ pub fn longest_line(job: Job, first: Size, limit: Size) -> Run {
 pub fn line(job: Job, first: Size, last: Size) -> Run? {
   require first < last < job.points.size
   claim if result is some(run) { is_run(job, run, first, last) and run.tail is none }
+  claim if line_will_do(job, first, last) { identical(result, some(job.straight(first, last))) }
 
   job.accepted(job.straight(first, last))
 }

@@ -130,6 +130,32 @@ spec fn is_flat_arc(job: Job, piece: Piece) -> Bool {
     and 2.0 * arc.radius * (piece.sweep() / 4.0).sin().powi(2) <= job.tolerance
 }
 
+// If one line covers everything between two corners, it's the only piece there.
+pub spec fn prefers_one_line(job: Job, corners: [Int], pieces: [Piece]) -> Bool {
+  every last in 0..job.points.size {
+    every first in 0..last {
+      if is_stretch(job, corners, first, last) and line_will_do(job, first, last) {
+        has_run(pieces, job.straight(first, last))
+      }
+    }
+  }
+}
+
+// From one corner to the next, where the polyline's ends count as corners.
+pub spec fn is_stretch(job: Job, corners: [Int], first: Int, last: Int) -> Bool {
+  (first == 0 or corners.has(first))
+    and (last == job.points.size - 1 or corners.has(last))
+    and every corner in corners { corner <= first or last <= corner }
+}
+
+pub spec fn line_will_do(job: Job, first: Size, last: Size) -> Bool {
+  line_covers(job, first, last) and never_doubles_back(job, job.straight(first, last))
+}
+
+pub spec fn has_run(pieces: [Piece], run: Run) -> Bool {
+  any at in 0..pieces.size { identical(run_at(pieces, at), run) }
+}
+
 // How the path follows the stroke.
 
 // The polyline's vertices and midpoints, in the order in which they're drawn. Vertex n is sample

@@ -3,7 +3,9 @@
 import ../geometry/piece { Arc, Piece, Point, distance, midpoint }
 import ../geometry/run { Run }
 import ./order
-import ./promises { is_anchored, is_sound, keeps_straights, line_covers, run_covers }
+import ./promises {
+  is_anchored, is_sound, keeps_straights, line_covers, never_doubles_back, run_covers,
+}
 
 // A polyline, and the limits on fitting it.
 pub data Job { points: [Point], tolerance: F64, min_radius: F64, max_radius: F64 }
@@ -29,12 +31,21 @@ pub fn Job.accepted(self, proposed: Run?) -> Run? {
     identical(proposed, result) and (if is_anchored(self, run) { is_sound(self, run) })
   }
 
+  // No line is refused without a reason.
+  claim if proposed is some(run)
+      and run.is_line()
+      and run_covers(self, run)
+      and never_doubles_back(self, run) {
+    result is not none
+  }
+
   run = try proposed
   if @passes_spot_check(run) and @accepts(run) { run } else { none }
 }
 
 // Most proposals miss, but not near their start, so trying a few points first saves a long walk.
 fn Job.passes_spot_check(self, run: Run) -> Bool {
+  claim if run.is_line() and run_covers(self, run) { result }
   require run.first() < run.last() < @points.size
 
   edges = run.last() - run.first()

@@ -25,7 +25,24 @@ pub fn checked_fit(points: [Point], options: Options) -> List<Piece> {
   }
 
   expect pieces.is_empty() or reached == points.size - 1
+  check_straight_stretches(points, options, pieces)
   pieces
+}
+
+// If one line covers everything between two corners, it's the only piece there.
+fn check_straight_stretches(points: [Point], options: Options, pieces: [Piece]) {
+  var first = 0
+  for last in 1..points.size {
+    if last < points.size - 1 and not options.corners.has(last) { continue }
+    source = points[first..last + 1]
+    line = Piece { start: points[first], end: points[last], shape: :line, first, last }
+    if is_straight(source, options.tolerance - rounding)
+        and longest_step_back(source, [line]) <= 2.0 * options.tolerance - rounding {
+      expect pieces.filter(piece => piece.first < last and piece.last > first) == [line]
+    }
+
+    first = last
+  }
 }
 
 fn check_run(source: [Point], run: [Piece], options: Options) {
