@@ -37,13 +37,16 @@ const wavy_options = Options {
   is_smooth: true,
 }
 
-test "a wavy outline has no kinks, and takes fewer than twice as many pieces as without" (
-  seed: Int,
-) {
-  points = wavy_outline(seed)
-  smooth = checked_fit(points, wavy_options)
-  expect kinks(smooth) == []
-  expect smooth.size < 2 * arcs.fit(points, Options { ..wavy_options, is_smooth: false }).size
+test "a wavy outline has no kinks" (seed: Int) {
+  expect kinks(checked_fit(wavy_outline(seed), wavy_options)) == []
+}
+
+// One outline may take over twice as many, as the first of these does.
+test "wavy outlines take about half as many pieces again as without smoothing" {
+  outlines = [wavy_outline(5_046_872)][..] + List.filled_by(30, seed => wavy_outline(seed))
+  plain_options = Options { ..wavy_options, is_smooth: false }
+  smooth = outlines.sum(points => checked_fit(points, wavy_options).size)
+  expect 100 * smooth < 165 * outlines.sum(points => arcs.fit(points, plain_options).size)
 }
 
 test "noise of under half the tolerance adds no kinks to a wavy outline" {
