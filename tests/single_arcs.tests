@@ -103,3 +103,12 @@ test "an arc's ends are more than two tolerances apart" {
   pieces = checked_fit(nearly_closed, Options { ..options, is_smooth })
   expect (letters(pieces) == "A") == (tolerances > 2.0)
 }
+
+test "an arc has to be a quarter longer than a line, unless it reaches a corner" {
+  (advantage, is_marked) = (each(1.23, 1.27), each(false, true))
+  longest_line = (8.0 * 100.0 * options.tolerance).sqrt()
+  points = circle(100.0, advantage * longest_line / 100.0 / tau, 500) + [point(0.0, 0.0)]
+  corners: List<Int> = if is_marked { [500] } else { [] }
+  pieces = checked_fit(points, Options { ..options, corners })
+  expect (pieces[0].shape is :arc(_)) == (advantage > 1.25 or is_marked)
+}
