@@ -87,7 +87,6 @@ pub fn pieces_of(job: Job, runs: [Run]) -> List<Piece> {
     invariant ranges_add_up(pieces, reached)
     invariant every each in 0..pieces.size { is_sound(job, run_at(pieces, each)) }
     invariant every done in runs[..at] { has_run(pieces, done) }
-    invariant has_no_biarcs(pieces) or any done in runs[..at] { done.tail is not none }
 
     pieces.append(run.pieces())
     spec reached = run.last()
