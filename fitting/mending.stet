@@ -10,7 +10,7 @@ const slight_turn = 0.3
 
 // A detour replaces up to this many runs, and its own runs end on these fractions of their range.
 const max_replaced = 4
-const divisions = 12
+const divisions = 16
 
 // Slight kinks that are fewer runs apart than this come from a rough polyline. Few of those can be
 // mended, and trying them all would take five times as long as the rest of the search.

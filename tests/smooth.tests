@@ -56,7 +56,8 @@ test "noise of under half the tolerance adds no kinks to a wavy outline" {
 
 // Looking one run ahead leaves a kink in each of these, mostly just before the end.
 test "a kink that the search didn't see coming is mended" {
-  seed = each(131, 262, 393, 400, 701, 1193, 1396, 1974, 2934, 10445, 10469, 21254, 30839, 31361)
+  seed =
+    each(131, 262, 393, 400, 701, 1193, 1396, 1974, 2934, 10445, 10469, 21254, 30839, 31361, 4996)
   expect kinks(checked_fit(wavy_outline(seed), wavy_options)) == []
 }
 
