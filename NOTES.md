@@ -23,6 +23,9 @@
 5. No arc's radius is outside my limits.
 6. The tool never goes where my polyline didn't, and doesn't skip a stroke that doubles back.
 7. In smooth mode, the two pieces of a biarc share a tangent.
+8. An arc's ends lie on its circle.
+9. A run starts and ends on the points that its source range names. Only the two pieces of a biarc
+   share a range, and only smooth mode makes biarcs.
 
 ## Other rules
 - If one line covers everything between two corners, it's the only piece there.

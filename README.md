@@ -45,32 +45,54 @@ which takes y to point up. A piece also has `length()`, `sweep()`, `start_headin
 `end_heading()` and `distance_to(point)`.
 
 **Smooth mode never breaks another rule to avoid a kink.** A join may stay sharp at a marked corner,
-at a sharp turn, where the polyline is coarser or noisier than the tolerance, or where the radius
-limits leave no room. `piece.flows_into(next)` says whether a join is smooth.
+at a sharp turn, where the polyline is coarse or noisy for the tolerance, or where the radius limits
+leave no room. `piece.flows_into(next)` says whether a join is smooth.
 
-A million points take one to three seconds, or four to twelve in smooth mode. Smooth mode is slowest
-on pure noise, at about 20 seconds.
+A million points take up to three seconds. In smooth mode, they take three to eight on a clean
+drawing, and up to about 20 on points that are coarser or noisier than the tolerance. Those are the
+slowest inputs that have been measured, and not a bound.
 
 ## What's proved
-`fit` fails exactly when its input is bad, as above. Whenever it returns:
+`fit` never panics, unless memory runs out, and it always ends. It fails exactly when its input is
+bad, as above. Below, a *run* is one piece, or the two pieces of a biarc.
+
+The path and its ranges:
 - The path starts on the first point and ends on the last, and each piece starts exactly where the
   one before it ended.
 - Every marked corner is exactly the end of a piece, or the start of the path.
-- Every vertex and edge midpoint is within the tolerance of a piece whose range includes it.
-- No piece is an arc if the line between the ends of its range would be within the tolerance.
-- Every arc's radius is within the limits.
-- Each piece's range starts where the last one's ended, unless the two are a biarc. Then they share
-  a tangent, to a millionth of a radian.
+- The runs' ranges go from the first point to the last, and each starts where the one before ended.
+  A run starts and ends exactly on the points that its range names.
+- At most two pieces share a range, and outside smooth mode none do.
+- If one line is within the tolerance of everything between two corners, and the polyline takes no
+  step back along it of over two tolerances, that line is the only piece there.
 
-The last four hold because every proposed run is checked as `fit` runs. One that fails is dropped
-for a shorter one, down to the polyline's own edge, so `fit` never gives up. The proofs take
-midpoints, distances and tangents as the package computes them, in floats.
+The shape of each run:
+- Every vertex and edge midpoint is within the tolerance of a piece whose range includes it.
+- None of them is more than two tolerances behind an earlier one, measured along their run. So a run
+  skips no stroke that doubles back.
+- From one of them to the next, an arc bows out by no more than the tolerance, and a biarc's joint
+  is within the tolerance of the polyline.
+- No piece is an arc if the line between the ends of its range would be within the tolerance.
+- Every arc's radius is within the limits, and its ends are more than two tolerances apart.
+- An arc's ends lie on its circle. They miss it by no more than the tolerance, and by no more than
+  4e-15 times the sum of its radius and its center's larger coordinate.
+- A biarc's pieces share a tangent, to a millionth of a radian. The longer one is never an arc that's
+  within the tolerance of being straight.
+
+The rules of shape are checked on every call, and what's proved is that no run gets past the checks.
+One that fails is dropped for a shorter one, down to the polyline's own edge, which needs no check.
+So `fit` never gives up.
+
+The proofs stop at the package's own measurements. They take midpoints, distances, lengths, angles,
+tangents and positions along a run as geometry/ computes them, in floats. The claims are on `fit` in
+arcs.stet, and fitting/promises.stet defines their terms.
 
 ## What's only tested
-- That those midpoints, distances and tangents are right, and that an arc's ends lie on its circle.
-  tests/oracle.tests checks the fits again with geometry of its own.
-- That the chain is short, and that runs go as far as they can.
-- That smooth mode leaves no kinks between runs, on a set of smooth curves.
-- That the path stays within two tolerances of the polyline everywhere, and keeps a stroke that
-  doubles back. This is also checked on each run.
-- That `fit` doesn't panic, and ends in good time.
+- That those measurements are right. tests/oracle.tests checks the tests' fits again with geometry of
+  its own.
+- That the whole path stays within two tolerances of the polyline. That follows from the rules of
+  shape by geometry, but this last step isn't proved.
+- That smooth mode leaves no kinks between runs, on fixed curves and on random wavy outlines. The
+  search can't promise that, though it left none on 60,000 such outlines with no noise.
+- That the chain is short, that runs go as far as they can, and that curves become arcs at all.
+- That `fit` ends in good time. test/large.stet fits polylines of 200,000 edges.

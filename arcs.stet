@@ -64,6 +64,7 @@ pub fn fit(points: [Point], options: Options) -> List<Piece> fails Problem {
     max_radius: options.max_radius,
   }
 
+  // README.md says in plain words what these mean, and where they stop.
   claim terminates
   claim succeeds == is_valid_input(points, options)
   claim if succeeds { is_unbroken(points, result, max(points.size - 1, 0)) }
