@@ -1,5 +1,5 @@
 import arcs { Options, point }
-import ./oracle { checked_fit, ranges }
+import ./oracle { checked_fit, letters, ranges }
 import ./shapes { chopped, on_grid, polyline, shaken }
 
 // These limits allow no arcs.
@@ -42,6 +42,17 @@ test "fewer than two points make no pieces, and a repeated point makes a dot" {
 test "a tolerance of 0 merges only points that are in line" {
   points = polyline([(0.0, 0.0), (1.0, 0.0), (3.0, 0.0), (4.0, 1e-12)])
   expect ranges(checked_fit(points, Options { ..options, tolerance: 0.0 })) == [(0, 2), (2, 3)]
+}
+
+test "a tolerance of 0 merges a slanted line too" {
+  points = polyline([(0.0, 0.0), (3.0, 4.0), (6.0, 8.0), (9.0, 12.0)])
+  expect ranges(checked_fit(points, Options { ..options, tolerance: 0.0 })) == [(0, 3)]
+}
+
+test "a point that's exactly at the tolerance doesn't turn a slanted line into an arc" {
+  points = polyline([(0.0, 0.0), (-2.0, 29.0), (15.0, 36.0)])
+  with_arcs = Options { ..options, tolerance: 13.0, max_radius: 100.0 }
+  expect letters(checked_fit(points, with_arcs)) == "L"
 }
 
 test "a bad tolerance or point is refused" {
