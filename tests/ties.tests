@@ -1,0 +1,54 @@
+// Lines that fit with nothing to spare. The oracle leaves room for rounding at the tolerance, so
+// these are built from numbers that need none.
+
+import arcs { Options, Point, point }
+import ./oracle { letters }
+
+// A move along a line, and the side of it on which the move ends.
+type Move { ahead: u8, side: Side }
+type Side = Int where -1 <= it <= 1
+
+// Starts and ends on the line along `along`, and strays from it by `across` at most.
+fn weaving(along: Point, across: Point, moves: [Move]) -> List<Point> {
+  var reached = 0.0, points: List<Point> = [point(0.0, 0.0)]
+  for move in moves {
+    reached += F64(move.ahead)
+    points.push(along * reached + across * F64(move.side))
+  }
+
+  points + [along * (reached + 1.0)]
+}
+
+fn is_one_line(points: [Point], tolerance: F64) -> Bool {
+  is_smooth = each(false, true)
+  options = Options { tolerance, min_radius: 0.0, max_radius: F64.infinity(), is_smooth }
+  letters(arcs.fit(points, options)) == "L"
+}
+
+test "points that are exactly in line are one line at a tolerance of 0" (
+  x: i16,
+  y: i16,
+  moves: List<Move>,
+) {
+  scale = 1.0.ldexp(each(-700, 0, 700))
+  expect is_one_line(weaving(point(F64(x), F64(y)) * scale, point(0.0, 0.0), moves), 0.0)
+}
+
+test "whole-number points that are exactly at the tolerance are one line" (
+  a: i8,
+  b: i8,
+  moves: List<Move>,
+) {
+  // Squaring a complex number gives a direction whose length is a whole number too.
+  root = point(F64(a), F64(b))
+  along = root.rotate(root)
+  expect is_one_line(weaving(along, along.perpendicular(), moves), root.length_squared())
+}
+
+test "decimal points that are exactly at the tolerance from an axis are one line" (
+  hundredths: u8,
+  moves: List<Move>,
+) {
+  (tolerance, axis) = (F64(hundredths) / 100.0, each(point(1.0, 0.0), point(0.0, -1.0)))
+  expect is_one_line(weaving(axis * 0.7, axis.perpendicular() * tolerance, moves), tolerance)
+}
