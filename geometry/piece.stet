@@ -38,6 +38,17 @@ pub fn heading_from(start: Point, end: Point) -> Heading? {
   if length > 0.0 and length.is_finite() { (end - start) / length } else { none }
 }
 
+// Like a heading, but only roughly of length 1, so that scaling it needn't round it. A rounded one
+// would miss points that are exactly in line. Along an axis, a length of 1 is exact too.
+fn exact_direction(start: Point, end: Point) -> Point? {
+  span = end - start
+  size = span.max_abs_component()
+  if not (size > 0.0 and size.is_finite()) { return none }
+  if span.x == 0.0 or span.y == 0.0 { return span / size }
+  (_, exponent) = size.frexp()
+  span.map(each => each.ldexp(-exponent))
+}
+
 // The angle from one heading to another, from -pi to pi. It's positive for a turn to the left.
 pub fn turn_between(before: Heading, after: Heading) -> F64 {
   before.cross(after).atan2(before.dot(after))
@@ -97,8 +108,8 @@ pub fn Piece.length(self) -> F64 {
 // The distance to the nearest point of the piece itself, and not of its whole line or circle.
 pub fn Piece.distance_to(self, point: Point) -> F64 {
   match @shape {
-    :line => if heading_from(@start, @end) is some(heading) and @is_between_ends(heading, point) {
-      return heading.cross(point - @start).abs()
+    :line => if exact_direction(@start, @end) is some(along) and @is_between_ends(along, point) {
+      return along.cross(point - @start).abs() / along.length_squared().sqrt()
     }
     :arc(arc) => if @is_within_sweep(arc, point) {
       return (distance(arc.center, point) - arc.radius).abs()
@@ -108,8 +119,8 @@ pub fn Piece.distance_to(self, point: Point) -> F64 {
   min(distance(@start, point), distance(@end, point))
 }
 
-fn Piece.is_between_ends(self, heading: Heading, point: Point) -> Bool {
-  (point - @start).dot(heading) >= 0.0 and (point - @end).dot(heading) <= 0.0
+fn Piece.is_between_ends(self, along: Point, point: Point) -> Bool {
+  (point - @start).dot(along) >= 0.0 and (point - @end).dot(along) <= 0.0
 }
 
 fn Piece.is_within_sweep(self, arc: Arc, point: Point) -> Bool {
@@ -123,7 +134,11 @@ fn Piece.is_within_sweep(self, arc: Arc, point: Point) -> Bool {
 // How far along the piece its nearest point to `point` is. Past an end, the count carries straight
 // on, so that a move out there still has its length.
 pub fn Piece.position_of(self, point: Point) -> F64 {
-  :arc(arc) = @shape else return heading_from(@start, @end)?.dot(point - @start) else 0.0
+  :arc(arc) = @shape else {
+    along = exact_direction(@start, @end) else return 0.0
+    return along.dot(point - @start) / along.length_squared().sqrt()
+  }
+
   if @is_within_sweep(arc, point) {
     arc.angle_to(@start, point) * arc.radius
   } else if distance(@start, point) <= distance(@end, point) {

@@ -52,3 +52,13 @@ test "decimal points that are exactly at the tolerance from an axis are one line
   (tolerance, axis) = (F64(hundredths) / 100.0, each(point(1.0, 0.0), point(0.0, -1.0)))
   expect is_one_line(weaving(axis * 0.7, axis.perpendicular() * tolerance, moves), tolerance)
 }
+
+test "a step back of exactly two tolerances is noise, on a slanted line too" (
+  a: i8,
+  b: i8,
+  at: u8,
+) {
+  root = point(F64(a), F64(b))
+  points = [0.0, F64(at) + 2.0, F64(at), F64(at) + 3.0].map(steps => root.rotate(root) * steps)
+  expect is_one_line(points, root.length_squared())
+}
