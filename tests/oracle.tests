@@ -26,7 +26,17 @@ pub fn checked_fit(points: [Point], options: Options) -> List<Piece> {
 
   expect pieces.is_empty() or reached == points.size - 1
   check_straight_stretches(points, options, pieces)
+  expect merges_repeats(points, options, pieces)
   pieces
+}
+
+// A piece stands for nothing but one repeated point only if there's nothing else between corners.
+pub fn merges_repeats(points: [Point], options: Options, pieces: [Piece]) -> Bool {
+  pieces.all(piece => {
+    is_whole_stretch = (piece.first == 0 or options.corners.has(piece.first))
+      and (piece.last == points.size - 1 or options.corners.has(piece.last))
+    is_whole_stretch or points[piece.first..piece.last + 1].any(each => each != piece.start)
+  })
 }
 
 // If one line covers everything between two corners, it's the only piece there.

@@ -1,7 +1,8 @@
 // Repeated points are merged, so they never become a move of their own.
 
-import arcs { Options }
-import ./oracle { checked_fit, ranges }
+import arcs { Options, point }
+import random
+import ./oracle { checked_fit, merges_repeats, ranges }
 import ./shapes { polyline }
 
 const options = Options { tolerance: 0.0, min_radius: 0.0, max_radius: F64.infinity() }
@@ -15,4 +16,17 @@ test "a repeated last point is merged into a biarc" {
   points = polyline([(7.0, 1.0), (4.0, 0.0), (0.0, 4.0), (2.0, 5.0), (2.0, 5.0)])
   pieces = checked_fit(points, Options { ..options, tolerance: 1.0, is_smooth: true })
   expect ranges(pieces) == [(0, 4), (0, 4)]
+}
+
+// A search seldom stumbles on a repeat, so each run tries many short polylines.
+test "no repeat becomes a piece, wherever it is" (seed: Int, quarters: u8, is_smooth: Bool) {
+  var rng = random.new(seed)
+  for _ in 0..100 {
+    points = List
+      .filled_by(rng.between(2, 8), _ => point(rng.float(), rng.float()) * 9.0)
+      .flat_map(each => List.filled(rng.between(1, 3), each))
+    corners = List.filled_by(rng.between(0, 2), _ => Int(rng.below(points.size)))
+    asked = Options { ..options, tolerance: F64(quarters % 5) / 4.0, corners, is_smooth }
+    expect merges_repeats(points, asked, arcs.fit(points, asked))
+  }
 }
