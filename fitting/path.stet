@@ -60,7 +60,47 @@ fn fit_stretch(job: Job, first: Size, last: Size, is_smooth: Bool) -> List<Run> 
 
   // On noisy points, a growing line can get stuck short of an end that it would have reached.
   if plain.line(job, first, last) is some(line) { return [line] }
-  if is_smooth { smooth.fit_stretch(job, first, last) } else { plain.fit_stretch(job, first, last) }
+
+  // The search stops before any repeats of the last point, or it could be left with only those.
+  end = before_repeats(job, first, last)
+  var runs = if is_smooth {
+    smooth.fit_stretch(job, first, end)
+  } else {
+    plain.fit_stretch(job, first, end)
+  }
+
+  if end < last { take_in_repeats(job, edit runs, last) }
+  runs
+}
+
+// Where the polyline arrives at the point at `last` for good, after at least one edge.
+fn before_repeats(job: Job, first: Size, last: Size) -> Size {
+  require first < last < job.points.size
+  claim first < result <= last
+
+  for at in reverse first + 1..last {
+    if job.points[at] != job.points[last] { return at + 1 }
+  }
+
+  first + 1
+}
+
+// Extends the last run's range over repeats of the point that it ends on.
+fn take_in_repeats(job: Job, edit runs: List<Run>, last: Size) {
+  require not runs.is_empty()
+  spec first = (old runs)[0].first()
+  spec end = (old runs)[(old runs).size - 1].last()
+  proved require is_chain(job, runs, first, end) and end < last < job.points.size
+  claim is_chain(job, runs, first, last)
+  claim (every run in runs { run.tail is none }) or any run in old runs { run.tail is not none }
+
+  final = runs[runs.size - 1]
+  if job.accepted(final.ending_on(job.points[last], last)) is some(extended) {
+    runs[runs.size - 1] = extended
+  } else {
+    // This takes numbers so small that a point's midpoint with itself rounds to another point.
+    runs.append(plain.fit_stretch(job, final.last(), last))
+  }
 }
 
 pub fn pieces_of(job: Job, runs: [Run]) -> List<Piece> {

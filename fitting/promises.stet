@@ -30,9 +30,13 @@ pub spec fn covers_edge(job: Job, pieces: [Piece], edge: Int) -> Bool {
 }
 
 pub spec fn covers_point(job: Job, pieces: [Piece], edge: Int, point: Point) -> Bool {
+  require 0 <= edge < job.points.size - 1
+
   any piece in pieces {
     piece.first <= edge < piece.last
-      and (is_within(job, piece, point) or is_source_edge(job.points, piece))
+      and (is_within(job, piece, point)
+        or is_source_edge(job.points, piece)
+        or lies_along(job, piece, edge))
   }
 }
 
@@ -47,6 +51,13 @@ pub spec fn is_source_edge(points: [Point], piece: Piece) -> Bool {
     and piece.last < points.size
     and identical(piece.start, points[piece.first])
     and identical(piece.end, points[piece.last])
+}
+
+// So does a line with that edge's ends, though its range may hold repeats of them as well.
+spec fn lies_along(job: Job, piece: Piece, edge: Int) -> Bool {
+  require 0 <= edge < job.points.size - 1
+
+  piece.shape is :line and piece.start == job.points[edge] and piece.end == job.points[edge + 1]
 }
 
 // If the piece is an arc, its radius is within the limits, and a line couldn't cover its range.
@@ -255,7 +266,8 @@ pub spec fn run_is_within(job: Job, run: Run, point: Point) -> Bool {
 pub spec fn run_covers(job: Job, run: Run) -> Bool {
   run.head.last < job.points.size and every edge in run.head.first..run.head.last {
     run_is_within(job, run, job.points[edge])
-      and run_is_within(job, run, midpoint(job.points[edge], job.points[edge + 1]))
+      and (run_is_within(job, run, midpoint(job.points[edge], job.points[edge + 1]))
+        or lies_along(job, run.head, edge))
       and run_is_within(job, run, job.points[edge + 1])
   }
 }

@@ -107,11 +107,19 @@ fn Job.is_near_all(self, run: Run) -> Bool {
   claim if run.is_line() and run_covers(self, run) { result }
 
   for at in run.first()..run.last() {
-    middle = midpoint(@points[at], @points[at + 1])
-    if not (@is_near(run, @points[at]) and @is_near(run, middle)) { return false }
+    if not (@is_near(run, @points[at]) and @is_near_middle(run, at)) { return false }
   }
 
   @is_near(run, @points[run.last()])
+}
+
+// Rounding can put a midpoint off its own edge, which at a tolerance of 0 would be too far.
+fn Job.is_near_middle(self, run: Run, edge: Size) -> Bool {
+  require edge + 1 < @points.size
+
+  (start, end) = (@points[edge], @points[edge + 1])
+  @is_near(run, midpoint(start, end))
+    or (run.head.shape is :line and run.head.start == start and run.head.end == end)
 }
 
 fn Job.is_near(self, run: Run, point: Point) -> Bool {

@@ -14,6 +14,12 @@ pub fn Run.pieces(self) -> List<Piece> {
   if @tail is some(tail) { [@head, tail] } else { [@head] }
 }
 
+// The same run, with its range ending at `last`, where the polyline's point is `end`.
+pub fn Run.ending_on(self, end: Point, last: Size) -> Run {
+  tail = @tail else return Run { head: Piece { ..@head, end, last } }
+  Run { head: Piece { ..@head, last }, tail: Piece { ..tail, end, last } }
+}
+
 pub fn Run.is_line(self) -> Bool { @head.shape is :line and @tail is none }
 
 pub fn Run.start_heading(self) -> Heading? { @head.start_heading() }
