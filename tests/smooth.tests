@@ -82,6 +82,11 @@ test "the sides of a rounded rectangle stay straight" {
   expect pieces.count(piece => piece.shape is :line and piece.length() > 25.0) == 4
 }
 
+test "a side that's one edge flows into a corner whose radius is near the smallest" {
+  tight = Options { ..options, tolerance: 0.05, min_radius: 4.5 }
+  expect kinks(checked_fit(rounded_rectangle(1), tight)) == []
+}
+
 test "a sharp turn stays sharp, whether or not it's marked, and is the only kink" {
   tip = point(80.0, 0.0)
   points = wave() + wave()[1..].map(each => tip + each.perpendicular())
