@@ -31,6 +31,28 @@ pub fn rounded_rectangle(side_edges: Size) -> List<Point> {
   points
 }
 
+pub data Plate { points: List<Point>, radius: F64 }
+
+// A rounded rectangle of any size, place and angle. Each side is one edge, or is chopped.
+pub fn plate(seed: Int) -> Plate {
+  var rng = random.new(seed)
+  (radius, tilt) = (1.0 + 9.0 * rng.float(), tau * rng.float())
+  sides = [5.0 + 195.0 * rng.float(), 5.0 + 95.0 * rng.float()]
+  var points: List<Point> = [polar(100.0 * rng.float(), tau * rng.float())]
+  for at in 0..4 {
+    (start, angle) = (points[points.size - 1], tilt + F64(at) * pi / 2.0)
+    end = start + polar(sides[at % 2], angle)
+    center = end + polar(radius, angle + pi / 2.0)
+    points.extend(chopped(if rng.chance(0.3) { 100 } else { 1 }, t => start.mix(end, t))[1..])
+    corner_edges = rng.between(20, 80)
+    points.extend(
+      chopped(corner_edges, t => center + polar(radius, angle + (t - 1.0) * pi / 2.0))[1..]
+    )
+  }
+
+  Plate { points, radius }
+}
+
 // A random path of straights, bends and sharp turns, chopped unevenly.
 pub fn wandering(seed: Int, legs: Size) -> List<Point> {
   var rng = random.new(seed), points = [point(0.0, 0.0)] + List<Point>(), angle = 0.0
