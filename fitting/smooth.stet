@@ -179,6 +179,7 @@ fn Front.step_for(self, plan: Plan) -> Step? {
 
 // A run's own end, and then ends that fall short of it by more and more, down to half of the run.
 // One that's within the tolerance of the run's own would cost a whole search, and find the same.
+// Those are counted in points, so they can miss the end of a long edge, which comes last.
 fn Front.ends_to_try(self, run: Run) -> List<Size> {
   require run.first() < run.last() < @job.points.size
   claim every end in result { run.first() < end <= run.last() }
@@ -190,7 +191,22 @@ fn Front.ends_to_try(self, run: Run) -> List<Size> {
     shortfall *= 2
   }
 
+  if @end_of_side(run) is some(end) { ends.push_unique(end) }
   ends
+}
+
+// The end of an edge that makes up most of the run, if one does. That's a straight side that wasn't
+// chopped, and a tight bend after it may only be taken from right there.
+fn Front.end_of_side(self, run: Run) -> Size? {
+  require run.first() < run.last() < @job.points.size
+  claim if result is some(end) { run.first() < end <= run.last() }
+
+  half = run.length() / 2.0
+  for at in run.first()..run.last() {
+    if distance(@job.points[at], @job.points[at + 1]) > half { return at + 1 }
+  }
+
+  none
 }
 
 // A line can't choose its direction, so the curve before it is reshaped to meet it.
