@@ -1,8 +1,23 @@
-// A drawing's own radius is often close to what the machine allows.
+// A drawing's own radius is often close to what the machine allows, or exactly that.
 
-import arcs { Options }
-import ./oracle { checked_fit, kinks }
-import ./shapes { plate }
+import arcs { Options, point }
+import math { pi }
+import ./oracle { checked_fit, kinks, letters }
+import ./shapes { chopped, plate, polar, rounded_rectangle }
+
+fn only_radius(radius: F64, is_smooth: Bool) -> Options {
+  Options { tolerance: 0.01, min_radius: radius, max_radius: radius, is_smooth }
+}
+
+test "a half circle of the largest radius is one arc" {
+  points = chopped(100, t => point(31.4, 70.7) + polar(3.0, 1.0 + pi * t))
+  expect letters(checked_fit(points, only_radius(3.0, false))) == "A"
+}
+
+test "a rounded rectangle has no kinks if its own radius is the only one allowed" {
+  points = rounded_rectangle(each(1, 10, 50, 100)).map(each => each.rotate(point(0.6, 0.8)))
+  expect kinks(checked_fit(points, only_radius(5.0, true))) == []
+}
 
 // How many of 200 plates get a kink, with radius limits that are these multiples of their radius.
 // The seeds are fixed, since the search can't promise to find the smooth path that each plate has.
