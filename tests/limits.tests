@@ -1,7 +1,8 @@
 // A drawing's own radius is often close to what the machine allows, or exactly that.
 
 import arcs { Options, point }
-import math { pi }
+import math { pi, tau }
+import random
 import ./oracle { checked_fit, kinks, letters }
 import ./shapes { chopped, plate, polar, rounded_rectangle }
 
@@ -37,4 +38,20 @@ fn kinked_plates(least: F64, most: F64) -> Size {
 test "limits that leave a little room cause no kink, however the sides are chopped" {
   (least, most) = each((0.9, F64.infinity()), (0.99, F64.infinity()), (0.99, 1.01))
   expect kinked_plates(least, most) == 0
+}
+
+test "limits that are exactly a plate's radius cause no kink" {
+  expect kinked_plates(1.0, each(1.0, F64.infinity())) == 0
+}
+
+test "any part of a circle is one arc, even if its radius is the only one allowed" (
+  seed: Int,
+  is_smooth: Bool,
+) {
+  var rng = random.new(seed)
+  (radius, start) = (1.0 + 20.0 * rng.float(), tau * rng.float())
+  center = polar(500.0 * rng.float(), tau * rng.float())
+  sweep = tau * F64(each(1..8)) / 8.0 * each(1.0, -1.0)
+  points = chopped(100, t => center + polar(radius, start + sweep * t))
+  expect letters(checked_fit(points, only_radius(radius, is_smooth))) == "A"
 }
