@@ -21,7 +21,7 @@ pub fn starting(job: Job, first: Size, heading: Heading, last: Size, limit: Size
   claim if result is some(run) { is_run(job, run, first, last) }
 
   // Nothing has to follow on from a corner, so one arc may do.
-  if last == limit and job.accepted(one_arc(job, first, heading, last)) is some(run) { return run }
+  if last == limit and accepted(job, one_arc(job, first, heading, last)) is some(run) { return run }
 
   size = extent(job, first, last)
   around = job.points[first..min(last + (last - first), limit) + 1]
@@ -55,10 +55,21 @@ pub fn between(job: Job, first: Size, start: Heading, last: Size, end: Heading) 
 
   family = try Family.of(job.chord(first, last), start, end)
   for fraction in family.straight_fractions()[..] + joint_fractions {
-    if job.accepted(family.biarc_at(fraction)) is some(run) { return run }
+    if accepted(job, family.biarc_at(fraction)) is some(run) { return run }
   }
 
   none
+}
+
+// Returns the run if it meets every rule, once its radii have been rounded to the limits.
+fn accepted(job: Job, proposed: Run?) -> Run? {
+  require if proposed is some(run) { run.first() < run.last() < job.points.size }
+
+  run = try proposed
+  job.accepted(Run {
+    head: biarc.rounded_to_limits(run.head, job.min_radius, job.max_radius),
+    tail: run.tail.map(tail => biarc.rounded_to_limits(tail, job.min_radius, job.max_radius)),
+  })
 }
 
 fn one_arc(job: Job, first: Size, heading: Heading, last: Size) -> Run? {

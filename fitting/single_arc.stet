@@ -23,7 +23,7 @@ fn Frame.local(self, point: Point) -> Point {
 
 type Offsets { low: F64, high: F64 }
 
-// Returns none if no arc within the radius limits passes near every vertex and midpoint.
+// Returns none if it finds no arc within the radius limits that passes near every sample.
 pub fn propose(job: Job, first: Size, last: Size) -> Run? {
   require first < last < job.points.size
   claim if result is some(run) { spans(run, job.chord(first, last)) and run.tail is none }
@@ -106,8 +106,7 @@ fn least_squares_offset(points: [Point], frame: Frame) -> F64 {
 
 // The offset that's nearest to `wanted`, of those that fit and whose radius is within the limits.
 fn nearest_allowed(job: Job, frame: Frame, fitting: Offsets, wanted: F64) -> F64? {
-  if job.max_radius < frame.unit { return none }
-  least = offset_for(max(job.min_radius / frame.unit, 1.0))
+  least = offset_for(job.min_radius / frame.unit)
   most = offset_for(job.max_radius / frame.unit)
 
   // Each radius has two arcs, one on each side of a half turn.
@@ -117,7 +116,9 @@ fn nearest_allowed(job: Job, frame: Frame, fitting: Offsets, wanted: F64) -> F64
   preferred.nearest(wanted) else other.nearest(wanted)
 }
 
-fn offset_for(radius: F64) -> F64 { ((radius - 1.0) * (radius + 1.0)).sqrt() }
+// A radius that's too small to span the chord gives the half circle, since it may be so only by
+// rounding. If it's more than that, the rules will find the arc's ends off its circle.
+fn offset_for(radius: F64) -> F64 { (max(radius - 1.0, 0.0) * (radius + 1.0)).sqrt() }
 
 fn Offsets.nearest(self, wanted: F64) -> F64? {
   if @low <= @high { wanted.clamp(@low, @high) } else { none }

@@ -1,11 +1,13 @@
 // Builds arcs and biarcs that leave and arrive in given directions.
 
-import ./piece { Arc, Heading, Piece, Point, distance, heading_from, max_kink, turn_between }
+import ./piece {
+  Arc, Heading, Piece, Point, distance, heading_from, max_kink, midpoint, turn_between,
+}
 import ./run { Run }
 
-// A piece that would leave its chord at less than this angle is made a line. It's well under
-// max_kink, so that the piece's joins are still smooth.
-const straight_angle = max_kink / 4.0
+// A piece's ends may be turned by this angle, to make it a line or to bring its radius within the
+// limits. It's well under max_kink, so that the piece's joins are still smooth.
+const slack_angle = max_kink / 4.0
 
 // Bends a chord into the arc that starts in the given direction.
 pub fn leaving(chord: Piece, heading: Heading) -> Piece? {
@@ -19,7 +21,7 @@ fn arriving(chord: Piece, heading: Heading) -> Piece? {
 
 fn bend(chord: Piece, pinned_end: Point, other_end: Point, heading: Heading) -> Piece? {
   sine = heading.cross(try heading_from(pinned_end, other_end))
-  if sine.abs() <= straight_angle {
+  if sine.abs() <= slack_angle {
     return if heading.dot(chord.end - chord.start) > 0.0 { chord } else { none }
   }
 
@@ -32,6 +34,23 @@ fn bend(chord: Piece, pinned_end: Point, other_end: Point, heading: Heading) -> 
   }
 
   Piece { ..chord, shape: :arc(arc) }
+}
+
+// Gives an arc the nearest radius within the limits, if that barely turns its ends. A drawing's own
+// radius is often the limit, and rounding would put half of its arcs on the wrong side.
+pub fn rounded_to_limits(piece: Piece, min_radius: F64, max_radius: F64) -> Piece {
+  :arc(arc) = piece.shape else return piece
+  radius = min(max(arc.radius, min_radius), max_radius)
+  if radius == arc.radius { return piece }
+
+  middle = midpoint(piece.start, piece.end)
+  across = (heading_from(piece.start, piece.end) else return piece).perpendicular()
+  sine = min(distance(piece.start, middle) / radius, 1.0)
+  offset = (radius * (1.0 - sine * sine).sqrt()).copysign(across.dot(arc.center - middle))
+  center = middle + across * offset
+  turn = distance((piece.start - center) / radius, (piece.start - arc.center) / arc.radius)
+  if not (turn <= slack_angle) { return piece }
+  Piece { ..piece, shape: :arc(Arc { ..arc, center, radius }) }
 }
 
 // All the biarcs that join a chord's ends in two given directions.

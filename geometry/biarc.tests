@@ -32,3 +32,15 @@ test "no arc leaves straight away from its end" {
   along = heading_from(chord.start, chord.end) else panic("the chord has a length")
   expect leaving(chord, along) == chord and leaving(chord, -along) is none
 }
+
+test "a radius is rounded to a limit only if the arc's joins stay smooth" {
+  piece = leaving(chord, heading(each(0.0, 100.0, 170.0))) else panic("it isn't along the chord")
+  :arc(arc) = piece.shape else panic("it isn't along the chord")
+  miss = each(1e-9, -1e-9, 1e-5, -1e-5)
+  limit = arc.radius * (1.0 + miss)
+  rounded = rounded_to_limits(piece, limit, limit)
+  expect (rounded.shape is :arc(changed) and changed.radius == limit) == (miss.abs() < 1e-6)
+  expect rounded.start_heading() is some(after)
+    and piece.start_heading() is some(before)
+    and distance(before, after) <= slack_angle
+}

@@ -41,7 +41,8 @@ test "limits that leave a little room cause no kink, however the sides are chopp
 }
 
 test "limits that are exactly a plate's radius cause no kink" {
-  expect kinked_plates(1.0, each(1.0, F64.infinity())) == 0
+  (least, most) = each((1.0, 1.0), (1.0, F64.infinity()), (0.0, 1.0))
+  expect kinked_plates(least, most) == 0
 }
 
 test "any part of a circle is one arc, even if its radius is the only one allowed" (
