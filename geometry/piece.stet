@@ -45,8 +45,24 @@ fn exact_direction(start: Point, end: Point) -> Point? {
   size = span.max_abs_component()
   if not (size > 0.0 and size.is_finite()) { return none }
   if span.x == 0.0 or span.y == 0.0 { return span / size }
-  (_, exponent) = size.frexp()
-  span.map(each => each.ldexp(-exponent))
+  power_of_two = F64.from_bits(size.bits() & exponent_bits)
+  span / max(power_of_two, F64.smallest_normal())
+}
+
+const exponent_bits: u64 = 0x7FF0_0000_0000_0000
+
+// These two make up for the rounding of their products, so whole numbers give exact answers even
+// where those products are too long for a float.
+fn precise_cross(a: Point, b: Point) -> F64 {
+  product = a.y * b.x
+  a.x.mul_add(b.y, -product) - a.y.mul_add(b.x, -product)
+}
+
+// One step of Newton's method, which is faster than hypot.
+fn precise_length(a: Point) -> F64 {
+  (long, short) = (a.max_abs_component(), min(a.x.abs(), a.y.abs()))
+  root = a.length_squared().sqrt()
+  root + short.mul_add(short, (long - root) * (long + root)) / (2.0 * root)
 }
 
 // The angle from one heading to another, from -pi to pi. It's positive for a turn to the left.
@@ -109,7 +125,7 @@ pub fn Piece.length(self) -> F64 {
 pub fn Piece.distance_to(self, point: Point) -> F64 {
   match @shape {
     :line => if exact_direction(@start, @end) is some(along) and @is_between_ends(along, point) {
-      return along.cross(point - @start).abs() / along.length_squared().sqrt()
+      return precise_cross(along, point - @start).abs() / precise_length(along)
     }
     :arc(arc) => if @is_within_sweep(arc, point) {
       return (distance(arc.center, point) - arc.radius).abs()
@@ -136,7 +152,7 @@ fn Piece.is_within_sweep(self, arc: Arc, point: Point) -> Bool {
 pub fn Piece.position_of(self, point: Point) -> F64 {
   :arc(arc) = @shape else {
     along = exact_direction(@start, @end) else return 0.0
-    return along.dot(point - @start) / along.length_squared().sqrt()
+    return along.dot(point - @start) / precise_length(along)
   }
 
   if @is_within_sweep(arc, point) {

@@ -62,3 +62,13 @@ test "a step back of exactly two tolerances is noise, on a slanted line too" (
   points = [0.0, F64(at) + 2.0, F64(at), F64(at) + 3.0].map(steps => root.rotate(root) * steps)
   expect is_one_line(points, root.length_squared())
 }
+
+// The first line's cross products are too long for a float, and so is the second's squared length.
+test "a tie holds on a line that's hundreds of millions of units long" {
+  (tolerance, middle, end) = each(
+    (22_741.0, point(52_005_334.0, 173_244_661.0), point(52_033_655.0, 173_259_900.0)),
+    (18_097.0, point(231_185_253.0, -596_009_945.0), point(306_508_895.0, -790_132_632.0)),
+  )
+
+  expect is_one_line([point(0.0, 0.0), middle, end], tolerance)
+}
