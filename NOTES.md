@@ -3,16 +3,21 @@
 ## Open questions about the spec
 - **Which wins in smooth mode, a smooth join or the other rules?** The other rules do. Where the
   search finds no biarc that fits within the tolerance and the radius limits, or where two straight
-  runs meet, the join stays sharp, and the call still succeeds.
+  runs meet, the join stays sharp, and the call still succeeds. So two unchopped sides with a very
+  slight bend between them, such as 5 degrees at radius 2 with a tolerance of 0.02, meet in a kink.
 - **What's the "run" of a biarc?** It's the whole stretch that the pair replaces, and both pieces
-  report it as their source range. One arc of a pair may be nearly flat, if the run isn't.
+  report it as their source range. One arc of a pair may be nearly flat, if the run isn't. So a
+  straight side between two bends now and then comes out as a very flat arc. Forbidding flat arcs
+  would leave kinks in 2 to 5% of smooth drawings that have none now.
 - **Which straight lines count as covering a run?** Only the one from its first vertex to its last,
   since every run starts and ends on a source vertex.
 - **Should an arc win whenever it gets farther than a line?** No. A very flat arc always gets a
   little farther into the next bend, which would bow every straight side. So outside smooth mode, an
   arc has to be a quarter longer than the line, or else reach the next corner or the end.
 - **Should a closed outline be smooth where it closes?** It isn't made so. The first and last points
-  are treated as corners.
+  are treated as corners, so an ellipse may have a kink of a few degrees there.
+- **Should a piece have a least length?** It has none. A biarc's line may be shorter than the
+  tolerance, and then it may vanish when its ends are rounded for a machine.
 
 ## Rules that must always hold
 1. The path has no gaps: it starts on my first point and ends on my last, and each piece starts
@@ -28,7 +33,10 @@
    share a range, and only smooth mode makes biarcs.
 
 ## Other rules
-- If one line covers everything between two corners, it's the only piece there.
+- If one line covers everything between two corners, it's the only piece there. A point that's
+  exactly at the tolerance from a line is within it.
+- A drawing whose radius is exactly a limit keeps its arcs, whichever way its points were rounded to
+  floats.
 - Otherwise runs grow greedily, so the chain is short but not always the shortest. On points whose
   noise is close to the tolerance, a run may stop short of an end that would have fitted.
 - An arc's ends are more than two tolerances apart, so there's never a full circle. A closed circle

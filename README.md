@@ -45,12 +45,15 @@ which takes y to point up. A piece also has `length()`, `sweep()`, `start_headin
 `end_heading()` and `distance_to(point)`.
 
 **Smooth mode never breaks another rule to avoid a kink.** A join may stay sharp at a marked corner,
-at a sharp turn, where the polyline is coarse or noisy for the tolerance, or where the radius limits
-leave no room. `piece.flows_into(next)` says whether a join is smooth.
+at a sharp turn, where the polyline is coarse or noisy for the tolerance, where the radius limits
+leave little room, at a bend so slight that a line covers it, or where a closed outline closes. The
+search also misses a smooth path now and then. `piece.flows_into(next)` says whether a join is
+smooth.
 
 A million points take up to three seconds. In smooth mode, they take three to eight on a clean
-drawing, and up to about 20 on points that are coarser or noisier than the tolerance. Those are the
-slowest inputs that have been measured, and not a bound.
+drawing, up to about 20 on points that are coarser or noisier than the tolerance, and about a minute
+on one short arc with a step back in it. Those are the slowest inputs that have been measured, and
+not a bound.
 
 ## What's proved
 `fit` never panics, unless memory runs out, and it always ends. It fails exactly when its input is
@@ -72,7 +75,8 @@ The shape of each run:
   skips no stroke that doubles back.
 - From one of them to the next, an arc bows out by no more than the tolerance, and a biarc's joint
   is within the tolerance of the polyline.
-- No piece is an arc if the line between the ends of its range would be within the tolerance.
+- No piece is an arc if the line between the ends of its range would be within the tolerance. A
+  biarc's range is the whole pair's, so one of its arcs may still stand for a straight side.
 - Every arc's radius is within the limits, and its ends are more than two tolerances apart.
 - An arc's ends lie on its circle. They miss it by no more than the tolerance, and by no more than
   4e-15 times the sum of its radius and its center's larger coordinate.
@@ -84,15 +88,18 @@ One that fails is dropped for a shorter one, down to the polyline's own edge, wh
 So `fit` never gives up.
 
 The proofs stop at the package's own measurements. They take midpoints, distances, lengths, angles,
-tangents and positions along a run as geometry/ computes them, in floats. The claims are on `fit` in
-arcs.stet, and fitting/promises.stet defines their terms.
+tangents and positions along a run as geometry/ computes them, in floats, and a line that's one of
+the polyline's own edges counts as covering that edge. The claims are on `fit` in arcs.stet, and
+fitting/promises.stet defines their terms.
 
 ## What's only tested
 - That those measurements are right. tests/oracle.tests checks the tests' fits again with geometry of
-  its own.
+  its own, and tests/ties.tests checks lines that fit with nothing to spare.
 - That the whole path stays within two tolerances of the polyline. That follows from the rules of
   shape by geometry, but this last step isn't proved.
-- That smooth mode leaves no kinks between runs, on fixed curves and on random wavy outlines. The
-  search can't promise that, though it left none on 60,000 such outlines with no noise.
-- That the chain is short, that runs go as far as they can, and that curves become arcs at all.
+- That smooth mode leaves no kinks between runs, on fixed curves, random wavy outlines and rounded
+  rectangles. The search can't promise that. It leaves one in up to 5% of rounded rectangles whose
+  radius is exactly a limit, and in under 1 in 1,000 paths of lines and clear bends with no limits.
+- That the chain is short, that runs go as far as they can, that curves become arcs at all, and that
+  repeated points are merged.
 - That `fit` ends in good time. test/large.stet fits polylines of 200,000 edges.
