@@ -8,7 +8,7 @@
 - **What's the "run" of a biarc?** It's the whole stretch that the pair replaces, and both pieces
   report it as their source range. One arc of a pair may be nearly flat, if the run isn't. So a
   straight side between two bends now and then comes out as a very flat arc. Forbidding flat arcs
-  would leave kinks in 2 to 5% of smooth drawings that have none now.
+  would leave kinks in a few percent of smooth drawings that have none now.
 - **Which straight lines count as covering a run?** Only the one from its first vertex to its last,
   since every run starts and ends on a source vertex.
 - **Should an arc win whenever it gets farther than a line?** No. A very flat arc always gets a
@@ -35,8 +35,7 @@
 ## Other rules
 - If one line covers everything between two corners, it's the only piece there. A point that's
   exactly at the tolerance from a line is within it.
-- A drawing whose radius is exactly a limit keeps its arcs, whichever way its points were rounded to
-  floats.
+- An arc whose radius misses a limit only by rounding isn't refused. It gets the limit as its radius.
 - Otherwise runs grow greedily, so the chain is short but not always the shortest. On points whose
   noise is close to the tolerance, a run may stop short of an end that would have fitted.
 - An arc's ends are more than two tolerances apart, so there's never a full circle. A closed circle
