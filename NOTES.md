@@ -1,43 +1,39 @@
 # Notes
 
 ## Open questions about the spec
-- **Which wins in smooth mode, a smooth join or the other rules?** The other rules do. Where the
-  search finds no biarc that fits within the tolerance and the radius limits, or where two straight
-  runs meet, the join stays sharp, and the call still succeeds. So two unchopped sides with a very
-  slight bend between them, such as 5 degrees at radius 2 with a tolerance of 0.02, meet in a kink.
-- **What's the "run" of a biarc?** It's the whole stretch that the pair replaces, and both pieces
-  report it as their source range. One arc of a pair may be nearly flat, if the run isn't. So a
-  straight side between two bends now and then comes out as a very flat arc. Forbidding flat arcs
-  would leave kinks in a few percent of smooth drawings that have none now.
-- **Which straight lines count as covering a run?** Only the one from its first vertex to its last,
-  since every run starts and ends on a source vertex.
-- **Should an arc win whenever it gets farther than a line?** No. A very flat arc always gets a
-  little farther into the next bend, which would bow every straight side. So outside smooth mode, an
-  arc has to be a quarter longer than the line, or else reach the next corner or the end.
-- **Should a closed outline be smooth where it closes?** It isn't made so. The first and last points
-  are treated as corners, so an ellipse may have a kink of a few degrees there.
-- **Should a piece have a least length?** It has none. A biarc's line may be shorter than the
-  tolerance, and then it may vanish when its ends are rounded for a machine.
+None.
 
 ## Rules that must always hold
 1. The path has no gaps: it starts on my first point and ends on my last, and each piece starts
    exactly where the one before it ended.
 2. Every corner that I mark is exactly the end of a piece.
 3. Every vertex and every edge's midpoint is within my tolerance of a piece that stands for it.
-4. A run that a straight line can cover never becomes an arc.
+4. A run that a straight line can cover never becomes an arc. Only the line from the run's first
+   vertex to its last counts as covering it.
 5. No arc's radius is outside my limits.
 6. The tool never goes where my polyline didn't, and doesn't skip a stroke that doubles back.
 7. In smooth mode, the two pieces of a biarc share a tangent.
 8. An arc's ends lie on its circle.
 9. A run starts and ends on the points that its source range names. Only the two pieces of a biarc
-   share a range, and only smooth mode makes biarcs.
+   share a range, which is the whole pair's, and only smooth mode makes biarcs.
+10. A side that I drew straight, and that's over 100 tolerances long, never has an arc standing for
+    it. That goes for each arc of a biarc by itself, and for a single arc, in either mode. README.md
+    defines the terms.
 
 ## Other rules
+- Smoothness gives way to every other rule: the join stays sharp, and the call still succeeds. So two
+  sides with a bend so slight that a line covers it, such as 5 degrees at radius 2 with a tolerance
+  of 0.02, keep their kink.
+- A polyline's first and last points act as corners, even where they're the same point. So a closed
+  outline may have a kink of a few degrees where it closes.
 - If one line covers everything between two corners, it's the only piece there. A point that's
   exactly at the tolerance from a line is within it.
 - An arc whose radius misses a limit only by rounding isn't refused. It gets the limit as its radius.
 - Otherwise runs grow greedily, so the chain is short but not always the shortest. On points whose
   noise is close to the tolerance, a run may stop short of an end that would have fitted.
+- Outside smooth mode, an arc has to be a quarter longer than the line, or else reach the next corner
+  or the end.
+- A piece has no least length. A biarc's line may be shorter than the tolerance.
 - An arc's ends are more than two tolerances apart, so there's never a full circle. A closed circle
   becomes a long arc and a short line, or two arcs in smooth mode.
 - A step back of up to two tolerances counts as noise, and a longer one as a stroke to keep. It's
