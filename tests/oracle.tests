@@ -187,7 +187,7 @@ fn gap_to_polyline(points: [Point], point: Point) -> F64 {
   nearest
 }
 
-fn gap(piece: Piece, point: Point) -> F64 {
+pub fn gap(piece: Piece, point: Point) -> F64 {
   :arc(arc) = piece.shape else return gap_to_edge(piece.start, piece.end, point)
   if turn(arc, piece.start, point) <= turn(arc, piece.start, piece.end) {
     ((point - arc.center).length() - arc.radius).abs()

@@ -1,0 +1,86 @@
+// A side that was drawn straight is cut straight, and a gentle curve is still an arc.
+
+import arcs { Options, Piece, Point, point }
+import math { tau }
+import ./oracle { checked_fit, gap, kinks, letters }
+import ./shapes { chopped, polar }
+
+fn smooth(tolerance: F64) -> Options {
+  Options { tolerance, min_radius: 0.0, max_radius: F64.infinity(), is_smooth: true }
+}
+
+// Part of a circle, with a point at every degree from one bearing to another.
+fn bend(center: Point, radius: F64, from: Int, to: Int) -> List<Point> {
+  chopped((to - from).abs(), t => {
+    center + polar(radius, (F64(from) + t * F64(to - from)).to_radians())
+  })
+}
+
+// Two bends, and the straight side that joins them.
+type Drawing { points: List<Point>, middle_of_side: Point, tolerance: F64 }
+
+fn Drawing.of(before: [Point], side_edges: Size, after: [Point], tolerance: F64) -> Drawing {
+  (start, end) = (before[before.size - 1], after[0])
+  side = chopped(side_edges, t => start.mix(end, t))
+  Drawing {
+    points: before + side[1..] + after[1..],
+    middle_of_side: start.mix(end, 0.5),
+    tolerance,
+  }
+}
+
+fn Drawing.turned(self, degrees: F64) -> Drawing {
+  turn = polar(1.0, degrees.to_radians())
+  points = @points.map(each => each.rotate(turn))
+  Drawing { ..self, points, middle_of_side: @middle_of_side.rotate(turn) }
+}
+
+fn Drawing.reversed(self) -> Drawing { Drawing { ..self, points: @points.reversed() } }
+
+fn expect_line_and_no_kinks(drawing: Drawing) {
+  pieces = checked_fit(drawing.points, smooth(drawing.tolerance))
+  nearest = pieces.min_by(piece => gap(piece, drawing.middle_of_side)) else panic("it has pieces")
+  expect nearest.shape == :line
+  expect kinks(pieces) == []
+}
+
+fn long_side() -> Drawing {
+  Drawing.of(bend(point(0.0, 50.0), 50.0, -90, 0), 60, bend(point(90.0, 80.0), 40.0, 180, 90), 0.05)
+}
+
+fn side_of_one_edge() -> Drawing {
+  after = bend(point(-10.0, 90.0), 40.0, 270, 180)
+  Drawing.of(bend(point(0.0, 25.0), 25.0, -90, 90), 1, after, 0.05)
+}
+
+fn side_before_tight_bend() -> Drawing {
+  Drawing.of(bend(point(0.0, 25.0), 25.0, -120, -90), 60, bend(point(30.0, -5.0), 5.0, 90, 0), 0.01)
+}
+
+test "a side between two bends is a line, whichever way it's turned or drawn" {
+  drawing = each(long_side(), side_of_one_edge(), side_before_tight_bend())
+  expect_line_and_no_kinks(each(drawing, drawing.turned(30.0), drawing.reversed()))
+}
+
+test "a gentle curve is one arc" {
+  points = chopped(200, t => polar(5000.0, t * 100.0 / 5000.0))
+  options = Options { ..smooth(0.05), is_smooth: each(false, true) }
+  expect letters(checked_fit(points, options)) == "A"
+}
+
+test "a curve is one arc, even if each of its edges is long enough to be a side" {
+  options = Options { ..smooth(0.01), is_smooth: each(false, true) }
+  expect letters(checked_fit(bend(point(0.0, 0.0), 100.0, 0, 90), options)) == "A"
+}
+
+test "an ellipse's flat parts cause no kink" {
+  points = chopped(800, t => point(40.0 * (tau * t).cos(), 15.0 * (tau * t).sin()))
+  expect kinks(checked_fit(points, smooth(0.01))) == []
+}
+
+test "two sides keep their kink if a line covers the bend between them" {
+  corner = bend(point(0.0, 2.0), 2.0, -90, -85)
+  end = corner[5] + polar(20.0, 5.0.to_radians())
+  pieces = checked_fit([point(-20.0, 0.0)][..] + corner + [end], smooth(0.02))
+  expect letters(pieces) == "LL" and kinks(pieces).size == 1
+}
