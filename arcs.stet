@@ -8,7 +8,8 @@ must not panic
 import ./fitting/path
 import ./fitting/promises {
   covers_edge, follows_stroke, has_no_biarcs, has_ordered_ranges, is_anchored, is_cuttable,
-  is_justified, is_unbroken, keeps_straights, prefers_one_line, ranges_add_up, run_at, stops_at,
+  is_justified, is_unbroken, keeps_sides, keeps_straights, prefers_one_line, ranges_add_up, run_at,
+  stops_at,
 }
 import ./fitting/rules { Job }
 import ./geometry/piece
@@ -95,6 +96,10 @@ pub fn fit(points: [Point], options: Options) -> List<Piece> fails Problem {
 
   claim if succeeds {
     every at in 0..result.size { keeps_straights(asked, run_at(result, at)) }
+  }
+
+  claim if succeeds {
+    every at in 0..result.size { keeps_sides(asked, run_at(result, at)) }
   }
 
   claim if succeeds { prefers_one_line(asked, options.corners, result) }

@@ -141,6 +141,34 @@ spec fn is_flat_arc(job: Job, piece: Piece) -> Bool {
     and 2.0 * arc.radius * (piece.sweep() / 4.0).sin().powi(2) <= job.tolerance
 }
 
+// Each arc is too short to stand for a straight side, or the polyline bends beside its middle.
+pub spec fn keeps_sides(job: Job, run: Run) -> Bool {
+  follows_a_bend(job, run, run.head, 0.0)
+    and if run.tail is some(tail) { follows_a_bend(job, run, tail, run.head.length()) }
+}
+
+// The piece begins `start` along the run. Its middle is what's within `reach` of both its ends, so
+// any side that's beside it for longer than that is beside all of its middle.
+pub spec fn follows_a_bend(job: Job, run: Run, piece: Piece, start: F64) -> Bool {
+  reach = max(100.0 * job.tolerance, 0.8 * piece.length()) - 3.0 * job.tolerance
+  piece.shape is :line
+    or piece.length() <= reach
+    or bends_between(job, run, start + piece.length() - reach, start + reach)
+}
+
+// Some stretch isn't straight, and its first and last inner vertices are within these positions.
+spec fn bends_between(job: Job, run: Run, from: F64, to: F64) -> Bool {
+  run.head.last < job.points.size and any last in run.head.first..run.head.last + 1 {
+    any first in run.head.first..last - 1 {
+      run.position_of(job.points[first + 1]) >= from
+        and run.position_of(job.points[last - 1]) <= to
+        and any at in first + 1..last {
+          job.chord(first, last).distance_to(job.points[at]) > job.tolerance / 45.0
+        }
+    }
+  }
+}
+
 // If one line covers everything between two corners, it's the only piece there.
 pub spec fn prefers_one_line(job: Job, corners: [Int], pieces: [Piece]) -> Bool {
   every last in 0..job.points.size {

@@ -53,6 +53,28 @@ pub fn plate(seed: Int) -> Plate {
   Plate { points, radius }
 }
 
+// A smooth path of bends with a straight side between each two. A bend turns either way by 30 to
+// 180 degrees, with a point at each degree. A side is one edge, or is chopped.
+pub fn bends_and_sides(seed: Int, sides: Size) -> List<Point> {
+  var rng = random.new(seed), angle = tau * rng.float()
+  var points: List<Point> = [polar(100.0 * rng.float(), tau * rng.float())]
+  for at in 0..=sides {
+    if at > 0 {
+      (start, length) = (points[points.size - 1], 3.0 + 60.0 * rng.float() * rng.float())
+      edges = if rng.chance(0.5) { 1 } else { rng.between(2, 100) }
+      points.extend(chopped(edges, t => start + polar(length * t, angle))[1..])
+    }
+
+    (degrees, sign) = (rng.between(30, 180), if rng.chance(0.5) { 1.0 } else { -1.0 })
+    (radius, turn) = (sign * (2.0 + 58.0 * rng.float()), sign * F64(degrees).to_radians())
+    center = points[points.size - 1] + polar(radius, angle + pi / 2.0)
+    points.extend(chopped(degrees, t => center + polar(radius, angle - pi / 2.0 + t * turn))[1..])
+    angle += turn
+  }
+
+  points
+}
+
 // A random path of straights, bends and sharp turns, chopped unevenly.
 pub fn wandering(seed: Int, legs: Size) -> List<Point> {
   var rng = random.new(seed), points = [point(0.0, 0.0)] + List<Point>(), angle = 0.0

@@ -2,8 +2,9 @@
 
 import arcs { Options, Piece, Point, point }
 import math { tau }
+import random
 import ./oracle { checked_fit, gap, kinks, letters }
-import ./shapes { chopped, polar }
+import ./shapes { bends_and_sides, chopped, polar, shaken }
 
 fn smooth(tolerance: F64) -> Options {
   Options { tolerance, min_radius: 0.0, max_radius: F64.infinity(), is_smooth: true }
@@ -60,6 +61,24 @@ fn side_before_tight_bend() -> Drawing {
 test "a side between two bends is a line, whichever way it's turned or drawn" {
   drawing = each(long_side(), side_of_one_edge(), side_before_tight_bend())
   expect_line_and_no_kinks(each(drawing, drawing.turned(30.0), drawing.reversed()))
+}
+
+// `checked_fit` tries every stretch of each arc's range. The noise leaves most sides just straight
+// enough to count.
+test "no arc stands for a side between bends" (seed: Int, is_fine: Bool, is_noisy: Bool) {
+  tolerance = if is_fine { 0.01 } else { 0.05 }
+  noise = if is_noisy { tolerance / 250.0 } else { 0.0 }
+  _ = checked_fit(shaken(bends_and_sides(seed, 4), noise, seed), smooth(tolerance))
+}
+
+// One arc often covers all of this, and a line often doesn't.
+test "no single arc stands for a side with short edges at its ends" (seed: Int, is_smooth: Bool) {
+  var rng = random.new(seed)
+  (length, tolerance) = (3.0 + 30.0 * rng.float(), 0.05)
+  side = chopped(rng.between(1, 20), t => point(length * t, 0.0))
+  start = point(-0.25 * length * rng.float(), 3.0 * tolerance * rng.float())
+  end = point(length + 0.25 * length * rng.float(), 3.0 * tolerance * rng.float())
+  _ = checked_fit([start][..] + side + [end], Options { ..smooth(tolerance), is_smooth })
 }
 
 test "a gentle curve is one arc" {
