@@ -62,7 +62,7 @@ fn fit_stretch(job: Job, first: Size, last: Size, is_smooth: Bool) -> List<Run> 
   if plain.line(job, first, last) is some(line) { return [line] }
 
   // The search stops before any repeats of the last point, or it could be left with only those.
-  end = before_repeats(job, first, last)
+  end = job.before_repeats(first, last)
   var runs = if is_smooth {
     smooth.fit_stretch(job, first, end)
   } else {
@@ -71,18 +71,6 @@ fn fit_stretch(job: Job, first: Size, last: Size, is_smooth: Bool) -> List<Run> 
 
   if end < last { take_in_repeats(job, edit runs, last) }
   runs
-}
-
-// Where the polyline arrives at the point at `last` for good, after at least one edge.
-fn before_repeats(job: Job, first: Size, last: Size) -> Size {
-  require first < last < job.points.size
-  claim first < result <= last
-
-  for at in reverse first + 1..last {
-    if job.points[at] != job.points[last] { return at + 1 }
-  }
-
-  first + 1
 }
 
 // Extends the last run's range over repeats of the point that it ends on.

@@ -162,10 +162,14 @@ spec fn bends_between(job: Job, run: Run, from: F64, to: F64) -> Bool {
     any first in run.head.first..last - 1 {
       run.position_of(job.points[first + 1]) >= from
         and run.position_of(job.points[last - 1]) <= to
-        and any at in first + 1..last {
-          job.chord(first, last).distance_to(job.points[at]) > job.tolerance / 45.0
-        }
+        and is_bent(job, first, last)
     }
+  }
+}
+
+pub spec fn is_bent(job: Job, first: Size, last: Size) -> Bool {
+  last < job.points.size and any at in first + 1..last {
+    job.chord(first, last).distance_to(job.points[at]) > job.tolerance / 45.0
   }
 }
 
@@ -306,6 +310,7 @@ pub spec fn is_sound(job: Job, run: Run) -> Bool {
     and (run_covers(job, run) or is_source_edge(job.points, run.head))
     and follows_stroke(job, run)
     and keeps_straights(job, run)
+    and keeps_sides(job, run)
     and is_justified(job, run.head)
     and is_cuttable(job, run.head)
     and if run.tail is some(tail) {

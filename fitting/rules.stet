@@ -6,6 +6,7 @@ import ./order
 import ./promises {
   is_anchored, is_sound, keeps_straights, line_covers, never_doubles_back, run_covers,
 }
+import ./sides
 
 // A polyline, and the limits on fitting it.
 pub data Job { points: [Point], tolerance: F64, min_radius: F64, max_radius: F64 }
@@ -22,6 +23,18 @@ pub fn Job.straight(self, first: Size, last: Size) -> Run {
   require first < last < @points.size
 
   Run { head: @chord(first, last) }
+}
+
+// Where the polyline arrives at the point at `last` for good, after at least one edge.
+pub fn Job.before_repeats(self, first: Size, last: Size) -> Size {
+  require first < last < @points.size
+  claim first < result <= last
+
+  for at in reverse first + 1..last {
+    if @points[at] != @points[last] { return at + 1 }
+  }
+
+  first + 1
 }
 
 // Returns the proposed run if it meets every rule.
@@ -61,6 +74,7 @@ fn Job.accepts(self, run: Run) -> Bool {
     and @is_near_all(run)
     and (run.is_line() or not @is_near_all(@straight(run.first(), run.last())))
     and order.follows(self, run)
+    and not sides.has_arc_on_side(self, run)
 }
 
 // Whether a piece is fit to send to a machine, whatever it stands for.

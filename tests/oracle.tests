@@ -79,22 +79,24 @@ fn check_run(source: [Point], run: [Piece], options: Options) {
     expect not bends_a_straight(tail, head, options.tolerance)
   }
 
-  expect not has_arc_for_side(source, run, options.tolerance)
+  expect not has_arc_for_side(source, run, options.tolerance, SideRule {})
 }
 
-// Whether an arc runs alongside a side for over 100 tolerances, and over four fifths of its length.
-pub fn has_arc_for_side(source: [Point], run: [Piece], tolerance: F64) -> Bool {
+// A side is straight to within `wobble` tolerances. An arc stands for one if it runs alongside it
+// for over `span` tolerances, and for over `share` of its own length.
+pub data SideRule { wobble: F64 = 0.01, span: F64 = 100.0, share: F64 = 0.8 }
+
+pub fn has_arc_for_side(source: [Point], run: [Piece], tolerance: F64, rule: SideRule) -> Bool {
   positions = source.map(vertex => nearest_positions(run, vertex)[0])
   for at, piece in run {
-    least = max(100.0 * tolerance, 0.8 * length(piece))
+    least = max(rule.span * tolerance, rule.share * length(piece))
     if piece.shape is :line or length(piece) <= least { continue }
     start = run[..at].sum(length)
     beside = positions.map(position => position.clamp(start, start + length(piece)))
     for first in 0..source.size {
       for last in first + 1..source.size {
-        if beside[last] - beside[first] > least and is_side(source[first..last + 1], tolerance) {
-          return true
-        }
+        if beside[last] - beside[first] <= least { continue }
+        if is_side(source[first..last + 1], rule.wobble * tolerance) { return true }
       }
     }
   }
@@ -102,9 +104,9 @@ pub fn has_arc_for_side(source: [Point], run: [Piece], tolerance: F64) -> Bool {
   false
 }
 
-fn is_side(stretch: [Point], tolerance: F64) -> Bool {
+fn is_side(stretch: [Point], wobble: F64) -> Bool {
   forward = stretch[stretch.size - 1] - stretch[0]
-  is_straight(stretch, tolerance / 100.0) and stretch.map(vertex => vertex.dot(forward)).is_sorted()
+  is_straight(stretch, wobble) and stretch.map(vertex => vertex.dot(forward)).is_sorted()
 }
 
 // Whether one piece of a biarc is clearly the longer, and is an arc that's all but straight.

@@ -2,13 +2,16 @@
 
 import arcs { Options, Piece, Point }
 import math { pi }
-import ./oracle { checked_fit, is_covered }
+import ./oracle { SideRule, checked_fit, has_arc_for_side, is_covered }
 import ./shapes { shaken, wandering }
 
 const options = Options { tolerance: 0.05, min_radius: 1.0, max_radius: 200.0 }
 
 // The search is held to a slightly tighter tolerance, so that a tie doesn't count.
 const tighter = 0.99 * options.tolerance
+
+// The package is somewhat stricter about sides than it has to be, so it may refuse these arcs.
+const near_sides = SideRule { wobble: 1.0 / 45.0, span: 65.0, share: 0.55 }
 
 fn chord(points: [Point]) -> Piece {
   Piece { start: points[0], end: points[points.size - 1], shape: :line, first: 0, last: 1 }
@@ -26,8 +29,10 @@ fn some_arc_covers(points: [Point]) -> Bool {
       direction: if angle > 0.0 { :counterclockwise } else { :clockwise },
     }
 
-    is_allowed = options.min_radius <= arc.radius <= options.max_radius
-    if is_allowed and is_covered(points, [Piece { ..line, shape: :arc(arc) }], tighter) {
+    run = [Piece { ..line, shape: :arc(arc) }]
+    if options.min_radius <= arc.radius <= options.max_radius
+        and is_covered(points, run, tighter)
+        and not has_arc_for_side(points, run, options.tolerance, near_sides) {
       return true
     }
   }
