@@ -195,14 +195,14 @@ fn Front.ends_to_try(self, run: Run) -> List<Size> {
   ends
 }
 
-// The end of an edge that makes up most of the run, if one does. That's a straight side that wasn't
-// chopped, and a tight bend after it may only be taken from right there.
+// The end of the last edge that's over half as long as the run's final piece. That's a straight
+// side that wasn't chopped, and a tight bend after it may only be taken from right there.
 fn Front.end_of_side(self, run: Run) -> Size? {
   require run.first() < run.last() < @job.points.size
   claim if result is some(end) { run.first() < end <= run.last() }
 
-  half = run.length() / 2.0
-  for at in run.first()..run.last() {
+  half = run.final_piece().length() / 2.0
+  for at in reverse run.first()..run.last() {
     if distance(@job.points[at], @job.points[at + 1]) > half { return at + 1 }
   }
 

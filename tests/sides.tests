@@ -63,6 +63,13 @@ test "a side between two bends is a line, whichever way it's turned or drawn" {
   expect_line_and_no_kinks(each(drawing, drawing.turned(30.0), drawing.reversed()))
 }
 
+// The first run can take in the whole side, and creep so far into the bend that no arc can follow.
+test "a side of one edge flows into a short, tight bend" {
+  before = bend(point(0.0, 25.0), 25.0, -120, -90)
+  after = bend(point(each(6.0, 10.0), -2.0), 2.0, 90, 60)
+  expect_line_and_no_kinks(Drawing.of(before, 1, after, 0.05))
+}
+
 // `checked_fit` tries every stretch of each arc's range. The noise leaves most sides just straight
 // enough to count.
 test "no arc stands for a side between bends" (seed: Int, is_fine: Bool, is_noisy: Bool) {
