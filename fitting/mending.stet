@@ -56,13 +56,17 @@ fn mend(job: Job, edit runs: List<Run>, limit: Size) {
   }
 }
 
-// Tries to reach `goal` in two runs, and then in three.
+// Tries to reach `goal` in two runs, and then in three. A side's line may only be in the right
+// direction if it has the side's own ends, so those are tried too.
 fn Front.detour_to(self, goal: Size) -> List<Run>? {
   require @first < goal <= @limit
   proved require @follows_previous()
   claim if result is some(runs) { is_chain(@job, runs, @previous?.first() else @first, goal) }
 
   var stops = List.filled_by(divisions - 1, at => @first + (goal - @first) * (at + 1) / divisions)
+  side = sides.longest(@job, @first, goal)
+  stops.extend([Int(side.first()), side.last()])
+  stops.sort()
   stops.dedup()
   for stop in stops {
     if @runs_through([stop, goal]) is some(runs) { return runs }

@@ -5,6 +5,7 @@
 
 import ../geometry/piece { Piece }
 import ../geometry/run { Run }
+import ./plain
 import ./promises { follows_a_bend, is_bent, keeps_sides }
 import ./rules { Job }
 
@@ -57,4 +58,21 @@ fn is_straight(job: Job, first: Size, last: Size) -> Bool {
   }
 
   true
+}
+
+// Divides a range into straight stretches, each going as far as it can, and returns the longest.
+pub fn longest(job: Job, first: Size, last: Size) -> Run {
+  require first < last < job.points.size
+  claim first <= result.first() < result.last() <= last
+
+  exacting = Job { ..job, tolerance: straightness(job) }
+  var best = job.straight(first, first + 1), reached = first
+  for at in first..last {
+    if at < reached { continue }
+    side = plain.longest_line(exacting, at, last)
+    if side.length() > best.length() { best = side }
+    reached = side.last()
+  }
+
+  best
 }

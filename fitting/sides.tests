@@ -44,6 +44,14 @@ test "an arc may run along a stretch that isn't quite straight" {
   expect not refuses_flat_arc([vec2(0.0, 0.0), vec2(500.0, -0.03), vec2(1000.0, 0.0)])
 }
 
+test "the longest side is found from end to end, however it's chopped" {
+  edges = each(1, 50)
+  side = List.filled_by(edges + 1, at => vec2(200.0 * F64(at) / F64(edges), 0.0))
+  points = [vec2(-150.0, 5.0)][..] + side + [vec2(210.0, 0.5), vec2(220.0, 2.0)]
+  job = job_for(points)
+  expect longest(job, 0, points.size - 1) == job.straight(1, 1 + edges)
+}
+
 // A run that was accepted has to be accepted again when it takes in the repeats of its last point.
 test "repeats of the last point don't change the answer, even after a step back" {
   lead_in = List.filled_by(each(1..8), at => vec2(F64(at), 0.0))

@@ -12,6 +12,7 @@ import ./growth { grow }
 import ./plain
 import ./promises { is_chain, is_run, is_sound }
 import ./rules { Job }
+import ./sides
 import ./tangents
 
 // How many tolerances a run can get around a sharp turn without really taking it.

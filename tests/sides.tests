@@ -70,6 +70,19 @@ test "a side of one edge flows into a short, tight bend" {
   expect_line_and_no_kinks(Drawing.of(before, 1, after, 0.05))
 }
 
+// The kink has to be mended here, and evenly spaced stops miss the ends of the side.
+test "a side flows into a slight bend at the path's end" {
+  before = bend(point(0.0, 36.0), 36.0, -109, -90)
+  after = bend(point(7.5, 21.0), 21.0, -90, -85)
+  expect_line_and_no_kinks(Drawing.of(before, 1, after, 0.05))
+}
+
+// The seeds are fixed, since the search can't promise to find the smooth path that each one has.
+test "none of 1,000 sides between two bends gets an arc or a kink" {
+  options = smooth(each(0.05, 0.01))
+  expect kinks(checked_fit(bends_and_sides(each(0..500), 1), options)) == []
+}
+
 // `checked_fit` tries every stretch of each arc's range. The noise leaves most sides just straight
 // enough to count.
 test "no arc stands for a side between bends" (seed: Int, is_fine: Bool, is_noisy: Bool) {
