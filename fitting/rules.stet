@@ -73,8 +73,8 @@ fn Job.accepts(self, run: Run) -> Bool {
     and not @bends_a_straight(run)
     and @is_near_all(run)
     and (run.is_line() or not @is_near_all(@straight(run.first(), run.last())))
-    and order.follows(self, run)
     and not sides.has_arc_on_side(self, run)
+    and order.follows(self, run)
 }
 
 // Whether a piece is fit to send to a machine, whatever it stands for.

@@ -149,7 +149,7 @@ fn Piece.is_within_sweep(self, arc: Arc, point: Point) -> Bool {
 
 // How far along the piece its nearest point to `point` is. Past an end, the count carries straight
 // on, so that a move out there still has its length.
-pub fn Piece.position_of(self, point: Point) -> F64 {
+pub inline fn Piece.position_of(self, point: Point) -> F64 {
   :arc(arc) = @shape else {
     along = exact_direction(@start, @end) else return 0.0
     return along.dot(point - @start) / precise_length(along)

@@ -29,8 +29,9 @@ pub fn Run.flows_into(self, next: Run) -> Bool { @final_piece().flows_into(next.
 
 pub fn Run.length(self) -> F64 { @head.length() + (@tail?.length() else 0.0) }
 
-// How far along the run its nearest point to `point` is.
-pub fn Run.position_of(self, point: Point) -> F64 {
+// How far along the run its nearest point to `point` is. It's inline, as the piece's is, so
+// that a walk along the run needn't repeat the work that's the same for every point.
+pub inline fn Run.position_of(self, point: Point) -> F64 {
   if @tail is some(tail) and tail.distance_to(point) < @head.distance_to(point) {
     @head.length() + tail.position_of(point)
   } else {

@@ -30,6 +30,11 @@ fn square(t: F64) -> Point {
   point(min(side, 3.0 - side).clamp(0.0, 1.0), min(side - 1.0, 4.0 - side).clamp(0.0, 1.0))
 }
 
+// A long, straight side between two gentle bends.
+fn trough(t: F64) -> Point {
+  point(1000.0 * t, 1000.0 * max((t - 0.5).abs() - 0.4, 0.0).powi(2))
+}
+
 fn main() {
   var rng = random.new(1)
   check("line", 1, t => point(1000.0 * t, 0.0))
@@ -37,6 +42,7 @@ fn main() {
   check("wave", 1600, t => point(4000.0 * t, 5.0 * (100.0 * tau * t).sin()))
   check("zigzag", 20, t => point(1000.0 * t, 50.0 * ((10.0 * t).floor_mod(1.0) - 0.5).abs()))
   check("square", 4, square)
+  check("trough", 12, trough)
   check("jitter", edges, _ => point(rng.float(), rng.float()) * 0.04)
   check("scribble", edges, _ => point(rng.float(), rng.float()) * 100.0)
 }
