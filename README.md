@@ -44,14 +44,26 @@ The two pieces of a biarc have the same range. An arc has a `center`, a `radius`
 which takes y to point up. A piece also has `length()`, `sweep()`, `start_heading()`,
 `end_heading()` and `distance_to(point)`.
 
+**A side that's drawn straight never has an arc standing for it,** in either mode, whether that's a
+single arc or one arc of a biarc.
+- A *side* is any stretch of the polyline, one edge or many, that goes forward with every vertex
+  within a hundredth of the tolerance of the line between the stretch's ends.
+- An arc *stands for* a side in its source range if it runs alongside that side for more than 100
+  tolerances, and that's more than four fifths of the arc's own length.
+
+A shorter or a noisier side may still become part of an arc, and so may one that's no more than four
+fifths of that arc. `fit` is somewhat stricter than the rule. It refuses any arc over 97 tolerances
+long unless the polyline bends, by over a 45th of the tolerance, beside the arc's *middle*. That's a
+little under the middle three fifths, and more of an arc that's under 125 tolerances long.
+
 **Smooth mode never breaks another rule to avoid a kink.** A join may stay sharp at a marked corner,
 at a sharp turn, where the polyline is coarse or noisy for the tolerance, where the radius limits
 leave little room, at a bend so slight that a line covers it, or where a closed outline closes. The
 search also misses a smooth path now and then. `piece.flows_into(next)` says whether a join is
 smooth.
 
-A million points take up to three seconds. In smooth mode, they take three to eight on a clean
-drawing, up to about 20 on points that are coarser or noisier than the tolerance, and about a minute
+A million points take up to three seconds. In smooth mode, they take three to 15 on a clean
+drawing, up to about 25 on points that are coarser or noisier than the tolerance, and about a minute
 on one short arc with a step back in it. Those are the slowest inputs that have been measured, and
 not a bound.
 
@@ -76,7 +88,8 @@ The shape of each run:
 - From one of them to the next, an arc bows out by no more than the tolerance, and a biarc's joint
   is within the tolerance of the polyline.
 - No piece is an arc if the line between the ends of its range would be within the tolerance. A
-  biarc's range is the whole pair's, so one of its arcs may still stand for a straight side.
+  biarc's range is the whole pair's.
+- The polyline bends beside the middle of every arc that's over 97 tolerances long, as above.
 - Every arc's radius is within the limits, and its ends are more than two tolerances apart.
 - An arc's ends lie on its circle. They miss it by no more than the tolerance, and by no more than
   4e-15 times the sum of its radius and its center's larger coordinate.
@@ -97,9 +110,12 @@ fitting/promises.stet defines their terms.
   its own, and tests/ties.tests checks lines that fit with nothing to spare.
 - That the whole path stays within two tolerances of the polyline. That follows from the rules of
   shape by geometry, but this last step isn't proved.
-- That smooth mode leaves no kinks between runs, on fixed curves, random wavy outlines and rounded
-  rectangles. The search can't promise that. It leaves one in up to 5% of rounded rectangles whose
-  radius is exactly a limit, and in under 1 in 1,000 paths of lines and clear bends with no limits.
+- That no arc stands for a side. That follows by geometry from the bend beside each arc's middle, but
+  this last step isn't proved. tests/oracle.tests tries every stretch against the rule's own words.
+- That smooth mode leaves no kinks between runs, on fixed curves, random wavy outlines, rounded
+  rectangles and sides between bends. The search can't promise that. It leaves one in up to 5% of
+  rounded rectangles whose radius is exactly a limit, and in under 1 in 1,000 paths of lines and
+  clear bends with no limits.
 - That the chain is short, that runs go as far as they can, that curves become arcs at all, and that
   repeated points are merged.
 - That `fit` ends in good time. test/large.stet fits polylines of 200,000 edges.
