@@ -23,7 +23,8 @@ None.
 ## Other rules
 - Smoothness gives way to every other rule: the join stays sharp, and the call still succeeds. So two
   sides with a bend so slight that a line covers it, such as 5 degrees at radius 2 with a tolerance
-  of 0.02, keep their kink.
+  of 0.02, keep their kink. A side may also meet such a bend in a kink
+  at the polyline's start or end.
 - A polyline's first and last points act as corners, even where they're the same point. So a closed
   outline may have a kink of a few degrees where it closes.
 - If one line covers everything between two corners, it's the only piece there. A point that's
