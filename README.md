@@ -62,7 +62,7 @@ leave little room, at a bend so slight that a line covers it, or where a closed 
 search also misses a smooth path now and then. `piece.flows_into(next)` says whether a join is
 smooth.
 
-A million points take up to three seconds. In smooth mode, they take three to 15 on a clean
+A million points take up to three seconds. In smooth mode, they take three to 30 on a clean
 drawing, up to about 25 on points that are coarser or noisier than the tolerance, and about a minute
 on one short arc with a step back in it. Those are the slowest inputs that have been measured, and
 not a bound.
