@@ -4,8 +4,8 @@
 None.
 
 ## Rules that must always hold
-1. The path has no gaps: it starts on my first point and ends on my last, and each piece starts
-   exactly where the one before it ended.
+1. The path has no gaps: each piece starts exactly where the one before it ended. An open path
+   starts on my first point and ends on my last.
 2. Every corner that I mark is exactly the end of a piece.
 3. Every vertex and every edge's midpoint is within my tolerance of a piece that stands for it.
 4. A run that a straight line can cover never becomes an arc. Only the line from the run's first
@@ -19,14 +19,21 @@ None.
 10. A side that I drew straight, and that's over 100 tolerances long, never has an arc standing for
     it. That goes for each arc of a biarc by itself, and for a single arc, in either mode. README.md
     defines the terms.
+11. A loop's path ends exactly where it starts, and its runs' ranges take in every edge exactly once.
+12. Where my list starts makes no difference to what's cut from a loop.
+13. Every other rule holds all the way round a loop, across the end of my list too.
 
 ## Other rules
 - Smoothness gives way to every other rule: the join stays sharp, and the call still succeeds. So two
   sides with a bend so slight that a line covers it, such as 5 degrees at radius 2 with a tolerance
   of 0.02, keep their kink. A side may also meet such a bend in a kink
   at the polyline's start or end.
-- A polyline's first and last points act as corners, even where they're the same point. So a closed
-  outline may have a kink of a few degrees where it closes.
+- An open polyline's first and last points act as corners, even where they're the same point. So an
+  outline that isn't fitted as a loop may have a kink of a few degrees where it closes.
+- A loop starts on its marked vertex with the lowest index. With none marked, it avoids cutting a
+  straight side or a round bend in two just to start there, and its closing join is like any other.
+- A round loop with at most one marked vertex is two arcs of one circle, about half a turn each,
+  unless no such pair keeps the other rules.
 - If one line covers everything between two corners, it's the only piece there. A point that's
   exactly at the tolerance from a line is within it.
 - An arc whose radius misses a limit only by rounding isn't refused. It gets the limit as its radius.
@@ -35,8 +42,8 @@ None.
 - Outside smooth mode, an arc has to be a quarter longer than the line, or else reach the next corner
   or the end.
 - A piece has no least length. A biarc's line may be shorter than the tolerance.
-- An arc's ends are more than two tolerances apart, so there's never a full circle. A closed circle
-  becomes a long arc and a short line, or two arcs in smooth mode.
+- An arc's ends are more than two tolerances apart, so there's never a full circle. A circle that
+  isn't fitted as a loop becomes a long arc and a short line, or two arcs in smooth mode.
 - A step back of up to two tolerances counts as noise, and a longer one as a stroke to keep. It's
   measured along the run, and includes any part that's past the run's ends.
 - Repeated points are merged. If a stretch between corners has nothing else, it becomes a line of no
