@@ -5,12 +5,9 @@ pub module
 // This covers every module of the package, and all that they call.
 must not panic
 
+import ./fitting/loops
 import ./fitting/path
-import ./fitting/promises {
-  covers_edge, follows_stroke, has_no_biarcs, has_ordered_ranges, is_anchored, is_cuttable,
-  is_justified, is_unbroken, keeps_sides, keeps_straights, prefers_one_line, ranges_add_up, run_at,
-  stops_at,
-}
+import ./fitting/promises { is_fitted }
 import ./fitting/rules { Job }
 import ./geometry/piece
 
@@ -34,6 +31,9 @@ pub data Options {
 
   // Whether to fit biarcs, so that pieces share a tangent wherever the other rules let them.
   is_smooth: Bool = false,
+
+  // Whether the polyline is a loop, which needn't repeat its first point at the end.
+  is_closed: Bool = false,
 }
 
 // What's wrong with the input. A case that holds a number holds an index into the points.
@@ -56,7 +56,8 @@ Problem is Shown {
 
 pub fn point(x: F64, y: F64) -> Point { Point { x, y } }
 
-// Returns the pieces in order, from the first point to the last. Fewer than two points make none.
+// Returns the pieces in order, from the first point to the last, or else once round a loop. Fewer
+// than two points make none.
 pub fn fit(points: [Point], options: Options) -> List<Piece> fails Problem {
   spec asked = Job {
     points,
@@ -68,45 +69,14 @@ pub fn fit(points: [Point], options: Options) -> List<Piece> fails Problem {
   // README.md says in plain words what these mean, and where they stop.
   claim terminates
   claim succeeds == is_valid_input(points, options)
-  claim if succeeds { is_unbroken(points, result, max(points.size - 1, 0)) }
-  claim if succeeds {
-    every corner in options.corners { corner == 0 or stops_at(points, result, corner) }
+  claim if succeeds and not options.is_closed {
+    is_fitted(asked, options.corners, options.is_smooth, result)
   }
-
-  claim if succeeds {
-    every edge in 0..points.size - 1 { covers_edge(asked, result, edge) }
-  }
-
-  claim if succeeds {
-    every each in result { is_justified(asked, each) and is_cuttable(asked, each) }
-  }
-
-  claim if succeeds {
-    has_ordered_ranges(result) and ranges_add_up(result, max(points.size - 1, 0))
-  }
-
-  claim if succeeds and not options.is_smooth { has_no_biarcs(result) }
-  claim if succeeds {
-    every at in 0..result.size { is_anchored(asked, run_at(result, at)) }
-  }
-
-  claim if succeeds {
-    every at in 0..result.size { follows_stroke(asked, run_at(result, at)) }
-  }
-
-  claim if succeeds {
-    every at in 0..result.size { keeps_straights(asked, run_at(result, at)) }
-  }
-
-  claim if succeeds {
-    every at in 0..result.size { keeps_sides(asked, run_at(result, at)) }
-  }
-
-  claim if succeeds { prefers_one_line(asked, options.corners, result) }
 
   check_input(points, options)
-  Options { tolerance, min_radius, max_radius, corners, is_smooth } = options
+  Options { tolerance, min_radius, max_radius, corners, is_smooth, is_closed } = options
   job = Job { points, tolerance, min_radius, max_radius }
+  if is_closed { return loops.fit(job, corners, is_smooth) }
   path.pieces_of(job, path.fit_runs(job, corners, is_smooth))
 }
 

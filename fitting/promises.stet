@@ -6,6 +6,23 @@ import ./rules { Job }
 
 // What the finished path promises.
 
+// The pieces keep every rule, on an open polyline.
+pub spec fn is_fitted(job: Job, corners: [Int], is_smooth: Bool, pieces: [Piece]) -> Bool {
+  last = max(job.points.size - 1, 0)
+  is_unbroken(job.points, pieces, last)
+    and (every corner in corners { corner == 0 or stops_at(job.points, pieces, corner) })
+    and (every edge in 0..last { covers_edge(job, pieces, edge) })
+    and (every piece in pieces { is_justified(job, piece) and is_cuttable(job, piece) })
+    and has_ordered_ranges(pieces)
+    and ranges_add_up(pieces, last)
+    and (is_smooth or has_no_biarcs(pieces))
+    and (every at in 0..pieces.size { is_anchored(job, run_at(pieces, at)) })
+    and (every at in 0..pieces.size { follows_stroke(job, run_at(pieces, at)) })
+    and (every at in 0..pieces.size { keeps_straights(job, run_at(pieces, at)) })
+    and (every at in 0..pieces.size { keeps_sides(job, run_at(pieces, at)) })
+    and prefers_one_line(job, corners, pieces)
+}
+
 // The pieces go from the first point to the point at `last`, with no gaps.
 pub spec fn is_unbroken(points: [Point], pieces: [Piece], last: Int) -> Bool {
   if pieces.is_empty() { return last == 0 }

@@ -18,7 +18,8 @@ pub data Arc { center: Point, radius: F64, direction: Direction }
 pub type Shape = line | arc(Arc)
 
 // `first` and `last` are the piece's source range: it stands for the polyline's points from `first`
-// to `last`, including both. The two pieces of a biarc have the same range.
+// to `last`, including both. The two pieces of a biarc have the same range. In a loop, a range
+// whose `last` isn't greater than its `first` goes on past the end of the points, and then from 0.
 pub data Piece { start: Point, end: Point, shape: Shape, first: Size, last: Size }
 
 // A join is smooth if the path turns by no more than this there, in radians.

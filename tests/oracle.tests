@@ -11,6 +11,32 @@ const rounding = 1e-9
 pub fn checked_fit(points: [Point], options: Options) -> List<Piece> {
   pieces = arcs.fit(points, options)
   expect pieces.is_empty() == (points.size < 2)
+  if options.is_closed and not pieces.is_empty() {
+    check_loop(points, options, pieces)
+  } else {
+    check_path(points, options, pieces)
+  }
+
+  pieces
+}
+
+// Walks round the loop from the path's start, and checks the path against the points on the way.
+fn check_loop(points: [Point], options: Options, pieces: [Piece]) {
+  count = if points[0] == points[points.size - 1] { points.size - 1 } else { points.size }
+  (start, marks) = (pieces[0].first, options.corners.map(corner => corner % count))
+  expect marks.is_empty() or marks.min() == start
+  expect pieces.all(piece => piece.first < count and piece.last < count)
+
+  walked = List.filled_by(count + 1, step => points[(start + step) % count])
+  corners = marks.map(mark => mark - start)
+  check_path(walked, Options { ..options, corners }, pieces.map(piece => Piece {
+    ..piece,
+    first: (piece.first - start).floor_mod(count),
+    last: (piece.last - start - 1).floor_mod(count) + 1,
+  }))
+}
+
+fn check_path(points: [Point], options: Options, pieces: [Piece]) {
   for at in 1..pieces.size { expect pieces[at].start == pieces[at - 1].end }
 
   var reached = 0
@@ -27,7 +53,6 @@ pub fn checked_fit(points: [Point], options: Options) -> List<Piece> {
   expect pieces.is_empty() or reached == points.size - 1
   check_straight_stretches(points, options, pieces)
   expect merges_repeats(points, options, pieces)
-  pieces
 }
 
 // A piece stands for nothing but one repeated point only if there's nothing else between corners.

@@ -18,6 +18,23 @@ pub fn circle(radius: F64, turns: F64, edges: Size) -> List<Point> {
   chopped(edges, t => polar(radius, tau * turns * t))
 }
 
+// Cuts each edge of a polyline into this many.
+pub fn divided(points: [Point], edges: Size) -> List<Point> {
+  var fine = copy points[..1]
+  for at in 1..points.size {
+    fine.extend(chopped(edges, t => points[at - 1].mix(points[at], t))[1..])
+  }
+
+  fine
+}
+
+// A square from (0, 0) to (20, 20) with a point every 0.5, which starts and ends on (10, 0).
+pub fn square() -> List<Point> {
+  outline = polyline([(0.0, 0.0), (20.0, 0.0), (20.0, 20.0), (0.0, 20.0), (0.0, 0.0)])
+  points = divided(outline, 40).map(each => point(each.x.round_to(1), each.y.round_to(1)))
+  points[20..] + points[1..21]
+}
+
 // A closed outline of 60 by 40, with corners of radius 5. Each side has `side_edges` edges.
 pub fn rounded_rectangle(side_edges: Size) -> List<Point> {
   var points = [point(-25.0, -20.0)] + List<Point>()

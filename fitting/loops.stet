@@ -1,0 +1,42 @@
+// Fits a closed outline by unrolling it into an open polyline that goes once round from its start.
+
+import ../geometry/piece { Piece, Point }
+import ./path
+import ./rules { Job }
+
+// The job's points and the corners are the caller's own, and so are the result's ranges.
+pub fn fit(job: Job, corners: [Int], is_smooth: Bool) -> List<Piece> {
+  require every corner in corners { 0 <= corner < job.points.size }
+
+  if job.points.size < 2 { return [] }
+  count = vertex_count(job.points)
+  marks = corners.map(corner => if corner == count { 0 } else { corner })
+  start = marks.min() else 0
+
+  points = unrolled(job.points[..count], start)
+  lap = Job { ..job, points }
+  runs = path.fit_runs(lap, marks.map(mark => mark - start), is_smooth)
+  path.pieces_of(lap, runs).map(piece => Piece {
+    ..piece,
+    first: index_at(start, piece.first, count),
+    last: index_at(start, piece.last, count),
+  })
+}
+
+// A last point that repeats the first isn't a vertex of its own.
+fn vertex_count(points: [Point]) -> Size {
+  require points.size >= 2
+
+  if points[0] == points[points.size - 1] { points.size - 1 } else { points.size }
+}
+
+fn unrolled(vertices: [Point], start: Size) -> List<Point> {
+  require start < vertices.size
+
+  vertices[start..] + vertices[..start + 1]
+}
+
+// The index of the vertex that's this many edges on from `start`, in a loop of `count` edges.
+fn index_at(start: Size, edges: Size, count: Size) -> Size {
+  if start + edges < count { start + edges } else { start + edges - count }
+}

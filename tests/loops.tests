@@ -1,0 +1,81 @@
+// A closed outline is fitted as a loop.
+
+import arcs { Options, point }
+import ./oracle { checked_fit, letters, ranges }
+import ./shapes { circle, on_grid, polyline, shaken, square, wandering }
+
+// A loop with no radius limits, in each mode.
+pub fn closed(tolerance: F64 = 0.01, corners: List<Int> = []) -> Options {
+  Options {
+    tolerance,
+    min_radius: 0.0,
+    max_radius: F64.infinity(),
+    corners,
+    is_smooth: each(false, true),
+    is_closed: true,
+  }
+}
+
+test "a loop starts on the marked vertex with the lowest index" {
+  pieces = checked_fit(square()[..each(161, 160)], closed(corners: [100, 60, 140, 20]))
+  expect ranges(pieces) == [(20, 60), (60, 100), (100, 140), (140, 20)]
+  expect letters(pieces) == "LLLL"
+}
+
+test "the first point is only a corner if it's marked" {
+  pieces = checked_fit(square(), closed(corners: [100, 60]))
+  expect ranges(pieces) == [(60, 100), (100, 140), (140, 20), (20, 60)]
+  expect letters(pieces) == "LLLL" and pieces[0].start == point(20.0, 20.0)
+}
+
+test "marking a last point that repeats the first marks the first" {
+  pieces = checked_fit(square(), closed(corners: [each(160, 0)]))
+  expect ranges(pieces) == [(0, 20), (20, 60), (60, 100), (100, 140), (140, 0)]
+  expect letters(pieces) == "LLLLL"
+}
+
+test "an outline that isn't said to be closed is still an open path" {
+  pieces = checked_fit(square(), Options { ..closed(), is_closed: false })
+  expect ranges(pieces) == [(0, 20), (20, 60), (60, 100), (100, 140), (140, 160)]
+}
+
+test "one more edge closes a loop whose last point isn't its first" {
+  pieces = checked_fit(circle(10.0, 0.5, 180), closed(corners: [0, 180]))
+  expect letters(pieces) == "AL" and ranges(pieces) == [(0, 180), (180, 0)]
+  expect pieces[0].shape is :arc(arc) and arc.radius.is_near(10.0, 1e-9)
+}
+
+test "two points are two lines, there and back" {
+  pieces = checked_fit(polyline([(0.0, 0.0), (10.0, 0.0)]), closed())
+  expect letters(pieces) == "LL" and ranges(pieces).sorted() == [(0, 1), (1, 0)]
+}
+
+test "a repeated point is a line of no length, and fewer than two points make no pieces" {
+  dot = point(1.0, 1.0)
+  expect checked_fit([dot, dot], closed()) is [piece]
+    and piece == arcs.Piece { start: dot, end: dot, shape: :line, first: 0, last: 0 }
+  expect checked_fit([dot], closed(corners: each(List<Int>(), [0]))) == []
+  expect checked_fit([], closed()) == []
+}
+
+test "bad input fails as it does on an open polyline" {
+  points = polyline([(0.0, 0.0), (each(10.0, 0.0), 0.0)])
+  expect arcs.fit(points, closed(corners: [2])) fails :corner_out_of_range(2)
+  expect arcs.fit(points, closed(-1.0)) fails :bad_tolerance
+  expect arcs.fit(points + [point(F64.nan(), 0.0)], closed()) fails :point_not_finite(2)
+}
+
+test "the rules hold round a loop on a small grid" (
+  cells: List<(u8, u8)>,
+  eighths: u8,
+  marks: List<u8>,
+) {
+  corners = marks.filter(mark => mark < cells.size).map(mark => Int(mark))
+  _ = checked_fit(on_grid(cells), closed(F64(eighths % 12) / 8.0, corners))
+}
+
+test "the rules hold round a wandering loop" (seed: Int, noise: u8, looseness: u8) {
+  tolerance = 0.005 * F64(1 + looseness % 100)
+  points = shaken(wandering(seed, 6), tolerance * F64(noise % 4) / 3.0, seed)
+  _ = checked_fit(points, Options { ..closed(tolerance), min_radius: 1.0, max_radius: 50.0 })
+}
