@@ -1,7 +1,9 @@
 // Fits a closed outline by unrolling it into an open polyline that goes once round from its start.
 
 import ../geometry/piece { Piece, Point }
+import ./drafts { Draft }
 import ./path
+import ./ring { index_at }
 import ./rules { Job }
 
 // The job's points and the corners are the caller's own, and so are the result's ranges.
@@ -11,11 +13,12 @@ pub fn fit(job: Job, corners: [Int], is_smooth: Bool) -> List<Piece> {
   if job.points.size < 2 { return [] }
   count = vertex_count(job.points)
   marks = corners.map(corner => if corner == count { 0 } else { corner })
-  start = marks.min() else 0
+  vertices = job.points[..count]
+  Draft { start, runs: draft } = drafts.propose(Job { ..job, points: vertices }, marks, is_smooth)
 
-  points = unrolled(job.points[..count], start)
+  points = unrolled(vertices, start)
   lap = Job { ..job, points }
-  runs = path.fit_runs(lap, marks.map(mark => mark - start), is_smooth)
+  runs = path.fit_runs(lap, marks.map(mark => mark - start), is_smooth, draft)
   path.pieces_of(lap, runs).map(piece => Piece {
     ..piece,
     first: index_at(start, piece.first, count),
@@ -34,9 +37,4 @@ fn unrolled(vertices: [Point], start: Size) -> List<Point> {
   require start < vertices.size
 
   vertices[start..] + vertices[..start + 1]
-}
-
-// The index of the vertex that's this many edges on from `start`, in a loop of `count` edges.
-fn index_at(start: Size, edges: Size, count: Size) -> Size {
-  if start + edges < count { start + edges } else { start + edges - count }
 }

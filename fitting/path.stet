@@ -10,8 +10,9 @@ import ./promises {
 import ./rules { Job }
 import ./smooth
 
-// Each stretch between two corners is fitted by itself.
-pub fn fit_runs(job: Job, corners: [Int], is_smooth: Bool) -> List<Run> {
+// Each stretch between two corners is fitted by itself. If the draft has runs for a stretch, and
+// they keep every rule, they're used in place of a search.
+pub fn fit_runs(job: Job, corners: [Int], is_smooth: Bool, draft: [Run] = []) -> List<Run> {
   claim is_chain(job, result, 0, max(job.points.size - 1, 0))
   claim is_smooth or every run in result { run.tail is none }
   claim every corner in corners {
@@ -44,7 +45,7 @@ pub fn fit_runs(job: Job, corners: [Int], is_smooth: Bool) -> List<Run> {
     }
 
     if last == job.points.size - 1 or marked.has(last) {
-      runs.append(fit_stretch(job, first, last, is_smooth))
+      runs.append(fit_stretch(job, first, last, is_smooth, draft))
       first = last
     }
   }
@@ -52,7 +53,7 @@ pub fn fit_runs(job: Job, corners: [Int], is_smooth: Bool) -> List<Run> {
   runs
 }
 
-fn fit_stretch(job: Job, first: Size, last: Size, is_smooth: Bool) -> List<Run> {
+fn fit_stretch(job: Job, first: Size, last: Size, is_smooth: Bool, draft: [Run]) -> List<Run> {
   require first < last < job.points.size
   claim is_chain(job, result, first, last)
   claim is_smooth or every run in result { run.tail is none }
@@ -60,6 +61,7 @@ fn fit_stretch(job: Job, first: Size, last: Size, is_smooth: Bool) -> List<Run> 
 
   // On noisy points, a growing line can get stuck short of an end that it would have reached.
   if plain.line(job, first, last) is some(line) { return [line] }
+  if confirmed(job, first, last, is_smooth, draft) is some(runs) { return runs }
 
   // The search stops before any repeats of the last point, or it could be left with only those.
   end = job.before_repeats(first, last)
@@ -71,6 +73,35 @@ fn fit_stretch(job: Job, first: Size, last: Size, is_smooth: Bool) -> List<Run> 
 
   if end < last { take_in_repeats(job, edit runs, last) }
   runs
+}
+
+// The draft's runs from `first` to `last`, if they keep every rule.
+fn confirmed(job: Job, first: Size, last: Size, is_smooth: Bool, draft: [Run]) -> List<Run>? {
+  require first < last < job.points.size
+  claim if result is some(runs) { is_chain(job, runs, first, last) }
+  claim if result is some(runs) {
+    is_smooth or every run in runs { run.tail is none }
+  }
+
+  var runs = List<Run>(), reached = first
+  for proposed in draft[draft.partition_point(run => run.first() < first)..] {
+    invariant first <= reached < last and is_chain(job, runs, first, reached)
+
+    end = proposed.last()
+    if not (reached < end <= last and (is_smooth or proposed.tail is none)) { return none }
+    runs.push(
+      if end == reached + 1 and proposed.is_line() {
+        job.straight(reached, end)
+      } else {
+        try job.accepted(proposed.spanning(job.chord(reached, end)))
+      }
+    )
+
+    if end == last { return runs }
+    reached = end
+  }
+
+  none
 }
 
 // Extends the last run's range over repeats of the point that it ends on.

@@ -20,6 +20,22 @@ pub fn Run.ending_on(self, end: Point, last: Size) -> Run {
   Run { head: Piece { ..@head, last }, tail: Piece { ..tail, end, last } }
 }
 
+pub fn Run.with_range(self, first: Size, last: Size) -> Run {
+  Run {
+    head: Piece { ..@head, first, last },
+    tail: @tail.map(tail => Piece { ..tail, first, last }),
+  }
+}
+
+// The same run, with the chord's ends and range.
+pub fn Run.spanning(self, chord: Piece) -> Run {
+  tail = @tail else return Run { head: Piece { ..chord, shape: @head.shape } }
+  Run {
+    head: Piece { ..chord, end: tail.start, shape: @head.shape },
+    tail: Piece { ..chord, start: tail.start, shape: tail.shape },
+  }
+}
+
 pub fn Run.is_line(self) -> Bool { @head.shape is :line and @tail is none }
 
 pub fn Run.start_heading(self) -> Heading? { @head.start_heading() }

@@ -1,6 +1,7 @@
 // A closed outline is fitted as a loop.
 
-import arcs { Options, point }
+import arcs { Options, Piece, Point, point }
+import random
 import ./oracle { checked_fit, letters, ranges }
 import ./shapes { circle, on_grid, polyline, shaken, square, wandering }
 
@@ -15,6 +16,28 @@ pub fn closed(tolerance: F64 = 0.01, corners: List<Int> = []) -> Options {
     is_closed: true,
   }
 }
+
+// Checks that the list gives the same pieces, in the same order round the loop, if it's begun at
+// each of these vertices.
+pub fn expect_same_cuts(vertices: [Point], options: Options, starts: [Int]) {
+  expected = without_ranges(checked_fit(vertices, options))
+  for start in starts {
+    corners = options.corners.map(corner => (corner - start).floor_mod(vertices.size))
+    begun = vertices[start..] + vertices[..start]
+    cuts = without_ranges(arcs.fit(begun, Options { ..options, corners }))
+    if corners.is_empty() {
+      expect cuts == expected
+    } else {
+      expect every_index(cuts.size).any(at => cuts[at..] + cuts[..at] == expected)
+    }
+  }
+}
+
+fn without_ranges(pieces: [Piece]) -> List<Piece> {
+  pieces.map(piece => Piece { ..piece, first: 0, last: 0 })
+}
+
+pub fn every_index(size: Size) -> List<Int> { List.filled_by(size, at => at) }
 
 test "a loop starts on the marked vertex with the lowest index" {
   pieces = checked_fit(square()[..each(161, 160)], closed(corners: [100, 60, 140, 20]))
@@ -78,4 +101,37 @@ test "the rules hold round a wandering loop" (seed: Int, noise: u8, looseness: u
   tolerance = 0.005 * F64(1 + looseness % 100)
   points = shaken(wandering(seed, 6), tolerance * F64(noise % 4) / 3.0, seed)
   _ = checked_fit(points, Options { ..closed(tolerance), min_radius: 1.0, max_radius: 50.0 })
+}
+
+// Every start is tried, so the work is quadratic.
+type Cells = List<(u8, u8)> where it.size <= 30
+
+// Repeats are common here, so some of the lists start between two.
+test "where the list starts makes no difference on a small grid" (
+  cells: Cells,
+  eighths: u8,
+  marks: List<u8>,
+  copies: u8,
+) {
+  vertices = on_grid(List.filled(1 + copies % 2, cells).flat_map(each => each[..]))
+
+  // Two marks on one place are one vertex if the list starts between them, and otherwise two.
+  var corners = List<Int>()
+  for mark in marks.filter(mark => mark < vertices.size) {
+    if corners.all(corner => vertices[corner] != vertices[mark]) { corners.push(mark) }
+  }
+
+  expect_same_cuts(vertices, closed(F64(eighths % 12) / 8.0, corners), every_index(vertices.size))
+}
+
+test "where the list starts makes no difference to a wandering loop with repeats" (
+  seed: Int,
+  marks: u8,
+) {
+  var rng = random.new(seed)
+  vertices =
+    shaken(wandering(seed, 3), 0.02, seed).flat_map(each => List.filled(rng.between(1, 3), each))
+  corners = List.filled_by(marks % 3, at => at * vertices.size / 2)
+  starts = List.filled_by(8, _ => Int(rng.below(vertices.size)))
+  expect_same_cuts(vertices, closed(0.05, corners), starts)
 }

@@ -1,0 +1,67 @@
+// Chooses a loop's start and proposes its runs, from nothing but its ring.
+//
+// Nothing here is trusted. The runs are checked against the caller's own points before they're
+// used.
+
+import ../geometry/piece { Point }
+import ../geometry/run { Run }
+import ./path
+import ./ring
+import ./rules { Job }
+
+// The runs' ranges count edges from the vertex at `start`.
+pub data Draft { start: Size, runs: List<Run> }
+
+// The job's points are the loop's vertices, and the marks are indexes of them.
+pub fn propose(job: Job, marks: [Int], is_smooth: Bool) -> Draft {
+  require not job.points.is_empty()
+  proved require every mark in marks { 0 <= mark < job.points.size }
+  claim result.start < job.points.size
+  claim if marks.min() is some(lowest) { result.start == lowest }
+
+  var is_marked = List.filled(job.points.size, false)
+  for mark in marks { is_marked[mark] = true }
+  start = marks.min() else return unmarked(job, ring.distinct(job.points, is_marked, 0), is_smooth)
+  indexes = ring.distinct(job.points, is_marked, start)
+
+  // Each stretch between corners is fitted by itself, so with no repeats, it needs no draft.
+  if indexes.size == job.points.size { return Draft { start, runs: [] } }
+
+  points = laps(job.points, indexes, 1)
+  var corners = List<Int>()
+  for at, index in indexes {
+    if is_marked[index] { corners.push(at) }
+  }
+
+  runs = path.fit_runs(Job { ..job, points }, corners, is_smooth)
+  Draft { start, runs: counted_from(start, job.points.size, indexes, runs) }
+}
+
+fn unmarked(job: Job, distinct: [Size], is_smooth: Bool) -> Draft {
+  proved require not distinct.is_empty() and every at in distinct { at < job.points.size }
+  claim result.start < job.points.size
+
+  origin = ring.origin(distinct.map(at => job.points[at]))
+  indexes = distinct[origin..] + distinct[..origin]
+  points = laps(job.points, indexes, 1)
+  runs = path.fit_runs(Job { ..job, points }, [], is_smooth)
+  Draft { start: indexes[0], runs: counted_from(indexes[0], job.points.size, indexes, runs) }
+}
+
+// The open polyline that goes round a ring this many times.
+fn laps(vertices: [Point], indexes: [Size], times: u8) -> List<Point> {
+  proved require not indexes.is_empty() and every at in indexes { at < vertices.size }
+  claim result.size == times * indexes.size + 1
+
+  List.filled_by(times * indexes.size + 1, at => vertices[indexes[at % indexes.size]])
+}
+
+// Changes ranges on laps of a ring to ones that count the loop's own edges from `start`.
+fn counted_from(start: Size, count: Size, indexes: [Size], runs: [Run]) -> List<Run> {
+  require count > 0 and not indexes.is_empty()
+
+  runs.map(run => {
+    (first, last) = (indexes[run.first() % indexes.size], indexes[run.last() % indexes.size])
+    run.with_range((first - start).floor_mod(count), (last - start - 1).floor_mod(count) + 1)
+  })
+}
