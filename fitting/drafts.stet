@@ -7,6 +7,7 @@ import ../geometry/piece { Point }
 import ../geometry/run { Run }
 import ./path
 import ./ring
+import ./round
 import ./rules { Job }
 
 // The runs' ranges count edges from the vertex at `start`.
@@ -24,17 +25,28 @@ pub fn propose(job: Job, marks: [Int], is_smooth: Bool) -> Draft {
   start = marks.min() else return unmarked(job, ring.distinct(job.points, is_marked, 0), is_smooth)
   indexes = ring.distinct(job.points, is_marked, start)
 
-  // Each stretch between corners is fitted by itself, so with no repeats, it needs no draft.
-  if indexes.size == job.points.size { return Draft { start, runs: [] } }
+  runs = marked(job, indexes, is_marked, is_smooth)
+  Draft { start, runs: counted_from(start, job.points.size, indexes, runs) }
+}
 
-  points = laps(job.points, indexes, 1)
+fn marked(job: Job, indexes: [Size], is_marked: [Bool], is_smooth: Bool) -> List<Run> {
+  proved require not indexes.is_empty() and every at in indexes { at < job.points.size }
+  require is_marked.size == job.points.size
+
   var corners = List<Int>()
   for at, index in indexes {
     if is_marked[index] { corners.push(at) }
   }
 
-  runs = path.fit_runs(Job { ..job, points }, corners, is_smooth)
-  Draft { start, runs: counted_from(start, job.points.size, indexes, runs) }
+  if corners.size == 1 {
+    points = laps(job.points, indexes, 2)
+    if round.halves(Job { ..job, points }, indexes.size, true) is some(runs) { return runs }
+  }
+
+  // Each stretch between corners is fitted by itself, so with no repeats, it needs no draft.
+  if indexes.size == job.points.size { return [] }
+  points = laps(job.points, indexes, 1)
+  path.fit_runs(Job { ..job, points }, corners, is_smooth)
 }
 
 fn unmarked(job: Job, distinct: [Size], is_smooth: Bool) -> Draft {
@@ -43,9 +55,11 @@ fn unmarked(job: Job, distinct: [Size], is_smooth: Bool) -> Draft {
 
   origin = ring.origin(distinct.map(at => job.points[at]))
   indexes = distinct[origin..] + distinct[..origin]
-  points = laps(job.points, indexes, 1)
-  runs = path.fit_runs(Job { ..job, points }, [], is_smooth)
-  Draft { start: indexes[0], runs: counted_from(indexes[0], job.points.size, indexes, runs) }
+  points = laps(job.points, indexes, 2)
+  runs = round.halves(Job { ..job, points }, indexes.size, false)
+    else path.fit_runs(Job { ..job, points: points[..indexes.size + 1] }, [], is_smooth)
+  start = indexes[(runs.first()?.first() else 0) % indexes.size]
+  Draft { start, runs: counted_from(start, job.points.size, indexes, runs) }
 }
 
 // The open polyline that goes round a ring this many times.

@@ -78,7 +78,7 @@ fn Job.accepts(self, run: Run) -> Bool {
 }
 
 // Whether a piece is fit to send to a machine, whatever it stands for.
-fn Job.allows(self, piece: Piece) -> Bool {
+pub fn Job.allows(self, piece: Piece) -> Bool {
   :arc(arc) = piece.shape else return true
 
   // If a machine rounded an arc's ends together, it couldn't tell a full circle from nothing.

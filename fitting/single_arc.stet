@@ -4,13 +4,16 @@
 // center from the middle of the chord. Each vertex and midpoint allows one range of offsets, so one
 // pass finds all the arcs that fit, with no search.
 
-import ../geometry/piece { Arc, Heading, Piece, Point, distance, heading_from, midpoint }
+import ../geometry/piece { Arc, Direction, Heading, Piece, Point, distance, heading_from, midpoint }
 import ../geometry/run { Run }
 import ./promises { spans }
 import ./rules { Job }
 
 // The arc aims a little inside the tolerance, so that rounding doesn't put it outside.
 const aim = 0.999
+
+// At this offset, a circle's two arcs are each just under 45 degrees from half a turn.
+const max_halving_offset = 0.414
 
 // Coordinates in which the chord runs from (-1, 0) to (1, 0), and the arc bulges toward positive y.
 // The arc's center is then at (0, -offset).
@@ -33,14 +36,47 @@ pub fn propose(job: Job, first: Size, last: Size) -> Run? {
   fitting = try offsets_near(points, frame, job.tolerance * aim / frame.unit)
   offset = try nearest_allowed(job, frame, fitting, least_squares_offset(points, frame))
 
-  arc = Arc {
+  Run { head: Piece { ..job.chord(first, last), shape: :arc(arc_at(job, frame, offset)) } }
+}
+
+// Proposes a circle that the chord cuts roughly in half, and that passes near each of the `needed`
+// points on either side of it. Of those, it's the one that best fits the `wanted` points.
+pub fn halved_circle(
+  job: Job,
+  chord: Piece,
+  direction: Direction,
+  needed: [Point],
+  wanted: [Point],
+) -> Arc? {
+  x_axis = try heading_from(chord.start, chord.end)
+  frame = Frame {
+    origin: midpoint(chord.start, chord.end),
+    x_axis,
+    y_axis: x_axis.perpendicular() * -direction.sign,
+    unit: chord.length() / 2.0,
+  }
+
+  tolerance = job.tolerance * aim / frame.unit
+  var fitting = Offsets { low: -max_halving_offset, high: max_halving_offset }
+  for point in needed {
+    local = frame.local(point)
+    fitting = if local.y >= 0.0 {
+      try fitting.passing(local, tolerance)
+    } else {
+      (try fitting.mirrored().passing(Point { ..local, y: -local.y }, tolerance)).mirrored()
+    }
+  }
+
+  arc_at(job, frame, try nearest_allowed(job, frame, fitting, least_squares_offset(wanted, frame)))
+}
+
+fn arc_at(job: Job, frame: Frame, offset: F64) -> Arc {
+  Arc {
     center: frame.origin - frame.y_axis * (offset * frame.unit),
     // The offset already respects the limits, so this only undoes rounding.
     radius: (offset.hypot(1.0) * frame.unit).clamp(job.min_radius, job.max_radius),
     direction: if frame.x_axis.cross(frame.y_axis) > 0.0 { :clockwise } else { :counterclockwise },
   }
-
-  Run { head: Piece { ..job.chord(first, last), shape: :arc(arc) } }
 }
 
 // The arc bulges toward the point that's farthest from the chord.
@@ -91,6 +127,9 @@ fn Offsets.passing(self, point: Point, tolerance: F64) -> Offsets? {
   high = if flattest.y > 0.0 { min(@high, flattest.x / flattest.y) } else { @high }
   if low <= high { Offsets { low, high } } else { none }
 }
+
+// The offsets of the same circles, as seen from the chord's other side.
+fn Offsets.mirrored(self) -> Offsets { Offsets { low: -@high, high: -@low } }
 
 // The offset that best fits the vertices. If they lie on a circle, it gives that very circle.
 fn least_squares_offset(points: [Point], frame: Frame) -> F64 {

@@ -1,0 +1,116 @@
+// A round hole is two halves of one circle.
+
+import arcs { Arc, Options, Piece, Point, point }
+import math { pi, tau }
+import random
+import ./loops { closed, every_index, expect_same_cuts }
+import ./oracle { checked_fit, letters, ranges }
+import ./shapes { circle, polar }
+
+// Checks that the pieces are two arcs of about half a turn on the very same circle, and returns it.
+fn circle_of(pieces: [Piece]) -> Arc {
+  expect letters(pieces) == "AA" and pieces[0].shape == pieces[1].shape
+  expect pieces[0].first != pieces[1].first
+  expect pieces.all(piece => piece.sweep().abs().is_near(pi, pi / 4.0))
+  :arc(arc) = pieces[0].shape else panic("it's an arc")
+  arc
+}
+
+fn hole() -> List<Point> { circle(25.0, 1.0, 64)[..64] }
+
+test "a round hole is two arcs of half its edges each" {
+  is_reversed = each(false, true)
+  pieces = checked_fit(if is_reversed { hole().reversed() } else { hole() }, closed(0.05))
+  arc = circle_of(pieces)
+  expect arc.center.length() < 1e-6 and arc.radius.is_near(25.0, 1e-6)
+  expect arc.direction == if is_reversed { :clockwise } else { :counterclockwise }
+  expect (pieces[0].last - pieces[0].first).abs() == 32
+}
+
+test "a round hole starts on its marked vertex" {
+  pieces = checked_fit(hole(), closed(0.05, each([5][..], [5, 5])))
+  expect circle_of(pieces).radius.is_near(25.0, 1e-6) and ranges(pieces) == [(5, 37), (37, 5)]
+}
+
+test "a hole with two marked vertices is cut between them" {
+  expect ranges(checked_fit(hole(), closed(0.05, [5, 15]))) == [(5, 15), (15, 5)]
+}
+
+test "a hole that's too coarse or too large for arcs is lines" {
+  options = each(closed(0.01), Options { ..closed(0.05), max_radius: 10.0 })
+  expect letters(checked_fit(hole(), options)) == "L".repeat(64)
+}
+
+const center = point(20.1234, 20.5678)
+
+fn exact_hole() -> List<Point> { circle(5.0, 1.0, 360)[..360].map(each => center + each) }
+
+fn rounded_hole() -> List<Point> {
+  exact_hole().map(each => point(each.x.round_to(3), each.y.round_to(3)))
+}
+
+test "a hole is round though its points are rounded, or its last just misses its first" {
+  points = each(rounded_hole(), exact_hole() + [exact_hole()[0] + polar(1e-12, F64(each(0..6)))])
+  arc = circle_of(checked_fit(points, closed()))
+  expect (arc.center - center).length() < 0.002 and arc.radius.is_near(5.0, 0.002)
+}
+
+test "a hole is cut the same way wherever its list starts" {
+  expect_same_cuts(hole(), closed(0.05, each(List<Int>(), [5])), every_index(64))
+  expect_same_cuts(rounded_hole(), closed(), every_index(360))
+}
+
+test "a hole is round if its radius is the only one allowed" {
+  options = Options { ..closed(corners: each(List<Int>(), [17])), min_radius: 5.0, max_radius: 5.0 }
+  expect circle_of(checked_fit(each(exact_hole(), rounded_hole()), options)).radius == 5.0
+}
+
+test "a circle that's drawn twice round is cut twice" {
+  pieces = checked_fit(circle(5.0, 2.0, 720)[..720], closed())
+  expect pieces.sum(piece => piece.length()).is_near(62.83, 0.2)
+}
+
+test "a tiny hole has no arc" {
+  expect not letters(checked_fit(circle(0.04, 1.0, 360), closed(0.05))).contains("A")
+}
+
+// Each vertex is up to a fifth of the tolerance off the circle, and the edges are uneven. The
+// longest have their midpoints up to three quarters of the tolerance inside it.
+fn roughest_hole(edit rng: random.Rng, radius: F64, tolerance: F64) -> List<Point> {
+  longest = 2.0 * (1.0 - 0.55 * tolerance / radius).acos()
+  (shortest, is_extreme) = (longest * (0.02 + 0.98 * rng.float()), rng.chance(0.5))
+  (middle, phase) = (polar(100.0 * rng.float(), tau * rng.float()), tau * rng.float())
+  var points = List<Point>(), angle = 0.0
+  while angle < tau {
+    error = 2.0 * rng.float() - 1.0
+    off = 0.2 * tolerance * if is_extreme { error.sign() } else { error }
+    points.push(middle + polar(radius + off, phase + angle))
+    angle += shortest + (longest - shortest) * rng.float()
+  }
+
+  if rng.chance(0.5) { points.reversed() } else { points }
+}
+
+test "every round loop is two halves, with or without a mark" (seed: Int) {
+  var rng = random.new(seed)
+  points = roughest_hole(edit rng, 0.05 * 400.0.pow(rng.float()), 0.01)
+  corners = List.filled_by(rng.below(2), _ => Int(rng.below(points.size)))
+  _ = circle_of(checked_fit(points, closed(0.01, corners)))
+}
+
+// The seeds are fixed, since a few such holes have no pair of arcs within the limits.
+test "a rough hole is two halves if its radius is a limit" {
+  var rng = random.new(each(0..40))
+  radius = 0.5 + 10.0 * rng.float()
+  (min_radius, max_radius) = each((0.0, radius), (radius, F64.infinity()), (radius, radius))
+  options = Options { ..closed(0.01, each(List<Int>(), [3])), min_radius, max_radius }
+  _ = circle_of(checked_fit(roughest_hole(edit rng, radius, 0.01), options))
+}
+
+// The step is too long to come at the end of an arc, where it would leave a point past that end.
+test "a hole is round though it takes a step back where it would have been divided" {
+  points = exact_hole()
+  back = center + polar(5.0, pi - 0.0035)
+  stepped = points[..181] + [back] + points[181..]
+  _ = circle_of(checked_fit(stepped, closed(corners: each(List<Int>(), [0], [1]))))
+}
