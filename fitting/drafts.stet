@@ -5,6 +5,7 @@
 
 import ../geometry/piece { Point }
 import ../geometry/run { Run }
+import ./closing
 import ./path
 import ./ring
 import ./round
@@ -57,7 +58,7 @@ fn unmarked(job: Job, distinct: [Size], is_smooth: Bool) -> Draft {
   indexes = distinct[origin..] + distinct[..origin]
   points = laps(job.points, indexes, 2)
   runs = round.halves(Job { ..job, points }, indexes.size, false)
-    else path.fit_runs(Job { ..job, points: points[..indexes.size + 1] }, [], is_smooth)
+    else closing.fit(Job { ..job, points }, indexes.size, is_smooth)
   start = indexes[(runs.first()?.first() else 0) % indexes.size]
   Draft { start, runs: counted_from(start, job.points.size, indexes, runs) }
 }

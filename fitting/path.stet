@@ -53,7 +53,13 @@ pub fn fit_runs(job: Job, corners: [Int], is_smooth: Bool, draft: [Run] = []) ->
   runs
 }
 
-fn fit_stretch(job: Job, first: Size, last: Size, is_smooth: Bool, draft: [Run]) -> List<Run> {
+pub fn fit_stretch(
+  job: Job,
+  first: Size,
+  last: Size,
+  is_smooth: Bool,
+  draft: [Run] = [],
+) -> List<Run> {
   require first < last < job.points.size
   claim is_chain(job, result, first, last)
   claim is_smooth or every run in result { run.tail is none }

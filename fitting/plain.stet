@@ -30,7 +30,7 @@ pub fn fit_stretch(job: Job, first: Size, last: Size) -> List<Run> {
   runs
 }
 
-fn longest_run(job: Job, first: Size, limit: Size) -> Run {
+pub fn longest_run(job: Job, first: Size, limit: Size) -> Run {
   require first < limit < job.points.size
   claim result.first() == first and first < result.last() <= limit
   claim is_sound(job, result) and result.tail is none

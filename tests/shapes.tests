@@ -48,6 +48,39 @@ pub fn rounded_rectangle(side_edges: Size) -> List<Point> {
   points
 }
 
+// The vertices of a 100 by 60 plate, with corners of radius 5 and 30 edges.
+pub fn plate_outline(side_edges: Size) -> List<Point> {
+  centers = polyline([(95.0, 5.0), (95.0, 55.0), (5.0, 55.0), (5.0, 5.0)])
+  with_sides(
+    List.filled_by(4, at => {
+      chopped(30, t => centers[at] + polar(5.0, (F64(at - 1) + t) * pi / 2.0))
+    }),
+    _ => side_edges,
+  )
+}
+
+// The vertices of a slot of any size and angle, whose edges are all about as long.
+pub fn slot(seed: Int) -> List<Point> {
+  var rng = random.new(seed)
+  (radius, length, tilt) = (1.0 + 9.0 * rng.float(), 5.0 + 50.0 * rng.float(), tau * rng.float())
+  edges = rng.between(60, 180)
+  end = chopped(edges, t => polar(length / 2.0, tilt) + polar(radius, tilt + pi * (t - 0.5)))
+  side_edges = (F64(edges) * length / (pi * radius)).to_int() else panic("it's small")
+  with_sides([end, end.map(each => -each)], _ => side_edges)
+}
+
+// The vertices of a loop with a straight side after each of the bends.
+pub fn with_sides(bends: [List<Point>], side_edges: fn(Int) -> Size) -> List<Point> {
+  var vertices = List<Point>()
+  for at, bend in bends {
+    (end, next, edges) = (bend[bend.size - 1], bends[(at + 1) % bends.size][0], side_edges(at))
+    vertices.extend(bend)
+    vertices.extend(chopped(edges, t => end.mix(next, t))[1..edges])
+  }
+
+  vertices
+}
+
 pub data Plate { points: List<Point>, radius: F64 }
 
 // A rounded rectangle of any size, place and angle. Each side is one edge, or is chopped.

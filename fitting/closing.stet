@@ -1,0 +1,84 @@
+// Closes a loop that has no marked corner.
+//
+// The search has to begin somewhere, and that may be partway along a side or a bend. So it carries
+// on into a second lap, until a run ends where an earlier one began. The runs before that one are
+// dropped.
+
+import ../geometry/piece { distance }
+import ../geometry/run { Run }
+import ./path
+import ./plain
+import ./rules { Job }
+
+// The most runs that are added on the second lap.
+const max_overlap = 6
+
+// The two laps are in step once their runs end within this many tolerances of each other.
+const in_step = 8.0
+
+// Headings that are this far apart differ by 60 degrees. That's a corner, so a search that began
+// there cut nothing in two.
+const sharp_turn = 1.0
+
+// The job's points go twice round a loop of `count` edges. The runs go once round, from any of
+// them.
+pub fn fit(job: Job, count: Size, is_smooth: Bool) -> List<Run> {
+  require count > 0 and job.points.size == 2 * count + 1
+
+  lap = path.fit_stretch(job, 0, count, is_smooth)
+  [first, .., last] = lap else return lap
+  if is_smooth or turn(last, first) >= sharp_turn { return lap }
+  close_plain(job, count, lap)
+}
+
+// Along a curve that keeps changing, the laps may never fall into step. So each run is also tried
+// with its end moved to where an earlier one began, and the shortest chain is kept.
+fn close_plain(job: Job, count: Size, take lap: List<Run>) -> List<Run> {
+  require lap.size >= 2 and job.points.size == 2 * count + 1
+
+  var runs = copy lap[..lap.size - 1], best = lap
+  for _ in 0..max_overlap {
+    reached = runs[runs.size - 1].last()
+    if reached >= 2 * count { break }
+    run = plain.longest_run(job, reached, min(reached + count, 2 * count))
+    for at in starts_around(runs, count, run) {
+      goal = runs[at].first() + count
+      final = moved_end(job, run, goal) else continue
+      if runs.size - at < best.size { best = runs[at..] + [final] }
+
+      // The very first run began wherever the search did, so meeting it proves nothing.
+      miss = distance(job.points[goal], job.points[run.last()])
+      if at > 0 and miss <= in_step * job.tolerance { return best }
+      break
+    }
+
+    runs.push(run)
+  }
+
+  best
+}
+
+// The first run that began past the end of this one, a lap earlier, and then the last that didn't.
+fn starts_around(runs: [Run], count: Size, run: Run) -> List<Int> {
+  claim every at in result {
+    0 <= at < runs.size and run.first() < runs[at].first() + count <= 2 * count
+  }
+
+  later = runs.partition_point(each => each.first() + count <= run.last())
+  [later, later - 1].filter(at => {
+    0 <= at < runs.size and run.first() < runs[at].first() + count <= 2 * count
+  })
+}
+
+// A line stays a line, since a very flat arc can always get slightly farther.
+fn moved_end(job: Job, run: Run, last: Size) -> Run? {
+  require run.first() < last < job.points.size
+
+  if last == run.last() { return run }
+  plain.line(job, run.first(), last)
+    else if run.is_line() { none } else { plain.arc(job, run.first(), last) }
+}
+
+fn turn(before: Run, after: Run) -> F64 {
+  distance(before.end_heading() else return 0.0, after.start_heading() else return 0.0)
+}

@@ -1,0 +1,41 @@
+// A loop with no marked corner starts where that cuts nothing in two.
+
+import arcs { Options }
+import math { tau }
+import ./loops { closed, every_index, expect_same_cuts }
+import ./oracle { checked_fit, letters, ranges }
+import ./shapes { chopped, circle, divided, plate_outline, polar, shaken, slot, square, with_sides }
+
+fn plain(tolerance: F64) -> Options { Options { ..closed(tolerance), is_smooth: false } }
+
+test "a square that starts partway along a side is four lines" {
+  pieces = checked_fit(square()[..each(161, 160)], closed())
+  expect letters(pieces) == "LLLL"
+  expect ranges(pieces).sorted() == [(20, 60), (60, 100), (100, 140), (140, 20)]
+}
+
+test "a plate is eight pieces, and the same ones wherever its list starts" {
+  (vertices, options) = (plate_outline(each(40, 1)), plain(each(0.01, 0.05)))
+  expect letters(checked_fit(vertices, options)) is "LALALALA" | "ALALALAL"
+  expect_same_cuts(vertices, options, every_index(vertices.size))
+}
+
+// With noise, the search may begin anywhere.
+test "a slot is four pieces" {
+  (seed, tolerance) = (each(0..20), each(0.01, 0.05))
+  pieces = checked_fit(shaken(slot(seed), each(0.0, 0.2) * tolerance, seed), plain(tolerance))
+  expect letters(pieces) is "LALA" | "ALAL"
+}
+
+test "a noisy polygon has one line for each side" {
+  points = shaken(divided(circle(20.0, 1.0, 12), 50)[1..], 0.002, each(0..20))
+  expect letters(checked_fit(points, plain(0.01))) == "L".repeat(12)
+}
+
+// The two laps don't fall into step along the curve.
+test "the one side of a cam is one line" {
+  curve = chopped(900, t => polar(20.0 + 2.0 * (2.0 * tau * t).cos(), 0.8 * tau * t))
+  points = shaken(with_sides([curve], _ => 400), 0.002, each(0..20))
+  lines = checked_fit(points, plain(0.01)).filter(piece => piece.shape is :line)
+  expect lines.any(line => line.length() > (curve[900] - curve[0]).length() - 0.1)
+}
