@@ -4,11 +4,15 @@
 // on into a second lap, until a run ends where an earlier one began. The runs before that one are
 // dropped.
 
-import ../geometry/piece { distance }
+part smooth_closing
+
+import ../geometry/piece { Piece, distance }
 import ../geometry/run { Run }
 import ./path
 import ./plain
 import ./rules { Job }
+import ./smooth
+import ./tangents
 
 // The most runs that are added on the second lap.
 const max_overlap = 6
@@ -27,8 +31,25 @@ pub fn fit(job: Job, count: Size, is_smooth: Bool) -> List<Run> {
 
   lap = path.fit_stretch(job, 0, count, is_smooth)
   [first, .., last] = lap else return lap
-  if is_smooth or turn(last, first) >= sharp_turn { return lap }
-  close_plain(job, count, lap)
+  if is_corner(job, last, first) { return lap }
+  runs = if is_smooth {
+    close_smooth(job, count, lap) else lap
+  } else {
+    close_plain(job, count, lap)
+  }
+
+  start = clearest_join(runs)
+  runs[start..] + runs[..start]
+}
+
+// A very short piece may point anywhere, as an edge between two near repeats does.
+fn is_corner(job: Job, before: Run, after: Run) -> Bool {
+  turn(before, after) >= sharp_turn
+    and min(before.final_piece().length(), after.head.length()) > 2.0 * job.tolerance
+}
+
+fn turn(before: Run, after: Run) -> F64 {
+  distance(before.end_heading() else return 0.0, after.start_heading() else return 0.0)
 }
 
 // Along a curve that keeps changing, the laps may never fall into step. So each run is also tried
@@ -36,8 +57,10 @@ pub fn fit(job: Job, count: Size, is_smooth: Bool) -> List<Run> {
 fn close_plain(job: Job, count: Size, take lap: List<Run>) -> List<Run> {
   require lap.size >= 2 and job.points.size == 2 * count + 1
 
+  // A loop of only a few runs would otherwise be fitted twice over.
+  overlap = min(lap.size / 2 + 1, max_overlap)
   var runs = copy lap[..lap.size - 1], best = lap
-  for _ in 0..max_overlap {
+  for _ in 0..overlap {
     reached = runs[runs.size - 1].last()
     if reached >= 2 * count { break }
     run = plain.longest_run(job, reached, min(reached + count, 2 * count))
@@ -58,6 +81,15 @@ fn close_plain(job: Job, count: Size, take lap: List<Run>) -> List<Run> {
   best
 }
 
+// A line stays a line, since a very flat arc can always get slightly farther.
+fn moved_end(job: Job, run: Run, last: Size) -> Run? {
+  require run.first() < last < job.points.size
+
+  if last == run.last() { return run }
+  plain.line(job, run.first(), last)
+    else if run.is_line() { none } else { plain.arc(job, run.first(), last) }
+}
+
 // The first run that began past the end of this one, a lap earlier, and then the last that didn't.
 fn starts_around(runs: [Run], count: Size, run: Run) -> List<Int> {
   claim every at in result {
@@ -70,15 +102,21 @@ fn starts_around(runs: [Run], count: Size, run: Run) -> List<Int> {
   })
 }
 
-// A line stays a line, since a very flat arc can always get slightly farther.
-fn moved_end(job: Job, run: Run, last: Size) -> Run? {
-  require run.first() < last < job.points.size
+// The run that's least like the one before it. Smooth mode often ends a run partway along a bend,
+// and the path shouldn't start there.
+fn clearest_join(runs: [Run]) -> Size {
+  claim result <= runs.size
 
-  if last == run.last() { return run }
-  plain.line(job, run.first(), last)
-    else if run.is_line() { none } else { plain.arc(job, run.first(), last) }
+  contrasts = List.filled_by(runs.size, at => {
+    before = runs[if at == 0 { runs.size - 1 } else { at - 1 }]
+    (arriving, leaving) = (before.final_piece(), runs[at].head)
+    reach = min(arriving.length(), leaving.length()) / 2.0
+    turn(before, runs[at]) + reach * (curvature(arriving) - curvature(leaving)).abs()
+  })
+
+  contrasts.find_max_by(contrast => contrast) else 0
 }
 
-fn turn(before: Run, after: Run) -> F64 {
-  distance(before.end_heading() else return 0.0, after.start_heading() else return 0.0)
+fn curvature(piece: Piece) -> F64 {
+  if piece.shape is :arc(arc) { arc.direction.sign / arc.radius } else { 0.0 }
 }

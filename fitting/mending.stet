@@ -56,22 +56,14 @@ fn mend(job: Job, edit runs: List<Run>, limit: Size) {
   }
 }
 
-// Tries to reach `goal` in two runs, and then in three. A side's line may only be in the right
-// direction if it has the side's own ends, so those are tried too.
+// Tries to reach `goal` in two runs, and then in three.
 fn Front.detour_to(self, goal: Size) -> List<Run>? {
   require @first < goal <= @limit
   proved require @follows_previous()
   claim if result is some(runs) { is_chain(@job, runs, @previous?.first() else @first, goal) }
 
-  var stops = List.filled_by(divisions - 1, at => @first + (goal - @first) * (at + 1) / divisions)
-  side = sides.longest(@job, @first, goal)
-  stops.extend([Int(side.first()), side.last()])
-  stops.sort()
-  stops.dedup()
-  for stop in stops {
-    if @runs_through([stop, goal]) is some(runs) { return runs }
-  }
-
+  stops = @stops_before(goal)
+  if @in_two_runs(stops, goal) is some(runs) { return runs }
   for at, stop in stops {
     for next in stops[at + 1..] {
       if @runs_through([stop, next, goal]) is some(runs) { return runs }
@@ -81,8 +73,35 @@ fn Front.detour_to(self, goal: Size) -> List<Run>? {
   none
 }
 
-// The previous run, which may have been reshaped, and then a run to each of the stops.
-fn Front.runs_through(self, stops: [Int]) -> List<Run>? {
+// Where a detour's runs may end. A side's line may only be in the right direction if it has the
+// side's own ends, so those are tried too.
+fn Front.stops_before(self, goal: Size) -> List<Int> {
+  require @first < goal <= @limit
+  claim every stop in result { stop <= goal }
+
+  var stops = List.filled_by(divisions - 1, at => @first + (goal - @first) * (at + 1) / divisions)
+  side = sides.longest(@job, @first, goal)
+  stops.extend([Int(side.first()), side.last()])
+  stops.sort()
+  stops.dedup()
+  stops
+}
+
+fn Front.in_two_runs(self, stops: [Int], goal: Size, next: Run? = none) -> List<Run>? {
+  proved require goal <= @limit and every stop in stops { stop <= @limit }
+  proved require @follows_previous()
+  claim if result is some(runs) { is_chain(@job, runs, @previous?.first() else @first, goal) }
+
+  for stop in stops {
+    if @runs_through([stop, goal], next) is some(runs) { return runs }
+  }
+
+  none
+}
+
+// The previous run, which may have been reshaped, and then a run to each of the stops. The last of
+// them flows into `next`, if there is one.
+fn Front.runs_through(self, stops: [Int], next: Run? = none) -> List<Run>? {
   proved require not stops.is_empty() and every stop in stops { stop <= @limit }
   proved require @follows_previous()
   claim if result is some(runs) {
@@ -97,7 +116,12 @@ fn Front.runs_through(self, stops: [Int]) -> List<Run>? {
 
     if stop <= at { return none }
     front = Front { ..self, previous: runs.last(), first: at }
-    step = front.line_to(stop) else Step { run: try front.curve_to(stop) }
+    step = if index == stops.size - 1 and next is some(following) {
+      try front.arrival(stop, following)
+    } else {
+      front.line_to(stop) else Step { run: try front.curve_to(stop) }
+    }
+
     add_step(edit runs, step)
     at = stop
   }

@@ -3,7 +3,7 @@
 // The longest run often ends where nothing can follow it smoothly, such as partway into a tight
 // bend. So this looks one run ahead, and settles for a shorter run if that gets past the spot.
 
-part mending
+part mending, rejoining
 
 import ../geometry/piece { distance, max_kink }
 import ../geometry/run { Run }
@@ -40,14 +40,24 @@ pub fn fit_stretch(job: Job, first: Size, last: Size) -> List<Run> {
     invariant at <= reached <= last and is_chain(job, runs, first, reached)
 
     if at < reached { continue }
-    front = Front { job, previous: runs.last(), first: at, limit: last }
-    step = front.best_step() else front.after_kink()
-    add_step(edit runs, step)
-    if needs_mending(runs) { mend(job, edit runs, last) }
-    reached = step.run.last()
+    reached = advance(job, edit runs, at, last)
   }
 
   runs
+}
+
+// Adds a run to a chain that ends at `at`, and returns where it ends now.
+pub fn advance(job: Job, edit runs: List<Run>, at: Size, limit: Size) -> Size {
+  require at < limit < job.points.size
+  spec first = (old runs).first()?.first() else at
+  proved require is_chain(job, runs, first, at)
+  claim at < result <= limit and is_chain(job, runs, first, result)
+
+  front = Front { job, previous: runs.last(), first: at, limit }
+  step = front.best_step() else front.after_kink()
+  add_step(edit runs, step)
+  if needs_mending(runs) { mend(job, edit runs, limit) }
+  step.run.last()
 }
 
 fn add_step(edit runs: List<Run>, step: Step) {

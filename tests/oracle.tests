@@ -206,6 +206,9 @@ pub fn kinks(pieces: [Piece]) -> List<Point> {
   found
 }
 
+// The same for a loop, where the last piece joins the first.
+pub fn loop_kinks(pieces: [Piece]) -> List<Point> { kinks(pieces + pieces[..1]) }
+
 fn tangent(piece: Piece, point: Point) -> Point {
   :arc(arc) = piece.shape else return (piece.end - piece.start) / (piece.end - piece.start).length()
   angle = bearing(arc, point) + sign(arc) * tau / 4.0

@@ -125,6 +125,44 @@ pub fn bends_and_sides(seed: Int, sides: Size) -> List<Point> {
   points
 }
 
+// The vertices of a polygon, not always convex, whose corners are rounded. A bend turns by at least
+// 30 degrees, with a point at about each degree. A side is one edge, or is chopped.
+pub fn rounded_polygon(seed: Int) -> List<Point> {
+  var rng = random.new(seed)
+  loop {
+    sides = rng.between(3, 8)
+    corners = List.filled_by(sides, at => {
+      polar(20.0 + 80.0 * rng.float(), tau * (F64(at) + 0.8 * rng.float()) / F64(sides))
+    })
+
+    bends = List.filled_by(sides, at => at).filter_map(at => {
+      bend_at(
+        corners[(at + sides - 1) % sides],
+        corners[at],
+        corners[(at + 1) % sides],
+        rng.float(),
+      )
+    })
+
+    if bends.size < sides { continue }
+    return with_sides(bends, _ => if rng.chance(0.5) { 1 } else { rng.between(2, 100) })
+  }
+}
+
+// Its radius is from 2 to as much as there's room for, as `size` goes from 0 to 1.
+fn bend_at(before: Point, corner: Point, after: Point, size: F64) -> List<Point>? {
+  (arriving, leaving) = (corner - before, after - corner)
+  turn = arriving.cross(leaving).atan2(arriving.dot(leaving))
+  setback = (turn.abs() / 2.0).tan()
+  room = 0.45 * min(arriving.length(), leaving.length()) / setback
+  if turn.abs() < pi / 6.0 or room < 2.0 { return none }
+
+  (radius, heading) = (2.0 + (min(room, 60.0) - 2.0) * size, arriving / arriving.length())
+  spoke = heading.perpendicular() * -radius.copysign(turn)
+  center = corner - heading * (radius * setback) - spoke
+  chopped(try turn.abs().to_degrees().to_int(), t => center + spoke.rotate(polar(1.0, turn * t)))
+}
+
 // A random path of straights, bends and sharp turns, chopped unevenly.
 pub fn wandering(seed: Int, legs: Size) -> List<Point> {
   var rng = random.new(seed), points = [point(0.0, 0.0)] + List<Point>(), angle = 0.0

@@ -1,0 +1,73 @@
+// Closes a loop in smooth mode, where the last run also has to flow into the first.
+
+part of closing
+
+// Returns none if it finds no way to close the loop without a kink of its own.
+fn close_smooth(job: Job, count: Size, lap: [Run]) -> List<Run>? {
+  require lap.size >= 2 and job.points.size == 2 * count + 1
+
+  if close_early(job, count, lap) is some(closed) { return closed }
+
+  var runs = copy lap[..lap.size - 1], reached = lap[lap.size - 1].first()
+  var second_best: List<Run>? = none
+  for added in 0..max_overlap {
+    if reached >= 2 * count { break }
+    reached = smooth.advance(job, edit runs, reached, min(reached + count, 2 * count))
+    for at in starts_around(runs, count, runs[runs.size - 1]) {
+      if at == 0 { continue }
+      closed = rejoined(job, count, runs, at, may_divide: added > 0) else continue
+      if not divides_a_side(closed[closed.size - 1], closed[0]) { return closed }
+      second_best = closed
+    }
+  }
+
+  second_best
+    else rejoined(job, count, lap, 1, may_divide: true)
+    else rejoined(job, count, lap, 0, may_divide: true)
+}
+
+// Tries to do without a second lap, which is much of the work on a loop of only a few runs.
+fn close_early(job: Job, count: Size, lap: [Run]) -> List<Run>? {
+  require lap.size >= 2 and job.points.size == 2 * count + 1
+
+  // A kink this near the lap's ends may only be there because they are.
+  if not (lap[0].flows_into(lap[1]) and lap[lap.size - 2].flows_into(lap[lap.size - 1])) {
+    return none
+  }
+
+  if not divides_a_side(lap[0], lap[1])
+      and rejoined(job, count, lap, 1, may_divide: false) is some(closed) {
+    return closed
+  }
+
+  // A loop with no sides has its bends divided anyway.
+  has_sides = lap.any(run => run.pieces().any(piece => piece.shape is :line))
+  if has_sides and begins_partway(job, count, lap) { return none }
+  rejoined(job, count, lap, 0, may_divide: true)
+}
+
+// Whether the lap begins partway along a side or a bend. Then a line or an arc can cover the nearer
+// halves of the pieces that meet there.
+fn begins_partway(job: Job, count: Size, lap: [Run]) -> Bool {
+  require not lap.is_empty() and job.points.size == 2 * count + 1
+
+  from = tangents.neighbor(job.points, count, -1, lap[lap.size - 1].final_piece().length() / 2.0)
+  to = tangents.neighbor(job.points, count, 1, lap[0].head.length() / 2.0)
+  unlimited = Job { ..job, min_radius: 0.0, max_radius: F64.infinity() }
+  from < to and (plain.line(job, from, to) else plain.arc(unlimited, from, to)) is not none
+}
+
+fn divides_a_side(before: Run, after: Run) -> Bool {
+  before.final_piece().shape is :line and after.head.shape is :line and before.flows_into(after)
+}
+
+// The runs from `at` on, with the last one changed to lead into the first.
+fn rejoined(job: Job, count: Size, runs: [Run], at: Size, may_divide: Bool) -> List<Run>? {
+  if at + 1 >= runs.size { return none }
+  goal = runs[at].first() + count
+  if not (runs[runs.size - 1].first() < goal < job.points.size) { return none }
+
+  // A kink after the very first run may only be there because of where the search began.
+  is_kink = at > 1 and not runs[at - 1].flows_into(runs[at])
+  smooth.ending_at(job, runs[at..], goal, if is_kink { none } else { runs[at] }, may_divide)
+}
