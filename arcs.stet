@@ -5,6 +5,7 @@ pub module
 // This covers every module of the package, and all that they call.
 must not panic
 
+import ./fitting/loop_promises { is_fitted_loop, is_unbroken_loop, loop_size, takes_each_edge_once }
 import ./fitting/loops
 import ./fitting/path
 import ./fitting/promises { is_fitted }
@@ -73,11 +74,18 @@ pub fn fit(points: [Point], options: Options) -> List<Piece> fails Problem {
     is_fitted(asked, options.corners, options.is_smooth, result)
   }
 
+  claim if succeeds and options.is_closed {
+    is_fitted_loop(asked, options.corners, options.is_smooth, result)
+  }
+
+  claim if succeeds and options.is_closed {
+    is_unbroken_loop(result) and takes_each_edge_once(loop_size(points), result)
+  }
+
   check_input(points, options)
   Options { tolerance, min_radius, max_radius, corners, is_smooth, is_closed } = options
   job = Job { points, tolerance, min_radius, max_radius }
-  if is_closed { return loops.fit(job, corners, is_smooth) }
-  path.pieces_of(job, path.fit_runs(job, corners, is_smooth))
+  if is_closed { loops.fit(job, corners, is_smooth) } else { path.fit(job, corners, is_smooth) }
 }
 
 spec fn is_valid_input(points: [Point], options: Options) -> Bool {

@@ -10,6 +10,7 @@ import ../geometry/piece { Piece, distance }
 import ../geometry/run { Run }
 import ./path
 import ./plain
+import ./promises { is_chain }
 import ./rules { Job }
 import ./smooth
 import ./tangents

@@ -2,13 +2,19 @@
 
 import ../geometry/piece { Piece, Point }
 import ./drafts { Draft }
+import ./loop_promises {
+  Unrolled, closes_up, goes_round, is_fitted_as, is_fitted_loop, is_renumbered, is_unbroken_loop,
+  loop_size, starts_on_lowest, takes_each_edge_once,
+}
 import ./path
 import ./ring { index_at }
 import ./rules { Job }
 
 // The job's points and the corners are the caller's own, and so are the result's ranges.
 pub fn fit(job: Job, corners: [Int], is_smooth: Bool) -> List<Piece> {
-  require every corner in corners { 0 <= corner < job.points.size }
+  proved require every corner in corners { 0 <= corner < job.points.size }
+  claim is_fitted_loop(job, corners, is_smooth, result)
+  claim is_unbroken_loop(result) and takes_each_edge_once(loop_size(job.points), result)
 
   if job.points.size < 2 { return [] }
   count = vertex_count(job.points)
@@ -16,10 +22,28 @@ pub fn fit(job: Job, corners: [Int], is_smooth: Bool) -> List<Piece> {
   vertices = job.points[..count]
   Draft { start, runs: draft } = drafts.propose(Job { ..job, points: vertices }, marks, is_smooth)
 
-  points = unrolled(vertices, start)
-  lap = Job { ..job, points }
-  runs = path.fit_runs(lap, marks.map(mark => mark - start), is_smooth, draft)
-  path.pieces_of(lap, runs).map(piece => Piece {
+  (points, lap_corners) = (unrolled(vertices, start), marks.map(mark => mark - start))
+  lap_pieces = path.fit(Job { ..job, points }, lap_corners, is_smooth, draft)
+  pieces = renumbered(lap_pieces, start, count)
+  prove goes_round(job.points, start, points)
+  prove starts_on_lowest(count, corners, start, lap_corners)
+  prove is_fitted_as(job, corners, is_smooth, pieces, Unrolled {
+    start,
+    points,
+    corners: lap_corners,
+    pieces: lap_pieces,
+  })
+
+  proof closes_up(Job { ..job, points }, lap_corners, is_smooth, lap_pieces, start, pieces)
+  pieces
+}
+
+fn renumbered(pieces: [Piece], start: Size, count: Size) -> List<Piece> {
+  proved require start < count
+    and every piece in pieces { piece.first <= count and piece.last <= count }
+  claim is_renumbered(count, result, start, pieces)
+
+  pieces.map(piece => Piece {
     ..piece,
     first: index_at(start, piece.first, count),
     last: index_at(start, piece.last, count),

@@ -4,14 +4,22 @@ import ../geometry/piece { Piece }
 import ../geometry/run { Run }
 import ./plain
 import ./promises {
-  covers_edge, has_no_biarcs, has_ordered_ranges, has_run, is_chain, is_cuttable, is_justified,
-  is_sound, is_stretch, is_unbroken, line_will_do, ranges_add_up, run_at, stops_at,
+  covers_edge, has_no_biarcs, has_ordered_ranges, has_run, is_chain, is_cuttable, is_fitted,
+  is_justified, is_sound, is_stretch, is_unbroken, line_will_do, ranges_add_up, run_at, stops_at,
 }
 import ./rules { Job }
 import ./smooth
 
-// Each stretch between two corners is fitted by itself. If the draft has runs for a stretch, and
-// they keep every rule, they're used in place of a search.
+// Fits an open polyline. If the draft has runs for a stretch between corners, and they keep every
+// rule, they're used in place of a search.
+pub fn fit(job: Job, corners: [Int], is_smooth: Bool, draft: [Run] = []) -> List<Piece> {
+  proved require every corner in corners { 0 <= corner < job.points.size }
+  claim is_fitted(job, corners, is_smooth, result)
+
+  pieces_of(job, fit_runs(job, corners, is_smooth, draft))
+}
+
+// Each stretch between two corners is fitted by itself.
 pub fn fit_runs(job: Job, corners: [Int], is_smooth: Bool, draft: [Run] = []) -> List<Run> {
   claim is_chain(job, result, 0, max(job.points.size - 1, 0))
   claim is_smooth or every run in result { run.tail is none }
@@ -128,7 +136,7 @@ fn take_in_repeats(job: Job, edit runs: List<Run>, last: Size) {
   }
 }
 
-pub fn pieces_of(job: Job, runs: [Run]) -> List<Piece> {
+fn pieces_of(job: Job, runs: [Run]) -> List<Piece> {
   spec last = max(job.points.size - 1, 0)
   proved require is_chain(job, runs, 0, last)
   claim is_unbroken(job.points, result, last)

@@ -6,6 +6,9 @@ part of smooth
 // flow into `next`, if there is one.
 pub fn ending_at(job: Job, runs: [Run], goal: Size, next: Run?, may_divide: Bool) -> List<Run>? {
   require runs.size >= 2 and runs[runs.size - 1].first() < goal < job.points.size
+  spec final = runs[runs.size - 1]
+  spec before = runs[runs.size - 2]
+  proved require is_sound(job, before) and before.last() == final.first()
 
   from = runs.size - 1
   is_joined = runs[from - 1].flows_into(runs[from])

@@ -28,6 +28,8 @@ pub fn distinct(vertices: [Point], is_marked: [Bool], start: Size) -> List<Size>
 
 // The index of the vertex that's this many edges on from `start`, in a loop of `count` edges.
 pub fn index_at(start: Size, edges: Size, count: Size) -> Size {
+  require start < count and edges <= count
+
   if start + edges < count { start + edges } else { start + edges - count }
 }
 

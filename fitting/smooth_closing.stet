@@ -5,12 +5,15 @@ part of closing
 // Returns none if it finds no way to close the loop without a kink of its own.
 fn close_smooth(job: Job, count: Size, lap: [Run]) -> List<Run>? {
   require lap.size >= 2 and job.points.size == 2 * count + 1
+  proved require is_chain(job, lap, 0, count)
 
   if close_early(job, count, lap) is some(closed) { return closed }
 
   var runs = copy lap[..lap.size - 1], reached = lap[lap.size - 1].first()
   var second_best: List<Run>? = none
   for added in 0..max_overlap {
+    invariant not runs.is_empty() and is_chain(job, runs, 0, reached)
+
     if reached >= 2 * count { break }
     reached = smooth.advance(job, edit runs, reached, min(reached + count, 2 * count))
     for at in starts_around(runs, count, runs[runs.size - 1]) {
@@ -29,6 +32,7 @@ fn close_smooth(job: Job, count: Size, lap: [Run]) -> List<Run>? {
 // Tries to do without a second lap, which is much of the work on a loop of only a few runs.
 fn close_early(job: Job, count: Size, lap: [Run]) -> List<Run>? {
   require lap.size >= 2 and job.points.size == 2 * count + 1
+  proved require is_chain(job, lap, 0, count)
 
   // A kink this near the lap's ends may only be there because they are.
   if not (lap[0].flows_into(lap[1]) and lap[lap.size - 2].flows_into(lap[lap.size - 1])) {
@@ -63,6 +67,8 @@ fn divides_a_side(before: Run, after: Run) -> Bool {
 
 // The runs from `at` on, with the last one changed to lead into the first.
 fn rejoined(job: Job, count: Size, runs: [Run], at: Size, may_divide: Bool) -> List<Run>? {
+  proved require not runs.is_empty() and is_chain(job, runs, 0, runs[runs.size - 1].last())
+
   if at + 1 >= runs.size { return none }
   goal = runs[at].first() + count
   if not (runs[runs.size - 1].first() < goal < job.points.size) { return none }
