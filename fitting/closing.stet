@@ -11,6 +11,7 @@ import ../geometry/run { Run }
 import ./path
 import ./plain
 import ./promises { is_chain }
+import ./ring { sharp_turn }
 import ./rules { Job }
 import ./smooth
 import ./tangents
@@ -21,10 +22,6 @@ const max_overlap = 6
 // The two laps are in step once their runs end within this many tolerances of each other.
 const in_step = 8.0
 
-// Headings that are this far apart differ by 60 degrees. That's a corner, so a search that began
-// there cut nothing in two.
-const sharp_turn = 1.0
-
 // The job's points go twice round a loop of `count` edges. The runs go once round, from any of
 // them.
 pub fn fit(job: Job, count: Size, is_smooth: Bool) -> List<Run> {
@@ -32,6 +29,8 @@ pub fn fit(job: Job, count: Size, is_smooth: Bool) -> List<Run> {
 
   lap = path.fit_stretch(job, 0, count, is_smooth)
   [first, .., last] = lap else return lap
+
+  // A search that began at a corner cut nothing in two.
   if is_corner(job, last, first) { return lap }
   runs = if is_smooth {
     close_smooth(job, count, lap) else lap

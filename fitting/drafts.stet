@@ -23,7 +23,7 @@ pub fn propose(job: Job, marks: [Int], is_smooth: Bool) -> Draft {
 
   var is_marked = List.filled(job.points.size, false)
   for mark in marks { is_marked[mark] = true }
-  start = marks.min() else return unmarked(job, ring.distinct(job.points, is_marked, 0), is_smooth)
+  start = marks.min() else return unmarked(job, is_marked, is_smooth)
   indexes = ring.distinct(job.points, is_marked, start)
 
   runs = marked(job, indexes, is_marked, is_smooth)
@@ -34,33 +34,64 @@ fn marked(job: Job, indexes: [Size], is_marked: [Bool], is_smooth: Bool) -> List
   proved require not indexes.is_empty() and every at in indexes { at < job.points.size }
   require is_marked.size == job.points.size
 
-  var corners = List<Int>()
-  for at, index in indexes {
-    if is_marked[index] { corners.push(at) }
-  }
-
+  corners = corners_of(job, indexes, is_marked)
   if corners.size == 1 {
     points = laps(job.points, indexes, 2)
     if round.halves(Job { ..job, points }, indexes.size, true) is some(runs) { return runs }
   }
 
-  // Each stretch between corners is fitted by itself, so with no repeats, it needs no draft.
-  if indexes.size == job.points.size { return [] }
-  points = laps(job.points, indexes, 1)
-  path.fit_runs(Job { ..job, points }, corners, is_smooth)
+  // Each stretch between marks is fitted by itself, so if that's all there is, it needs no draft.
+  if indexes.size == job.points.size and corners.size == is_marked.count(each => each) { return [] }
+  between_corners(job, indexes, corners, is_smooth)
 }
 
-fn unmarked(job: Job, distinct: [Size], is_smooth: Bool) -> Draft {
-  proved require not distinct.is_empty() and every at in distinct { at < job.points.size }
+fn unmarked(job: Job, is_marked: [Bool], is_smooth: Bool) -> Draft {
+  require not job.points.is_empty() and is_marked.size == job.points.size
   claim result.start < job.points.size
 
-  origin = ring.origin(distinct.map(at => job.points[at]))
-  indexes = distinct[origin..] + distinct[..origin]
-  points = laps(job.points, indexes, 2)
-  runs = round.halves(Job { ..job, points }, indexes.size, false)
-    else closing.fit(Job { ..job, points }, indexes.size, is_smooth)
+  distinct = ring.distinct(job.points, is_marked, 0)
+  var indexes = begun_at(distinct, ring.origin(distinct.map(at => job.points[at])))
+  corners = corners_of(job, indexes, is_marked)
+  runs = if corners.first() is some(first) {
+    indexes = begun_at(indexes, first)
+    between_corners(job, indexes, corners.map(corner => corner - first), is_smooth)
+  } else {
+    points = laps(job.points, indexes, 2)
+    round.halves(Job { ..job, points }, indexes.size, false)
+      else closing.fit(Job { ..job, points }, indexes.size, is_smooth)
+  }
+
   start = indexes[(runs.first()?.first() else 0) % indexes.size]
   Draft { start, runs: counted_from(start, job.points.size, indexes, runs) }
+}
+
+fn begun_at(indexes: [Size], at: Size) -> List<Size> {
+  require at < indexes.size
+  claim result.size == indexes.size and every index in result { indexes.has(index) }
+
+  indexes[at..] + indexes[..at]
+}
+
+// The places on a ring that are marked, or that may as well be.
+fn corners_of(job: Job, indexes: [Size], is_marked: [Bool]) -> List<Int> {
+  proved require every at in indexes { at < job.points.size }
+  require is_marked.size == job.points.size
+  claim every corner in result { 0 <= corner < indexes.size }
+
+  (vertices, marks) = (indexes.map(at => job.points[at]), indexes.map(at => is_marked[at]))
+  var corners = List<Int>()
+  for at in 0..indexes.size {
+    if marks[at] or ring.is_evident_corner(vertices, marks, at, job.tolerance) { corners.push(at) }
+  }
+
+  corners
+}
+
+fn between_corners(job: Job, indexes: [Size], corners: [Int], is_smooth: Bool) -> List<Run> {
+  proved require not indexes.is_empty() and every at in indexes { at < job.points.size }
+
+  points = laps(job.points, indexes, 1)
+  path.fit_runs(Job { ..job, points }, corners, is_smooth)
 }
 
 // The open polyline that goes round a ring this many times.

@@ -3,7 +3,16 @@
 // The searches count points, so even a repeat can change what they find. A list that starts between
 // two repeats has one vertex fewer than it would otherwise, so a ring leaves repeats out.
 
-import ../geometry/piece { Point, heading_from }
+import ../geometry/piece { Point, distance, heading_from }
+
+// Headings that are this far apart differ by 60 degrees, which makes a corner.
+pub const sharp_turn = 1.0
+
+// A finely chopped stretch's direction is taken over this many tolerances, to even out its noise.
+const reach = 4.0
+
+// A long edge is this many times as long as that.
+const long_edge = 16.0
 
 // The indexes of the vertices, once round from `start`. Of each vertex and its repeats, this keeps
 // those that are marked, or else one.
@@ -80,4 +89,41 @@ fn abruptness(vertices: [Point], at: Size) -> F64 {
 
   // A NaN would have no place in the order.
   if gain > 0.0 { gain } else { 0.0 }
+}
+
+// Whether a long edge meets a finely chopped stretch here, at a sharp turn that's not beside a
+// mark.
+//
+// The edge that closes a loop often does. A run gets to a known corner in a few tries, where
+// finding one takes dozens, so a loop of one arc and that edge would take many times as long as the
+// arc.
+pub fn is_evident_corner(vertices: [Point], is_marked: [Bool], at: Size, tolerance: F64) -> Bool {
+  require at < vertices.size and is_marked.size == vertices.size
+
+  (count, here) = (vertices.size, vertices[at])
+  (before, after) = (vertices[index_at(at, count - 1, count)], vertices[index_at(at, 1, count)])
+  is_leaving = distance(here, after) > distance(here, before)
+  (far, near) = if is_leaving { (after, before) } else { (before, after) }
+  longest_step = distance(here, far) / long_edge
+  if not (longest_step > max(distance(here, near), reach * tolerance)) { return false }
+
+  // A tight bend starts gently, and noise doesn't last, so the turn has to show both near and far.
+  if not is_sharp(far, here, near) { return false }
+  for edges in 1..count {
+    other = index_at(at, if is_leaving { count - edges } else { edges }, count)
+    step = distance(here, vertices[other])
+    if step > reach * tolerance {
+      return step <= longest_step and is_sharp(far, here, vertices[other])
+    }
+
+    if is_marked[other] { return false }
+  }
+
+  false
+}
+
+fn is_sharp(before: Point, here: Point, after: Point) -> Bool {
+  heading_from(before, here) is some(arriving)
+    and heading_from(here, after) is some(leaving)
+    and distance(arriving, leaving) >= sharp_turn
 }

@@ -24,3 +24,24 @@ test "a repeat is only kept if it's marked" {
   expect distinct(vertices, marked, 1) == [1, 3, 4, 6]
   expect distinct(on_line([1, 1, 1]), List.filled(3, false), 0) == [0]
 }
+
+// A stretch that's chopped every 0.01 and turns by this angle from a long edge, which ends at 0.
+fn after_long_edge(degrees: F64) -> List<Point> {
+  heading = vec2(degrees.to_radians().cos(), degrees.to_radians().sin())
+  List.filled_by(100, at => heading * (0.01 * F64(at))) + [vec2(-10.0, 0.0)]
+}
+
+test "a sharp turn at either end of a long edge is an evident corner, unless a mark is beside it" {
+  (vertices, unmarked) = (after_long_edge(90.0), List.filled(101, false))
+  expect is_evident_corner(vertices, unmarked, 0, 0.01)
+  expect is_evident_corner(vertices.reversed(), unmarked, 100, 0.01)
+  expect not is_evident_corner(vertices, unmarked, each(1..99), 0.01)
+  expect not is_evident_corner(vertices, List.filled_by(101, at => at == 1), 0, 0.01)
+  expect not is_evident_corner(after_long_edge(50.0), unmarked, 0, 0.01)
+}
+
+test "a tight bend after a long edge isn't a corner" {
+  bend =
+    List.filled_by(31, at => vec2((F64(at) / 10.0).sin(), 1.0 - (F64(at) / 10.0).cos()) * 0.022)
+  expect not is_evident_corner(bend + [vec2(-10.0, 0.0)], List.filled(32, false), 0, 0.01)
+}

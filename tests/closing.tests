@@ -4,7 +4,9 @@ import arcs { Options }
 import math { tau }
 import ./loops { closed, every_index, expect_same_cuts }
 import ./oracle { checked_fit, letters, ranges }
-import ./shapes { chopped, circle, divided, plate_outline, polar, shaken, slot, square, with_sides }
+import ./shapes {
+  chopped, circle, divided, plate_outline, polar, polyline, shaken, slot, square, with_sides,
+}
 
 fn plain(tolerance: F64) -> Options { Options { ..closed(tolerance), is_smooth: false } }
 
@@ -38,4 +40,16 @@ test "the one side of a cam is one line" {
   points = shaken(with_sides([curve], _ => 400), 0.002, each(0..20))
   lines = checked_fit(points, plain(0.01)).filter(piece => piece.shape is :line)
   expect lines.any(line => line.length() > (curve[900] - curve[0]).length() - 0.1)
+}
+
+test "a half circle and the edge that closes it are two pieces, wherever the list starts" {
+  (vertices, options) = (circle(10.0, 0.5, 180), closed(corners: each(List<Int>(), [0], [180])))
+  expect ranges(checked_fit(vertices, options)).sorted() == [(0, 180), (180, 0)]
+  expect_same_cuts(vertices, options, every_index(181))
+}
+
+test "a near repeat at a corner gets no piece of its own" {
+  outline = polyline([(0.0, 0.0), (each(20.0, 0.5), 0.0), (0.0, 20.0)])
+  points = outline + [outline[0] + polar(1e-12, F64(each(0..6)))]
+  expect letters(checked_fit(points, closed(corners: each(List<Int>(), [0], [3])))) == "LLL"
 }
