@@ -45,3 +45,9 @@ test "a tight bend after a long edge isn't a corner" {
     List.filled_by(31, at => vec2((F64(at) / 10.0).sin(), 1.0 - (F64(at) / 10.0).cos()) * 0.022)
   expect not is_evident_corner(bend + [vec2(-10.0, 0.0)], List.filled(32, false), 0, 0.01)
 }
+
+// Comparing each start with every other would take billions of steps.
+test "an origin is found quickly among many ties" {
+  vertices = on_line(List.filled_by(100_001, at => if at == 50_000 { 2 } else { u8(at % 2) }))
+  expect origin(vertices) is 49_999 | 50_000
+}

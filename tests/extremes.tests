@@ -14,6 +14,15 @@ test "the units don't matter" {
   expect letters(pieces) == letters(expected) and ranges(pieces) == ranges(expected)
 }
 
+test "the units don't matter to a loop" {
+  (scale, is_smooth) = (1.0.ldexp(each(-700, -30, 30, 700)), each(false, true))
+  points = each(rounded_rectangle(20), circle(10.0, 1.0, 200), circle(10.0, 0.5, 200))
+  expected = checked_fit(points, Options { ..scaled_options(1.0, is_smooth), is_closed: true })
+  options = Options { ..scaled_options(scale, is_smooth), is_closed: true }
+  pieces = arcs.fit(points.map(each => each * scale), options)
+  expect letters(pieces) == letters(expected) and ranges(pieces) == ranges(expected)
+}
+
 test "a drawing far from the origin still gets its arcs" {
   points = circle(10.0, 0.7, 200).map(each => each + point(5e8, -3e8))
   expect letters(arcs.fit(points, scaled_options(1.0, each(false, true)))) == "A"
@@ -48,4 +57,25 @@ test "any finite numbers give an unbroken path" (
   }
 
   expect at == points[points.size - 1]
+}
+
+test "any finite numbers give the same unbroken loop, wherever their list starts" (
+  all: List<Point>,
+  tolerance: F64,
+  is_smooth: Bool,
+) {
+  points = all.filter(each => each.is_finite())
+  if points.size < 2 or not tolerance.is_finite() { return }
+  options = Options {
+    tolerance: tolerance.abs(),
+    min_radius: 0.0,
+    max_radius: F64.infinity(),
+    is_smooth,
+    is_closed: true,
+  }
+
+  pieces = arcs.fit(points, options)
+  (starts, ends) = (pieces.map(piece => piece.start), pieces.map(piece => piece.end))
+  expect ends == starts[1..] + starts[..1]
+  expect arcs.fit(points[1..] + points[..1], options).map(piece => piece.end) == ends
 }

@@ -3,7 +3,7 @@
 import arcs { Options, Piece, Point, point }
 import random
 import ./oracle { checked_fit, letters, ranges }
-import ./shapes { circle, on_grid, polyline, shaken, square, wandering }
+import ./shapes { circle, on_grid, polyline, shaken, square, wandering, wavy_outline }
 
 // A loop with no radius limits, in each mode.
 pub fn closed(tolerance: F64 = 0.01, corners: List<Int> = []) -> Options {
@@ -134,4 +134,12 @@ test "where the list starts makes no difference to a wandering loop with repeats
   corners = List.filled_by(marks % 3, at => at * vertices.size / 2)
   starts = List.filled_by(8, _ => Int(rng.below(vertices.size)))
   expect_same_cuts(vertices, closed(0.05, corners), starts)
+}
+
+test "repeated points make no difference to what's cut" (seed: Int, is_marked: Bool) {
+  var rng = random.new(seed)
+  vertices = if rng.chance(0.2) { circle(5.0, 1.0, 100) } else { wavy_outline(seed) }
+  repeated = vertices.flat_map(each => List.filled(if rng.chance(0.1) { 2 } else { 1 }, each))
+  options = closed(0.05, if is_marked { [0] } else { [] })
+  expect without_ranges(arcs.fit(repeated, options)) == without_ranges(arcs.fit(vertices, options))
 }
