@@ -1,7 +1,11 @@
 # Notes
 
 ## Open questions about the spec
-None.
+- Should two marks on a repeated point count as one in a loop? They get a line of no length between
+  them, as in an open path. But if the list starts between the two, they're one vertex, and get
+  none. That's the one way in which where the list starts changes the pieces, though not what's cut.
+- How near is "about half a turn"? It's taken as within 45 degrees. A round loop's arcs are as even
+  as the search finds, and only get near that on a tiny hole, or where the radius is at a limit.
 
 ## Rules that must always hold
 1. The path has no gaps: each piece starts exactly where the one before it ended. An open path
@@ -19,28 +23,32 @@ None.
 10. A side that I drew straight, and that's over 100 tolerances long, never has an arc standing for
     it. That goes for each arc of a biarc by itself, and for a single arc, in either mode. README.md
     defines the terms.
-11. A loop's path ends exactly where it starts, and its runs' ranges take in every edge exactly once.
+11. A loop's path ends exactly where it starts, and its runs' ranges take in every edge exactly
+    once.
 12. Where my list starts makes no difference to what's cut from a loop.
 13. Every other rule holds all the way round a loop, across the end of my list too.
 
 ## Other rules
-- Smoothness gives way to every other rule: the join stays sharp, and the call still succeeds. So two
-  sides with a bend so slight that a line covers it, such as 5 degrees at radius 2 with a tolerance
-  of 0.02, keep their kink. A side may also meet such a bend in a kink
-  at the polyline's start or end.
+- Smoothness gives way to every other rule: the join stays sharp, and the call still succeeds. So
+  two sides with a bend so slight that a line covers it, such as 5 degrees at radius 2 with a
+  tolerance of 0.02, keep their kink. A side may also meet such a bend in a kink at an open
+  polyline's start or end.
 - An open polyline's first and last points act as corners, even where they're the same point. So an
   outline that isn't fitted as a loop may have a kink of a few degrees where it closes.
 - A loop starts on its marked vertex with the lowest index. With none marked, it avoids cutting a
   straight side or a round bend in two just to start there, and its closing join is like any other.
+- In a loop, a turn of 60 degrees or more may be left sharp where an open path would round it off.
+  That's where the search begins, or where a long edge meets a finely chopped stretch.
 - A round loop with at most one marked vertex is two arcs of one circle, about half a turn each,
   unless no such pair keeps the other rules.
 - If one line covers everything between two corners, it's the only piece there. A point that's
   exactly at the tolerance from a line is within it.
-- An arc whose radius misses a limit only by rounding isn't refused. It gets the limit as its radius.
+- An arc whose radius misses a limit only by rounding isn't refused. It gets the limit as its
+  radius.
 - Otherwise runs grow greedily, so the chain is short but not always the shortest. On points whose
   noise is close to the tolerance, a run may stop short of an end that would have fitted.
-- Outside smooth mode, an arc has to be a quarter longer than the line, or else reach the next corner
-  or the end.
+- Outside smooth mode, an arc has to be a quarter longer than the line, or else reach the next
+  corner or the end. In a loop, the arc that closes the search counts as reaching the end.
 - A piece has no least length. A biarc's line may be shorter than the tolerance.
 - An arc's ends are more than two tolerances apart, so there's never a full circle. A circle that
   isn't fitted as a loop becomes a long arc and a short line, or two arcs in smooth mode.
@@ -49,8 +57,8 @@ None.
 - Repeated points are merged. If a stretch between corners has nothing else, it becomes a line of no
   length, which has no heading.
 - Corners may be repeated or in any order.
-- Either piece of a biarc may be a line. The longer piece is never an arc that's within the tolerance
-  of being straight.
+- Either piece of a biarc may be a line. The longer piece is never an arc that's within the
+  tolerance of being straight.
 - Smooth mode may end a run early so that the next one can follow it without a kink. It may round
   off an unmarked corner, if the tolerance and the smallest radius leave room.
 - If smooth mode is left with a lone kink of under 17 degrees, it tries dividing the last few runs

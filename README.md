@@ -35,6 +35,7 @@ demo/main.stet writes G-code. Build it with `stet build demo/main.stet -o tmp/de
 | `min_radius`, `max_radius` | The limits on an arc's radius. `max_radius` may be `F64.infinity()`. |
 | `corners` | The indexes of points that must be the end of a piece. There are none by default. |
 | `is_smooth` | Whether to fit biarcs, which are pairs of pieces that share a tangent. It's off by default. |
+| `is_closed` | Whether the polyline is a loop, as under [Closed outlines](#closed-outlines). It's off by default. |
 
 `fit` fails with a `Problem` if a point isn't finite, a corner isn't the index of a point, or the
 tolerance or the radius limits make no sense. Fewer than two points give no pieces.
@@ -58,20 +59,73 @@ little under the middle three fifths, and more of an arc that's under 125 tolera
 
 **Smooth mode never breaks another rule to avoid a kink.** A join may stay sharp at a marked corner,
 at a sharp turn, where the polyline is coarse or noisy for the tolerance, where the radius limits
-leave little room, at a bend so slight that a line covers it, or where a closed outline closes. The
-search also misses a smooth path now and then. `piece.flows_into(next)` says whether a join is
-smooth.
+leave little room, at a bend so slight that a line covers it, or where an outline closes if
+`is_closed` is off. The search also misses a smooth path now and then. `piece.flows_into(next)` says
+whether a join is smooth.
 
 A million points take up to three seconds. In smooth mode, they take three to 30 on a clean
 drawing, up to about 25 on points that are coarser or noisier than the tolerance, and about a minute
 on one short arc with a step back in it. Those are the slowest inputs that have been measured, and
 not a bound.
 
+## Closed outlines
+With `is_closed`, a hole, a slot or a plate is fitted as a loop, in either mode.
+
+```stet
+import local/arcs
+
+fn main() {
+  // A round hole of radius 25, in 64 moves. The last point needn't repeat the first.
+  points = List.filled_by(64, at => {
+    angle = (360.0 * F64(at) / 64.0).to_radians()
+    arcs.point(25.0 * angle.cos(), 25.0 * angle.sin())
+  })
+
+  options = arcs.Options {
+    tolerance: 0.05,
+    min_radius: 1.0,
+    max_radius: 1000.0,
+    corners: [5],
+    is_closed: true,
+  }
+
+  for piece in arcs.fit(points, options) {
+    degrees = piece.sweep().to_degrees().round()
+    Console.print("Points {piece.first} to {piece.last} turn by {degrees}.")
+  }
+}
+```
+
+This prints `Points 5 to 37 turn by 180.` and `Points 37 to 5 turn by 180.`
+
+- **The loop.** If the last point repeats the first, the two are one vertex, whose index is 0, and
+  marking either marks it. Otherwise one more edge, from the last point to the first, closes the
+  loop.
+- **The start.** The first point is only a corner if it's marked. The path starts on the marked
+  vertex with the lowest index. If none is marked, `fit` chooses a vertex, and avoids cutting a
+  straight side or a round bend in two just to start there. The path goes once round, in the list's
+  direction.
+- **Ranges** hold indexes into your own list. One whose `last` isn't greater than its `first` goes
+  on past the end of the list, and then from 0. So if the two are equal, it goes all the way round.
+- **The same loop gives the same pieces.** Begun at another vertex, with the same vertices marked,
+  the list gives exactly the same ends, centers and radii, in the same order round the loop.
+- **Round holes.** A loop is *round* if it goes once round a circle whose radius is within the
+  limits, with every vertex within a fifth of the tolerance of that circle, and every edge's
+  midpoint within three quarters. With at most one marked vertex, it becomes two arcs with the very
+  same center and radius, each with its own range, and each within 45 degrees of half a turn. That
+  gives way where no such pair keeps the other rules, as on a tiny hole. Rougher circles are often
+  cut so too.
+- **The closing join,** from the last piece to the first, is like any other in smooth mode.
+
+A loop mostly takes under one and a half times as long as the same points do open, and a round one
+far less. One of only a few pieces may take twice as long, and now and then more. A straight line
+there and back takes about three times as long as the one line.
+
 ## What's proved
 `fit` never panics, unless memory runs out, and it always ends. It fails exactly when its input is
 bad, as above. Below, a *run* is one piece, or the two pieces of a biarc.
 
-The path and its ranges:
+An open path and its ranges:
 - The path starts on the first point and ends on the last, and each piece starts exactly where the
   one before it ended.
 - Every marked corner is exactly the end of a piece, or the start of the path.
@@ -80,6 +134,13 @@ The path and its ranges:
 - At most two pieces share a range, and outside smooth mode none do.
 - If one line is within the tolerance of everything between two corners, and the polyline takes no
   step back along it of over two tolerances, that line is the only piece there.
+
+A loop's path and its ranges:
+- Each piece starts exactly where the one before it ended, and the first where the last ended.
+- Each run's range starts where the one before ended, and every edge is in exactly one run's range.
+- If any vertex is marked, the path starts on the one with the lowest index.
+- Take the open polyline that goes once round from the path's start. The path keeps every rule above
+  and below on that polyline, so those rules hold across the end of the list too.
 
 The shape of each run:
 - Every vertex and edge midpoint is within the tolerance of a piece whose range includes it.
@@ -93,8 +154,8 @@ The shape of each run:
 - Every arc's radius is within the limits, and its ends are more than two tolerances apart.
 - An arc's ends lie on its circle. They miss it by no more than the tolerance, and by no more than
   4e-15 times the sum of its radius and its center's larger coordinate.
-- A biarc's pieces share a tangent, to a millionth of a radian. The longer one is never an arc that's
-  within the tolerance of being straight.
+- A biarc's pieces share a tangent, to a millionth of a radian. The longer one is never an arc
+  that's within the tolerance of being straight.
 
 The rules of shape are checked on every call, and what's proved is that no run gets past the checks.
 One that fails is dropped for a shorter one, down to the polyline's own edge, which needs no check.
@@ -103,19 +164,25 @@ So `fit` never gives up.
 The proofs stop at the package's own measurements. They take midpoints, distances, lengths, angles,
 tangents and positions along a run as geometry/ computes them, in floats, and a line that's one of
 the polyline's own edges counts as covering that edge. The claims are on `fit` in arcs.stet, and
-fitting/promises.stet defines their terms.
+fitting/promises.stet and fitting/loop_promises.stet define their terms.
 
 ## What's only tested
-- That those measurements are right. tests/oracle.tests checks the tests' fits again with geometry of
-  its own, and tests/ties.tests checks lines that fit with nothing to spare.
+- That those measurements are right. tests/oracle.tests checks the tests' fits again with geometry
+  of its own, and tests/ties.tests checks lines that fit with nothing to spare.
 - That the whole path stays within two tolerances of the polyline. That follows from the rules of
   shape by geometry, but this last step isn't proved.
-- That no arc stands for a side. That follows by geometry from the bend beside each arc's middle, but
-  this last step isn't proved. tests/oracle.tests tries every stretch against the rule's own words.
+- That no arc stands for a side. That follows by geometry from the bend beside each arc's middle,
+  but this last step isn't proved. tests/oracle.tests tries every stretch against the rule's own
+  words.
 - That smooth mode leaves no kinks between runs, on fixed curves, random wavy outlines, rounded
   rectangles and sides between bends. The search can't promise that. It leaves one in up to 5% of
   rounded rectangles whose radius is exactly a limit, and in under 1 in 1,000 paths of lines and
-  clear bends with no limits.
+  clear bends with no limits. The same goes for loops, counting the closing join.
+- That a loop gives the same pieces wherever its list starts.
+- That a round loop becomes two halves of one circle. Where the radius is at a limit, or the hole is
+  tiny, few pairs of vertices may do. The search tries thousands, but on a long list not all.
+- That an unmarked loop's start cuts no side or bend in two. On noisy points, it now and then does.
 - That the chain is short, that runs go as far as they can, that curves become arcs at all, and that
   repeated points are merged.
-- That `fit` ends in good time. test/large.stet fits polylines of 200,000 edges.
+- That `fit` ends in good time. test/large.stet and test/large_loops.stet fit 200,000 edges. A
+  loop's time against an open path's was measured by hand.
