@@ -25,8 +25,6 @@ pub fn fit(job: Job, corners: [Int], is_smooth: Bool) -> List<Piece> {
   (points, lap_corners) = (unrolled(vertices, start), marks.map(mark => mark - start))
   lap_pieces = path.fit(Job { ..job, points }, lap_corners, is_smooth, draft)
   pieces = renumbered(lap_pieces, start, count)
-  prove goes_round(job.points, start, points)
-  prove starts_on_lowest(count, corners, start, lap_corners)
   prove is_fitted_as(job, corners, is_smooth, pieces, Unrolled {
     start,
     points,

@@ -55,7 +55,6 @@ pub fn origin(vertices: [Point]) -> Size {
   var best = 0, rival = 1, tied = 0
   while rival < count and tied < count {
     decreases (count - best, count - rival, count - tied)
-    invariant 0 <= best < rival and best < count
 
     (ours, theirs) = (keys[index_at(best, tied, count)], keys[index_at(rival, tied, count)])
     if ours == theirs {

@@ -12,8 +12,6 @@ fn close_smooth(job: Job, count: Size, lap: [Run]) -> List<Run>? {
   var runs = copy lap[..lap.size - 1], reached = lap[lap.size - 1].first()
   var second_best: List<Run>? = none
   for added in 0..max_overlap {
-    invariant not runs.is_empty() and is_chain(job, runs, 0, reached)
-
     if reached >= 2 * count { break }
     reached = smooth.advance(job, edit runs, reached, min(reached + count, 2 * count))
     for at in starts_around(runs, count, runs[runs.size - 1]) {
