@@ -3,7 +3,7 @@
 ## Open questions about the spec
 - Should two marks on a repeated point count as one in a loop? They get a line of no length between
   them, as in an open path. But if the list starts between the two, they're one vertex, and get
-  none. That's the one way in which where the list starts changes the pieces, though not what's cut.
+  none. The other pieces are the same either way.
 - How near is "about half a turn"? It's taken as within 45 degrees. A round loop's arcs are as even
   as the search finds, and only get near that on a tiny hole, or where the radius is at a limit.
 

@@ -109,6 +109,8 @@ This prints `Points 5 to 37 turn by 180.` and `Points 37 to 5 turn by 180.`
   on past the end of the list, and then from 0. So if the two are equal, it goes all the way round.
 - **The same loop gives the same pieces.** Begun at another vertex, with the same vertices marked,
   the list gives exactly the same ends, centers and radii, in the same order round the loop.
+  Two marks on a repeated point only have their line of no length if the list doesn't start between
+  them.
 - **Round holes.** A loop is *round* if it goes once round a circle whose radius is within the
   limits, with every vertex within a fifth of the tolerance of that circle, and every edge's
   midpoint within three quarters. With at most one marked vertex, it becomes two arcs with the very

@@ -98,11 +98,12 @@ fn confirmed(job: Job, first: Size, last: Size, is_smooth: Bool, draft: [Run]) -
   }
 
   var runs = List<Run>(), reached = first
-  for proposed in draft[draft.partition_point(run => run.first() < first)..] {
+  for proposed in draft[draft.partition_point(run => run.last() <= first)..] {
     invariant first <= reached < last and is_chain(job, runs, first, reached)
 
-    end = proposed.last()
-    if not (reached < end <= last and (is_smooth or proposed.tail is none)) { return none }
+    // The draft takes two corners on one repeated point as one, so its run may end on the later.
+    end = min(proposed.last(), last)
+    if not (reached < end and (is_smooth or proposed.tail is none)) { return none }
     runs.push(
       if end == reached + 1 and proposed.is_line() {
         job.straight(reached, end)

@@ -15,7 +15,7 @@ const reach = 4.0
 const long_edge = 16.0
 
 // The indexes of the vertices, once round from `start`. Of each vertex and its repeats, this keeps
-// those that are marked, or else one.
+// one, which is marked if any of them is. So `start` has to be marked if any vertex is.
 pub fn distinct(vertices: [Point], is_marked: [Bool], start: Size) -> List<Size> {
   require start < vertices.size and is_marked.size == vertices.size
   claim not result.is_empty() and every at in result { at < vertices.size }
@@ -23,15 +23,15 @@ pub fn distinct(vertices: [Point], is_marked: [Bool], start: Size) -> List<Size>
   var kept: List<Size> = [start]
   for edges in 1..vertices.size {
     (before, at) = (kept[kept.size - 1], index_at(start, edges, vertices.size))
-    if vertices[at] != vertices[before] or (is_marked[at] and is_marked[before]) {
+    if vertices[at] != vertices[before] {
       kept.push(at)
-    } else if is_marked[at] {
+    } else if is_marked[at] and not is_marked[before] {
       kept[kept.size - 1] = at
     }
   }
 
   last = kept[kept.size - 1]
-  if kept.size > 1 and vertices[last] == vertices[start] and not is_marked[last] { kept.pop() }
+  if kept.size > 1 and vertices[last] == vertices[start] { kept.pop() }
   kept
 }
 

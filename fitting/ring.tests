@@ -17,11 +17,11 @@ test "a loop has the same origin wherever its list starts" (cells: Cells, copies
   }
 }
 
-test "a repeat is only kept if it's marked" {
+test "only one of a vertex's repeats is kept, and a marked one if there is one" {
   vertices = on_line([0, 0, 1, 1, 1, 2, 2, 0])
   marked = List.filled_by(8, at => at is 1 | 3 | 4 | 6)
   expect distinct(vertices, List.filled(8, false), 0) == [0, 2, 5]
-  expect distinct(vertices, marked, 1) == [1, 3, 4, 6]
+  expect distinct(vertices, marked, 1) == [1, 3, 6]
   expect distinct(on_line([1, 1, 1]), List.filled(3, false), 0) == [0]
 }
 

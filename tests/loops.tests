@@ -143,3 +143,14 @@ test "repeated points make no difference to what's cut" (seed: Int, is_marked: B
   options = closed(0.05, if is_marked { [0] } else { [] })
   expect without_ranges(arcs.fit(repeated, options)) == without_ranges(arcs.fit(vertices, options))
 }
+
+// The two are one vertex if the list starts between them, and otherwise have a line of no length.
+test "two marks on a repeated point make no difference to what's cut" {
+  outline = each(circle(5.0, 1.0, 100)[..100], wavy_outline(1))
+  (vertices, options) = (outline[..1] + outline[..1] + outline, closed(0.05))
+  expected = without_ranges(checked_fit(outline, Options { ..options, corners: [0] }))
+  start = each(0, 1, 2, 3, 50)
+  corners = [0, 2].map(corner => (corner - start).floor_mod(vertices.size))
+  pieces = checked_fit(vertices[start..] + vertices[..start], Options { ..options, corners })
+  expect without_ranges(pieces.filter(piece => piece.start != piece.end)) == expected
+}
