@@ -25,7 +25,7 @@ pub fn expect_same_cuts(vertices: [Point], options: Options, starts: [Int]) {
     corners = options.corners.map(corner => (corner - start).floor_mod(vertices.size))
     begun = vertices[start..] + vertices[..start]
     cuts = without_ranges(arcs.fit(begun, Options { ..options, corners }))
-    if corners.is_empty() {
+    if corners.is_empty() or cuts.is_empty() {
       expect cuts == expected
     } else {
       expect every_index(cuts.size).any(at => cuts[at..] + cuts[..at] == expected)
