@@ -63,10 +63,10 @@ leave little room, at a bend so slight that a line covers it, or where an outlin
 `is_closed` is off. The search also misses a smooth path now and then. `piece.flows_into(next)` says
 whether a join is smooth.
 
-A million points take up to three seconds. In smooth mode, they take three to 30 on a clean
-drawing, up to about 25 on points that are coarser or noisier than the tolerance, and about a minute
-on one short arc with a step back in it. Those are the slowest inputs that have been measured, and
-not a bound.
+A million points take up to about three seconds, or nine on a circle whose noise is near the
+tolerance. In smooth mode, they take three to 30 on a clean drawing, up to about 25 on points that
+are coarser or noisier than the tolerance, and about a minute on one short arc with a step back in
+it. Those are the slowest inputs that have been measured, and not a bound.
 
 ## Closed outlines
 With `is_closed`, a hole, a slot or a plate is fitted as a loop, in either mode.
@@ -121,7 +121,7 @@ This prints `Points 5 to 37 turn by 180.` and `Points 37 to 5 turn by 180.`
 
 A loop mostly takes under one and a half times as long as the same points do open, and a round one
 far less. One of only a few pieces may take twice as long, and now and then more. A straight line
-there and back takes about three times as long as the one line.
+there and back takes three or four times as long as the one line.
 
 ## What's proved
 `fit` never panics, unless memory runs out, and it always ends. It fails exactly when its input is
