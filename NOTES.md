@@ -1,11 +1,7 @@
 # Notes
 
 ## Open questions about the spec
-- Should two marks on a repeated point count as one in a loop? They get a line of no length between
-  them, as in an open path. But if the list starts between the two, they're one vertex, and get
-  none. The other pieces are the same either way.
-- How near is "about half a turn"? It's taken as within 45 degrees. A round loop's arcs are as even
-  as the search finds, and only get near that on a tiny hole, or where the radius is at a limit.
+None.
 
 ## Rules that must always hold
 1. The path has no gaps: each piece starts exactly where the one before it ended. An open path
@@ -27,6 +23,10 @@
     once.
 12. Where my list starts makes no difference to what's cut from a loop.
 13. Every other rule holds all the way round a loop, across the end of my list too.
+14. No arc turns by more than my limit, in either direction, give or take a billionth of a radian.
+    Each arc of a biarc counts by itself.
+15. With no limit on the sweep, or one of a full turn or more, the option changes no answer and
+    costs no time.
 
 ## Other rules
 - Smoothness gives way to every other rule: the join stays sharp, and the call still succeeds. So
@@ -40,7 +40,12 @@
 - In a loop, a turn of 60 degrees or more may be left sharp where an open path would round it off.
   That's where the search begins, or where a long edge meets a finely chopped stretch.
 - A round loop with at most one marked vertex is two arcs of one circle, about half a turn each,
-  unless no such pair keeps the other rules.
+  unless no such pair keeps the other rules, such as the limit on the sweep. Then it takes more
+  pieces, whose centers and radii may differ.
+- A bend that turns farther than the limit is cut in about as few pieces as the limit allows. In
+  smooth mode, a limit that leaves little room is one more reason for a kink.
+- A limit that's zero, negative or not a number is a problem, even with no points. It's reported
+  after a bad tolerance or bad radius limits, and before a bad point or corner.
 - If one line covers everything between two corners, it's the only piece there. A point that's
   exactly at the tolerance from a line is within it.
 - An arc whose radius misses a limit only by rounding isn't refused. It gets the limit as its
