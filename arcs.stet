@@ -35,12 +35,16 @@ pub data Options {
 
   // Whether the polyline is a loop, which needn't repeat its first point at the end.
   is_closed: Bool = false,
+
+  // The most that one arc may turn, either way, in radians. A full turn or more is no limit.
+  max_sweep: F64 = F64.infinity(),
 }
 
 // What's wrong with the input. A case that holds a number holds an index into the points.
 pub type Problem =
   | bad_tolerance
   | bad_radius_limits
+  | bad_sweep_limit
   | point_not_finite(Int)
   | corner_out_of_range(Int)
 
@@ -49,6 +53,7 @@ Problem is Shown {
     match self {
       :bad_tolerance => "the tolerance has to be a finite number, and not negative"
       :bad_radius_limits => "min_radius has to be a finite number from 0 to max_radius"
+      :bad_sweep_limit => "max_sweep has to be a number above 0"
       :point_not_finite(at) => "point {at} isn't finite"
       :corner_out_of_range(at) => "corner {at} isn't the index of a point"
     }
@@ -65,6 +70,7 @@ pub fn fit(points: [Point], options: Options) -> List<Piece> fails Problem {
     tolerance: options.tolerance,
     min_radius: options.min_radius,
     max_radius: options.max_radius,
+    max_sweep: options.max_sweep,
   }
 
   // README.md says in plain words what these mean, and where they stop.
@@ -83,8 +89,8 @@ pub fn fit(points: [Point], options: Options) -> List<Piece> fails Problem {
   }
 
   check_input(points, options)
-  Options { tolerance, min_radius, max_radius, corners, is_smooth, is_closed } = options
-  job = Job { points, tolerance, min_radius, max_radius }
+  Options { tolerance, min_radius, max_radius, corners, is_smooth, is_closed, max_sweep } = options
+  job = Job { points, tolerance, min_radius, max_radius, max_sweep }
   if is_closed { loops.fit(job, corners, is_smooth) } else { path.fit(job, corners, is_smooth) }
 }
 
@@ -92,6 +98,7 @@ spec fn is_valid_input(points: [Point], options: Options) -> Bool {
   0.0 <= options.tolerance < F64.infinity()
     and 0.0 <= options.min_radius < F64.infinity()
     and options.min_radius <= options.max_radius
+    and options.max_sweep > 0.0
     and (every each in points { each.x.is_finite() and each.y.is_finite() })
     and every corner in options.corners { 0 <= corner < points.size }
 }
@@ -102,6 +109,7 @@ fn check_input(points: [Point], options: Options) fails Problem {
     fail :bad_radius_limits
   }
 
+  if not (options.max_sweep > 0.0) { fail :bad_sweep_limit }
   if points.find_where(each => not each.is_finite()) is some(at) { fail :point_not_finite(at) }
   for corner in options.corners {
     if not (0 <= corner < points.size) { fail :corner_out_of_range(corner) }

@@ -1,5 +1,6 @@
 // What a run has to satisfy. The searches only propose runs, and this module decides.
 
+import math { tau }
 import ../geometry/piece { Arc, Piece, Point, distance, midpoint }
 import ../geometry/run { Run }
 import ./order
@@ -8,8 +9,22 @@ import ./promises {
 }
 import ./sides
 
+// An arc may turn this many radians farther than the limit, for rounding.
+const sweep_rounding = 1e-9
+
 // A polyline, and the limits on fitting it.
-pub data Job { points: [Point], tolerance: F64, min_radius: F64, max_radius: F64 }
+pub data Job {
+  points: [Point],
+  tolerance: F64,
+  min_radius: F64,
+  max_radius: F64,
+  max_sweep: F64 = F64.infinity(),
+}
+
+pub fn Job.limits_sweep(self) -> Bool { @max_sweep < tau }
+
+// The farthest that an arc may turn, rounding included.
+pub fn Job.widest_sweep(self) -> F64 { @max_sweep + sweep_rounding }
 
 // The straight line between two of the polyline's points, whether or not it covers those between.
 pub fn Job.chord(self, first: Size, last: Size) -> Piece {
@@ -86,6 +101,7 @@ pub fn Job.allows(self, piece: Piece) -> Bool {
     and @min_radius <= arc.radius <= @max_radius
     and @is_on_circle(arc, piece.start)
     and @is_on_circle(arc, piece.end)
+    and (not @limits_sweep() or piece.sweep().abs() <= @widest_sweep())
 }
 
 fn Job.is_on_circle(self, arc: Arc, point: Point) -> Bool {

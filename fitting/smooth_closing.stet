@@ -55,7 +55,7 @@ fn begins_partway(job: Job, count: Size, lap: [Run]) -> Bool {
 
   from = tangents.neighbor(job.points, count, -1, lap[lap.size - 1].final_piece().length() / 2.0)
   to = tangents.neighbor(job.points, count, 1, lap[0].head.length() / 2.0)
-  unlimited = Job { ..job, min_radius: 0.0, max_radius: F64.infinity() }
+  unlimited = Job { ..job, min_radius: 0.0, max_radius: F64.infinity(), max_sweep: F64.infinity() }
   from < to and (plain.line(job, from, to) else plain.arc(unlimited, from, to)) is not none
 }
 

@@ -92,6 +92,7 @@ fn check_run(source: [Point], run: [Piece], options: Options) {
 
     if piece.shape is :arc(arc) {
       expect options.min_radius <= arc.radius <= options.max_radius
+      expect turn(arc, piece.start, piece.end) <= options.max_sweep + 1e-9
       expect (piece.start - arc.center).length().is_near(arc.radius, rounding)
       expect (piece.end - arc.center).length().is_near(arc.radius, rounding)
       expect not is_straight(source, options.tolerance - rounding)

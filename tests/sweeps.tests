@@ -1,0 +1,108 @@
+// No arc turns by more than the limit. The oracle checks that on every fit.
+
+import arcs { Options, Piece, Point, point }
+import math { pi, tau }
+import ./oracle { checked_fit, kinks, letters, loop_kinks }
+import ./shapes { chopped, circle, on_grid, polar, shaken, wandering, with_sides }
+
+// An open polyline with no radius limits, outside smooth mode.
+pub fn within(degrees: F64) -> Options {
+  Options {
+    tolerance: 0.01,
+    min_radius: 0.0,
+    max_radius: F64.infinity(),
+    max_sweep: degrees.to_radians(),
+  }
+}
+
+pub fn in_each_mode(options: Options) -> Options {
+  Options { ..options, is_smooth: each(false, true) }
+}
+
+// An arc of radius 10, with a point at every degree.
+fn bend(degrees: Size) -> List<Point> { circle(10.0, F64(degrees) / 360.0, degrees) }
+
+// Fits an arc of 300 degrees in each direction, and checks that every piece turns that way.
+fn fit_long_bend(options: Options) -> List<Piece> {
+  is_reversed = each(false, true)
+  pieces = checked_fit(if is_reversed { bend(300).reversed() } else { bend(300) }, options)
+  expect pieces.all(piece => if is_reversed { piece.sweep() < 0.0 } else { piece.sweep() > 0.0 })
+  pieces
+}
+
+test "a bend that's within the limit, or exactly at it, is one arc" {
+  expect letters(fit_long_bend(in_each_mode(within(each(F64.infinity(), 360.0, 300.0))))) == "A"
+  expect letters(checked_fit(bend(90), in_each_mode(within(90.0)))) == "A"
+}
+
+test "a bend that turns farther is cut in as few arcs as the limit allows" {
+  expect letters(fit_long_bend(within(180.0))) == "AA"
+  expect letters(fit_long_bend(within(90.0))) == "AAAA"
+  expect letters(checked_fit(bend(90), within(60.0))) == "AA"
+}
+
+test "in smooth mode, a bend is cut without a kink" {
+  pieces = fit_long_bend(Options { ..within(90.0), is_smooth: true })
+  expect pieces.size <= 6 and kinks(pieces) == []
+}
+
+test "an arc may be over the limit by a billionth of a radian, and no more" {
+  excess = each(0.9e-9, 1.1e-9)
+  options = Options { ..within(90.0), min_radius: 10.0, max_radius: 10.0 }
+  pieces = checked_fit(circle(10.0, 0.25 + excess / tau, 90), in_each_mode(options))
+  expect (pieces.size == 1) == (excess < 1e-9)
+}
+
+test "a slot's ends are cut in two" {
+  end = chopped(90, t => polar(4.0, pi * (t - 0.5)))
+  ends = [end.map(each => point(30.0, 4.0) + each), end.map(each => point(0.0, 4.0) - each)]
+  (slot, options) = (with_sides(ends, _ => 60), Options { ..within(100.0), is_closed: true })
+  expect letters(checked_fit(slot, options)) is "LAALAA" | "AALAAL"
+  expect loop_kinks(checked_fit(slot, Options { ..options, is_smooth: true })) == []
+}
+
+test "a limit of a full turn or more is no limit" (seed: Int, is_smooth: Bool, is_closed: Bool) {
+  points = wandering(seed, 4)
+  options = Options { tolerance: 0.05, min_radius: 0.0, max_radius: 1e4, is_smooth, is_closed }
+  max_sweep = each(tau, 7.0, F64.infinity())
+  expect arcs.fit(points, Options { ..options, max_sweep }) == arcs.fit(points, options)
+}
+
+test "a bad limit is reported after the other limits, and before a point or a corner" {
+  options = in_each_mode(within(each(0.0, -0.0, -1.0, -F64.infinity(), F64.nan())))
+  points = each(bend(90), List<Point>())
+  expect arcs.fit(points, options) fails :bad_sweep_limit
+  expect arcs.fit(points, Options { ..options, tolerance: -1.0 }) fails :bad_tolerance
+  expect arcs.fit(points, Options { ..options, min_radius: -1.0 }) fails :bad_radius_limits
+  expect arcs.fit(points, Options { ..options, corners: [500] }) fails :bad_sweep_limit
+  expect arcs.fit(points + [point(F64.nan(), 0.0)], options) fails :bad_sweep_limit
+}
+
+test "a limit that no arc can keep gives lines" {
+  options = Options { ..within(1.0), max_sweep: each(1e-12, 5e-324), is_closed: each(false, true) }
+  expect not letters(checked_fit(bend(300), in_each_mode(options))).contains("A")
+}
+
+test "the rules hold with a limit on a small grid" (
+  cells: List<(u8, u8)>,
+  eighths: u8,
+  steps: u8,
+  is_closed: Bool,
+) {
+  options = in_each_mode(within(15.0 * F64(1 + steps % 24)))
+  tolerance = F64(eighths % 12) / 8.0
+  _ = checked_fit(on_grid(cells), Options { ..options, tolerance, is_closed })
+}
+
+test "the rules hold with a limit on a wandering path" (
+  seed: Int,
+  noise: u8,
+  looseness: u8,
+  degrees: u8,
+  is_closed: Bool,
+) {
+  (options, tolerance) =
+    (in_each_mode(within(1.0 + F64(degrees))), 0.005 * F64(1 + looseness % 100))
+  points = shaken(wandering(seed, 6), tolerance * F64(noise % 4) / 3.0, seed)
+  _ = checked_fit(points, Options { ..options, tolerance, is_closed })
+}
