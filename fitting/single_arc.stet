@@ -26,16 +26,23 @@ fn Frame.local(self, point: Point) -> Point {
 
 type Offsets { low: F64, high: F64 }
 
-// Returns none if it finds no arc within the radius limits that passes near every sample.
+// Returns none if it finds no arc within the limits that passes near every sample.
 pub fn propose(job: Job, first: Size, last: Size) -> Run? {
   require first < last < job.points.size
   claim if result is some(run) { spans(run, job.chord(first, last)) and run.tail is none }
 
   points = job.points[first..last + 1]
   frame = try frame_of(points)
-  fitting = try offsets_near(points, frame, job.tolerance * aim / frame.unit)
-  offset = try nearest_allowed(job, frame, fitting, least_squares_offset(points, frame))
+  var fitting = try offsets_near(points, frame, job.tolerance * aim / frame.unit)
+  var wanted = least_squares_offset(points, frame)
 
+  // If the best arc turns too far, a flatter one may still be near enough.
+  if job.limits_sweep() {
+    fitting.low = max(fitting.low, offset_turning(job.widest_sweep()))
+    wanted = max(wanted, offset_turning(job.max_sweep))
+  }
+
+  offset = try nearest_allowed(job, frame, fitting, wanted)
   Run { head: Piece { ..job.chord(first, last), shape: :arc(arc_at(job, frame, offset)) } }
 }
 
@@ -158,6 +165,9 @@ fn nearest_allowed(job: Job, frame: Frame, fitting: Offsets, wanted: F64) -> F64
 // A radius that's too small to span the chord gives the half circle, since it may be so only by
 // rounding. If it's more than that, the rules will find the arc's ends off its circle.
 fn offset_for(radius: F64) -> F64 { (max(radius - 1.0, 0.0) * (radius + 1.0)).sqrt() }
+
+// The offset of the arc that turns this far. A greater one turns less.
+fn offset_turning(sweep: F64) -> F64 { 1.0 / (sweep / 2.0).tan() }
 
 fn Offsets.nearest(self, wanted: F64) -> F64? {
   if @low <= @high { wanted.clamp(@low, @high) } else { none }

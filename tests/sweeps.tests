@@ -3,7 +3,7 @@
 import arcs { Options, Piece, Point, point }
 import math { pi, tau }
 import ./oracle { checked_fit, kinks, letters, loop_kinks }
-import ./shapes { chopped, circle, on_grid, polar, shaken, wandering, with_sides }
+import ./shapes { chopped, circle, on_grid, plate_outline, polar, shaken, wandering, with_sides }
 
 // An open polyline with no radius limits, outside smooth mode.
 pub fn within(degrees: F64) -> Options {
@@ -51,6 +51,25 @@ test "an arc may be over the limit by a billionth of a radian, and no more" {
   options = Options { ..within(90.0), min_radius: 10.0, max_radius: 10.0 }
   pieces = checked_fit(circle(10.0, 0.25 + excess / tau, 90), in_each_mode(options))
   expect (pieces.size == 1) == (excess < 1e-9)
+}
+
+test "a bend that's just over the limit is one flatter arc, if that's within the tolerance" {
+  (degrees, sign) = (each(30.0, 90.0, 180.0, 270.0), each(1.0, -1.0))
+  points = circle(10.0, sign * (degrees + 0.01) / 360.0, 300)
+  expect checked_fit(points, in_each_mode(within(degrees))) is [arc]
+    and arc.sweep().is_near(sign * degrees.to_radians(), 1e-12)
+}
+
+test "a bend may be exactly at the limit and of the only radius that's allowed" {
+  (degrees, start) = (each(45.0, 90.0, 180.0, 270.0), F64(each(0..20)))
+  points = chopped(200, t => point(31.4, 70.7) + polar(3.0, start + t * degrees.to_radians()))
+  options = Options { ..within(degrees), min_radius: 3.0, max_radius: 3.0 }
+  expect letters(checked_fit(points, in_each_mode(options))) == "A"
+}
+
+test "noise adds no piece to a plate whose corners are exactly at the limit" {
+  points = shaken(plate_outline(40), 0.001, each(0..10))
+  expect checked_fit(points, Options { ..within(90.0), is_closed: true }).size == 8
 }
 
 test "a slot's ends are cut in two" {
