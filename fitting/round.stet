@@ -20,6 +20,11 @@ const max_roughness = 3.0
 const starts = 32
 const ends = 360
 
+// A limit under this sweep rules out some pairs. As many again are then tried, with more starts,
+// and as few as this many ends for each.
+const widest_half = 1.25 * pi
+const close_ends = 3
+
 // Each circle that's tried takes a walk round the loop, so a loop that's nearly round is given up
 // on after this many.
 const max_walks = 24
@@ -29,12 +34,9 @@ const max_walks = 24
 pub fn halves(job: Job, count: Size, is_pinned: Bool) -> List<Run>? {
   require count > 0 and job.points.size == 2 * count + 1
 
+  if job.widest_sweep() < pi { return none }
   center = try rough_center(job, count)
   dial = try Dial.of(job.points[..count + 1], center)
-  firsts = if is_pinned { 1 } else { min(starts, count) }
-  pairs = List
-    .filled_by(firsts, at => count * at / firsts)
-    .map(first => (first, dial.nearest(dial.angles[first] + pi)))
   var search = Search {
     job,
     count,
@@ -42,22 +44,15 @@ pub fn halves(job: Job, count: Size, is_pinned: Bool) -> List<Run>? {
     spread: List.filled_by(12, at => job.points[dial.nearest(F64(at) * pi / 6.0)]),
   }
 
-  // The most even pairs come first.
   stride = count / ends + 1
-  for step in 0..count / stride {
-    shift = stride * if step % 2 == 0 { step / 2 } else { -(step + 1) / 2 }
-    for (first, opposite) in pairs {
-      middle = opposite + shift
-      if not (0 <= first < middle < first + count <= 2 * count) { continue }
+  firsts = if is_pinned { 1 } else { min(starts, count) }
+  if search.among(dial, firsts, count / stride, stride) is some(runs) { return runs }
+  if job.max_sweep >= widest_half { return none }
 
-      // This is generous, since a small circle's own center may be well away from the dial's.
-      if (dial.angles[middle] - dial.angles[first] - pi).abs() > pi / 2.0 { continue }
-      if search.halves_at(first, middle) is some(runs) { return runs }
-      if search.walks >= max_walks { return none }
-    }
-  }
-
-  none
+  // Only vertices that are all but opposite will do, so the few that are mustn't be skipped.
+  search.walks = 0
+  more_firsts = if is_pinned { 1 } else { min(starts * ends / close_ends, count) }
+  search.among(dial, more_firsts, min(starts * ends / more_firsts, count), 1)
 }
 
 // Returns none if the loop is clearly not round.
@@ -121,6 +116,33 @@ type Search {
   // Samples that earlier circles missed. These rule out most of the other circles without a walk.
   missed: List<Point> = [],
   walks: Size = 0,
+}
+
+// Tries `firsts` starts from all round the loop. Each has `steps` ends, which are `stride` apart.
+fn Search.among(edit self, dial: Dial, firsts: Size, steps: Size, stride: Size) -> List<Run>? {
+  require @job.points.size == 2 * @count + 1 and dial.angles.size == @job.points.size
+  require firsts <= starts * ends and steps <= starts * ends and stride <= @count
+
+  count = @count
+  pairs = List
+    .filled_by(firsts, at => count * at / firsts)
+    .map(first => (first, dial.nearest(dial.angles[first] + pi)))
+
+  // The most even pairs come first.
+  for step in 0..steps {
+    shift = stride * if step % 2 == 0 { step / 2 } else { -(step + 1) / 2 }
+    for (first, opposite) in pairs {
+      middle = opposite + shift
+      if not (0 <= first < middle < first + count <= 2 * count) { continue }
+
+      // This is generous, since a small circle's own center may be well away from the dial's.
+      if (dial.angles[middle] - dial.angles[first] - pi).abs() > pi / 2.0 { continue }
+      if @halves_at(first, middle) is some(runs) { return runs }
+      if @walks >= max_walks { return none }
+    }
+  }
+
+  none
 }
 
 // The arcs from `first` to `middle`, and from there round to `first` again.

@@ -64,7 +64,8 @@ pub fn halved_circle(
   }
 
   tolerance = job.tolerance * aim / frame.unit
-  var fitting = Offsets { low: -max_halving_offset, high: max_halving_offset }
+  widest = halving_offset(job)
+  var fitting = Offsets { low: -widest, high: widest }
   for point in needed {
     local = frame.local(point)
     fitting = if local.y >= 0.0 {
@@ -74,7 +75,17 @@ pub fn halved_circle(
     }
   }
 
-  arc_at(job, frame, try nearest_allowed(job, frame, fitting, least_squares_offset(wanted, frame)))
+  offset = nearest_allowed(job, frame, fitting, least_squares_offset(wanted, frame))
+
+  // Near a half circle, a radius that misses a limit only by rounding seems to need a larger offset
+  // than the sweep allows. If it's more than that, the rules will find the ends off the circle.
+  arc_at(job, frame, try (offset else if job.limits_sweep() { fitting.nearest(0.0) } else { none }))
+}
+
+// How far a halved circle's center may be from the chord, before its longer arc turns too far.
+fn halving_offset(job: Job) -> F64 {
+  if not job.limits_sweep() { return max_halving_offset }
+  min(max(-offset_turning(job.max_sweep), 0.0), max_halving_offset)
 }
 
 fn arc_at(job: Job, frame: Frame, offset: F64) -> Arc {

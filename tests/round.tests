@@ -114,3 +114,40 @@ test "a hole is round though it takes a step back where it would have been divid
   stepped = points[..181] + [back] + points[181..]
   _ = circle_of(checked_fit(stepped, closed(corners: each(List<Int>(), [0], [1]))))
 }
+
+fn limited(degrees: F64, corners: List<Int> = []) -> Options {
+  Options { ..closed(0.01, corners), max_sweep: degrees.to_radians() }
+}
+
+// With no limit, one of these turns by 180.008 degrees.
+test "a hole keeps its halves at a limit of half a turn, though its points are rounded" {
+  options = limited(each(180.0, 180.004), each(List<Int>(), [17]))
+  _ = circle_of(checked_fit(rounded_hole(), options))
+  expect_same_cuts(rounded_hole(), options, every_index(36).map(at => 10 * at))
+}
+
+test "a hole keeps its halves at a limit of half a turn, if its radius is the only one allowed" {
+  options = Options { ..limited(180.0, [each(0..40)]), min_radius: 5.0, max_radius: 5.0 }
+  expect circle_of(checked_fit(exact_hole(), options)).radius == 5.0
+}
+
+test "a limit that the halves keep anyway changes nothing" {
+  points = each(rounded_hole(), circle(5.0, 1.0, 101))
+  options = limited(each(185.0, 270.0))
+  expect arcs.fit(points, options) == arcs.fit(points, Options { ..options, max_sweep: tau })
+}
+
+// With an odd number of even edges, no vertex is opposite another.
+test "a hole keeps its halves if only one pair of vertices is opposite" {
+  (at, is_marked) = (each(0, 7, 100, 333), each(false, true))
+  odd = circle(50.0, 1.0, 1001)[..1001]
+  points = odd[..at + 501] + [-odd[at]] + odd[at + 501..]
+  pieces = checked_fit(points, limited(180.0, if is_marked { [at] } else { [] }))
+  _ = circle_of(pieces)
+  expect ranges(pieces).sorted() == [(at, at + 501), (at + 501, at)]
+}
+
+test "a hole with no pair within the limit takes more pieces" {
+  (points, degrees) = each((circle(50.0, 1.0, 1001), 180.0), (exact_hole(), 179.0))
+  expect 3 <= checked_fit(points, limited(degrees, each(List<Int>(), [17]))).size <= 4
+}
