@@ -2,6 +2,7 @@
 
 import ../geometry/piece { Piece }
 import ../geometry/run { Run }
+import ./dividing
 import ./plain
 import ./promises {
   covers_edge, has_no_biarcs, has_ordered_ranges, has_run, is_chain, is_cuttable, is_fitted,
@@ -79,11 +80,12 @@ pub fn fit_stretch(
 
   // The search stops before any repeats of the last point, or it could be left with only those.
   end = job.before_repeats(first, last)
-  var runs = if is_smooth {
-    smooth.fit_stretch(job, first, end)
-  } else {
-    plain.fit_stretch(job, first, end)
-  }
+  var runs = dividing.fit_stretch(job, first, end, is_smooth)
+    else if is_smooth {
+      smooth.fit_stretch(job, first, end)
+    } else {
+      plain.fit_stretch(job, first, end)
+    }
 
   if end < last { take_in_repeats(job, edit runs, last) }
   runs

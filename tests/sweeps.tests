@@ -2,6 +2,7 @@
 
 import arcs { Options, Piece, Point, point }
 import math { pi, tau }
+import random
 import ./oracle { checked_fit, kinks, letters, loop_kinks }
 import ./shapes { chopped, circle, on_grid, plate_outline, polar, shaken, wandering, with_sides }
 
@@ -44,6 +45,28 @@ test "a bend that turns farther is cut in as few arcs as the limit allows" {
 test "in smooth mode, a bend is cut without a kink" {
   pieces = fit_long_bend(Options { ..within(90.0), is_smooth: true })
   expect pieces.size <= 6 and kinks(pieces) == []
+}
+
+test "a round bend is cut in even parts, which leaves no stub" {
+  pieces = fit_long_bend(in_each_mode(within(each(75.0, 90.0, 98.0))))
+  expect letters(pieces) == "AAAA" and kinks(pieces) == []
+  expect pieces.all(piece => piece.sweep().abs().to_degrees().is_near(75.0, 1e-6))
+}
+
+test "a noisy bend takes about as few pieces as the limit allows" (seed: Int) {
+  var rng = random.new(seed)
+  (radius, turn) = (5.0 + 50.0 * rng.float(), 60.0 + 290.0 * rng.float())
+  (points, degrees) = (circle(radius, turn / 360.0, 700), 20.0 + 200.0 * rng.float())
+  options = in_each_mode(within(degrees))
+  pieces = checked_fit(shaken(points, 0.001, seed), options)
+  expect F64(pieces.size) <= (turn / degrees).ceil() + if options.is_smooth { 3.0 } else { 1.0 }
+  expect not options.is_smooth or kinks(pieces) == []
+}
+
+test "a bend between marked corners is cut in even parts, and takes in repeats of its ends" {
+  points = [point(0.0, 0.0)] + bend(300).flat_map(each => [each, each]) + [point(0.0, 0.0)]
+  pieces = checked_fit(points, in_each_mode(Options { ..within(180.0), corners: [1, 602] }))
+  expect letters(pieces) == "LAAL" and pieces[1].end == bend(300)[150]
 }
 
 test "an arc may be over the limit by a billionth of a radian, and no more" {

@@ -1,0 +1,126 @@
+// Divides a round bend that turns too far into even parts.
+//
+// Growing each part would find about as few. But it takes dozens of tries for each, where the bend
+// took only a few with no limit, and it may leave a stub at the end.
+
+import math { tau }
+import ../geometry/piece { Arc, Heading, Point, heading_from, turn_between }
+import ../geometry/run { Run }
+import ./curves
+import ./plain
+import ./promises { is_chain }
+import ./rules { Job }
+import ./single_arc
+
+// A bend may do without one more arc if it's only over by this fraction of the limit, since the
+// others can be flattened.
+const spare_fraction = 1.0 / 16.0
+
+// The points from `first` to `last` are near the arc, and turn this far about its center.
+pub data Bend { first: Size, last: Size, arc: Arc, turn: F64 }
+
+// Returns none unless one arc would cover the points, but for the limit on its sweep.
+pub fn fit_stretch(job: Job, first: Size, last: Size, is_smooth: Bool) -> List<Run>? {
+  require first < last < job.points.size
+  claim if result is some(runs) { is_chain(job, runs, first, last) }
+  claim if result is some(runs) {
+    is_smooth or every run in runs { run.tail is none }
+  }
+
+  if not job.limits_sweep() { return none }
+  whole = (try single_arc.propose(Job { ..job, max_sweep: F64.infinity() }, first, last)).head
+  :arc(arc) = whole.shape else return none
+  turn = whole.sweep().abs()
+  if turn <= job.widest_sweep() { return none }
+  evenly(job, Bend { first, last, arc, turn }, is_smooth)
+}
+
+// The parts end on vertices, so they may not be even enough to do with the fewest arcs.
+pub fn evenly(job: Job, bend: Bend, is_smooth: Bool) -> List<Run>? {
+  require bend.first < bend.last < job.points.size
+  claim if result is some(runs) { is_chain(job, runs, bend.first, bend.last) }
+  claim if result is some(runs) {
+    is_smooth or every run in runs { run.tail is none }
+  }
+
+  fewest = try (bend.turn / job.max_sweep - spare_fraction).ceil().to_int(1, bend.last - bend.first)
+  for arcs in fewest..fewest + if is_smooth { 3 } else { 2 } {
+    if in_arcs(job, bend, arcs, is_smooth) is some(runs) { return runs }
+    if is_smooth and arcs % 2 == 0 and in_biarcs(job, bend, arcs / 2) is some(runs) { return runs }
+  }
+
+  none
+}
+
+// Single arcs only flow into each other if the points are all but exactly on the circle.
+fn in_arcs(job: Job, bend: Bend, parts: Int, is_smooth: Bool) -> List<Run>? {
+  require bend.first < bend.last < job.points.size and parts > 0
+  claim if result is some(runs) { is_chain(job, runs, bend.first, bend.last) }
+  claim if result is some(runs) {
+    every run in runs { run.tail is none }
+  }
+
+  var runs = List<Run>(), reached = bend.first
+  for part in 0..parts {
+    invariant is_chain(job, runs, bend.first, reached)
+
+    end = try bend.end_of_part(job, part, parts, reached)
+    run = try plain.arc(job, reached, end)
+    if is_smooth and runs.last() is some(before) and not before.flows_into(run) { return none }
+    runs.push(run)
+    if end == bend.last { return runs }
+    reached = end
+  }
+
+  none
+}
+
+fn in_biarcs(job: Job, bend: Bend, parts: Int) -> List<Run>? {
+  require bend.first < bend.last < job.points.size
+  claim if result is some(runs) { is_chain(job, runs, bend.first, bend.last) }
+
+  var runs = List<Run>(), reached = bend.first
+  for part in 0..parts {
+    invariant is_chain(job, runs, bend.first, reached)
+
+    end = try bend.end_of_part(job, part, parts, reached)
+    leaving = try bend.heading_beside(job.points[reached])
+    runs.push(
+      try curves.between(job, reached, leaving, end, try bend.heading_beside(job.points[end]))
+    )
+    if end == bend.last { return runs }
+    reached = end
+  }
+
+  none
+}
+
+// The vertex that's nearest to where a part should end, if that's past `reached`.
+fn Bend.end_of_part(self, job: Job, part: Int, parts: Int, reached: Size) -> Size? {
+  require @first <= reached < @last < job.points.size and 0 <= part < parts
+  claim if result is some(end) { reached < end <= @last }
+
+  if part + 1 == parts { return @last }
+  (start, goal) = (job.points[@first], @turn * F64(part + 1) / F64(parts))
+  ahead = job.points[reached + 1..@last]
+  after = reached + 1 + ahead.partition_point(vertex => @turn_to(start, vertex) < goal)
+  shortfall = goal - @turn_to(start, job.points[after - 1])
+  end = if shortfall < (@turn_to(start, job.points[after]) - goal).abs() {
+    after - 1
+  } else {
+    after
+  }
+
+  if end > reached { end } else { none }
+}
+
+// How far the arc turns, from 0 up to a full turn, to get from beside one point to beside another.
+fn Bend.turn_to(self, from: Point, to: Point) -> F64 {
+  angle = turn_between((from - @arc.center) / @arc.radius, (to - @arc.center) / @arc.radius)
+  (angle * @arc.direction.sign).floor_mod(tau)
+}
+
+// Which way the arc is going where it passes a point.
+fn Bend.heading_beside(self, point: Point) -> Heading? {
+  (try heading_from(@arc.center, point)).perpendicular() * @arc.direction.sign
+}
