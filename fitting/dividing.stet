@@ -68,7 +68,11 @@ fn in_arcs(job: Job, bend: Bend, parts: Int, is_smooth: Bool) -> List<Run>? {
     run = try plain.arc(job, reached, end)
     if is_smooth and runs.last() is some(before) and not before.flows_into(run) { return none }
     runs.push(run)
-    if end == bend.last { return runs }
+    if end == bend.last {
+      is_loop = job.points[bend.first] == job.points[end]
+      return if is_smooth and is_loop and not run.flows_into(runs[0]) { none } else { runs }
+    }
+
     reached = end
   }
 

@@ -37,7 +37,7 @@ fn marked(job: Job, indexes: [Size], is_marked: [Bool], is_smooth: Bool) -> List
   corners = corners_of(job, indexes, is_marked)
   if corners.size == 1 {
     points = laps(job.points, indexes, 2)
-    if round.halves(Job { ..job, points }, indexes.size, true) is some(runs) { return runs }
+    if round.fit(Job { ..job, points }, indexes.size, true, is_smooth) is some(runs) { return runs }
   }
 
   // Each stretch between marks is fitted by itself, so if that's all there is, it needs no draft.
@@ -57,7 +57,7 @@ fn unmarked(job: Job, is_marked: [Bool], is_smooth: Bool) -> Draft {
     between_corners(job, indexes, corners.map(corner => corner - first), is_smooth)
   } else {
     points = laps(job.points, indexes, 2)
-    round.halves(Job { ..job, points }, indexes.size, false)
+    round.fit(Job { ..job, points }, indexes.size, false, is_smooth)
       else closing.fit(Job { ..job, points }, indexes.size, is_smooth)
   }
 

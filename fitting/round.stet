@@ -1,14 +1,15 @@
-// Cuts a round loop as two halves of one circle.
+// Cuts a round loop as two halves of one circle, or in more parts if those would turn too far.
 //
 // An arc's ends lie on its circle, so the circle has to pass through two of the vertices. Any two
 // that are opposite will nearly always do. Others are needed where the radius is at a limit, where
 // the hole is tiny, or where the polyline steps back.
 
-import math { pi }
+import math { pi, tau }
 import ../geometry/piece {
   Arc, Direction, Piece, Point, distance, heading_from, midpoint, turn_between,
 }
 import ../geometry/run { Run }
+import ./dividing { Bend }
 import ./rules { Job }
 import ./single_arc
 
@@ -31,12 +32,22 @@ const max_walks = 24
 
 // The job's points go twice round a loop of `count` edges. If `is_pinned`, the first arc has to
 // start on the first point.
-pub fn halves(job: Job, count: Size, is_pinned: Bool) -> List<Run>? {
+pub fn fit(job: Job, count: Size, is_pinned: Bool, is_smooth: Bool) -> List<Run>? {
   require count > 0 and job.points.size == 2 * count + 1
 
-  if job.widest_sweep() < pi { return none }
   center = try rough_center(job, count)
   dial = try Dial.of(job.points[..count + 1], center)
+  if halves(job, count, dial, is_pinned) is some(runs) { return runs }
+  if not job.limits_sweep() { return none }
+
+  arc = Arc { center, radius: distance(center, job.points[0]), direction: dial.direction }
+  dividing.evenly(job, Bend { first: 0, last: count, arc, turn: tau }, is_smooth)
+}
+
+fn halves(job: Job, count: Size, dial: Dial, is_pinned: Bool) -> List<Run>? {
+  require count > 0 and job.points.size == 2 * count + 1 and dial.angles.size == job.points.size
+
+  if job.widest_sweep() < pi { return none }
   var search = Search {
     job,
     count,

@@ -4,8 +4,9 @@ import arcs { Arc, Options, Piece, Point, point }
 import math { pi, tau }
 import random
 import ./loops { closed, every_index, expect_same_cuts }
-import ./oracle { checked_fit, letters, ranges }
+import ./oracle { checked_fit, letters, loop_kinks, ranges }
 import ./shapes { circle, polar }
+import ./sweeps { within }
 
 // Checks that the pieces are two arcs of about half a turn on the very same circle, and returns it.
 fn circle_of(pieces: [Piece]) -> Arc {
@@ -149,5 +150,26 @@ test "a hole keeps its halves if only one pair of vertices is opposite" {
 
 test "a hole with no pair within the limit takes more pieces" {
   (points, degrees) = each((circle(50.0, 1.0, 1001), 180.0), (exact_hole(), 179.0))
-  expect 3 <= checked_fit(points, limited(degrees, each(List<Int>(), [17]))).size <= 4
+  pieces = checked_fit(points, limited(degrees, each(List<Int>(), [17])))
+  expect letters(pieces) == "AAA" and loop_kinks(pieces) == []
+}
+
+test "a hole is four arcs at a limit of a quarter turn" {
+  options = limited(90.0, each(List<Int>(), [17]))
+  pieces = checked_fit(exact_hole(), options)
+  expect letters(pieces) == "AAAA" and loop_kinks(pieces) == []
+  expect letters(checked_fit(rounded_hole(), Options { ..options, is_smooth: false })) == "AAAA"
+  expect_same_cuts(rounded_hole(), options, every_index(36).map(at => 10 * at))
+}
+
+// At five or six places, some of the joins between single arcs are smooth, and some aren't.
+test "a hole that's cut in more pieces has no kink, however its points are rounded" {
+  (places, turned) = (each(3, 5, 6, 7), polar(1.0, F64(each(0..20))))
+  points = exact_hole()
+    .map(each => each.rotate(turned))
+    .map(each => { point(each.x.round_to(places), each.y.round_to(places)) })
+
+  degrees = each(90.0, 130.0)
+  pieces = checked_fit(points, Options { ..within(degrees), is_smooth: true, is_closed: true })
+  expect F64(pieces.size) <= (360.0 / degrees).ceil() + 2.0 and loop_kinks(pieces) == []
 }
