@@ -8,7 +8,7 @@ must not panic
 import ./fitting/loop_promises { is_fitted_loop, is_unbroken_loop, loop_size, takes_each_edge_once }
 import ./fitting/loops
 import ./fitting/path
-import ./fitting/promises { is_fitted }
+import ./fitting/promises { is_fitted, turns_within }
 import ./fitting/rules { Job }
 import ./geometry/piece
 
@@ -86,6 +86,10 @@ pub fn fit(points: [Point], options: Options) -> List<Piece> fails Problem {
 
   claim if succeeds and options.is_closed {
     is_unbroken_loop(result) and takes_each_edge_once(loop_size(points), result)
+  }
+
+  claim if succeeds {
+    every each in result { turns_within(options.max_sweep, each) }
   }
 
   check_input(points, options)

@@ -1,5 +1,6 @@
 // The terms in which the package's claims are stated. None of this is compiled.
 
+import math { tau }
 import ../geometry/piece { Arc, Piece, Point, distance, midpoint }
 import ../geometry/run { Run }
 import ./rules { Job }
@@ -85,12 +86,19 @@ pub spec fn is_justified(job: Job, piece: Piece) -> Bool {
     and not line_covers(job, piece.first, piece.last)
 }
 
-// If the piece is an arc, a machine can cut it: its ends are well apart, and lie on its circle.
+// If the piece is an arc, a machine can cut it: its ends are well apart and lie on its circle, and
+// it doesn't turn too far.
 pub spec fn is_cuttable(job: Job, piece: Piece) -> Bool {
   :arc(arc) = piece.shape else return true
   distance(piece.start, piece.end) > 2.0 * job.tolerance
     and lies_on(job, arc, piece.start)
     and lies_on(job, arc, piece.end)
+    and turns_within(job.max_sweep, piece)
+}
+
+// A limit of a full turn or more is none.
+pub spec fn turns_within(max_sweep: F64, piece: Piece) -> Bool {
+  if piece.shape is :arc(_) and max_sweep < tau { piece.sweep().abs() <= max_sweep + 1e-9 }
 }
 
 // The point is off the circle by no more than rounding explains, and never beyond the tolerance.
