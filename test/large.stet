@@ -1,14 +1,14 @@
 // Fits polylines that would take hours if any part of the search were quadratic.
 
 import arcs { Options, Point, point }
-import math { tau }
+import math { pi, tau }
 import random
 
 const edges = 200_000
 
 data TooManyPieces { count: Size }
 
-fn check(name: Str, most_pieces: Size, curve: fn(F64) -> Point) {
+fn check(name: Str, most_pieces: Size, curve: fn(F64) -> Point, max_sweep: F64 = tau) {
   points = List.filled_by(edges + 1, at => curve(F64(at) / F64(edges)))
   for is_smooth in [false, true] {
     start = Clock.monotonic()
@@ -16,6 +16,7 @@ fn check(name: Str, most_pieces: Size, curve: fn(F64) -> Point) {
       tolerance: 0.01,
       min_radius: 0.5,
       max_radius: 1e4,
+      max_sweep,
       is_smooth,
     }).size
 
@@ -39,6 +40,8 @@ fn main() {
   var rng = random.new(1)
   check("line", 1, t => point(1000.0 * t, 0.0))
   check("circle", 2, t => point((tau * t).cos(), (tau * t).sin()) * 100.0)
+  check("limited bend", 4, t => point((5.0 * t).cos(), (5.0 * t).sin()) * 100.0, pi / 2.0)
+  check("limited coil", 22, t => point((30.0 * t).cos(), (30.0 * t).sin()) * 100.0, pi / 2.0)
   check("wave", 1600, t => point(4000.0 * t, 5.0 * (100.0 * tau * t).sin()))
   check("zigzag", 20, t => point(1000.0 * t, 50.0 * ((10.0 * t).floor_mod(1.0) - 0.5).abs()))
   check("square", 4, square)

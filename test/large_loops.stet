@@ -8,7 +8,7 @@ const edges = 200_000
 
 data TooManyPieces { count: Size }
 
-fn check(name: Str, most_pieces: Size, curve: fn(F64) -> Point) {
+fn check(name: Str, most_pieces: Size, curve: fn(F64) -> Point, max_sweep: F64 = tau) {
   points = List.filled_by(edges, at => curve(F64(at) / F64(edges)))
   for is_smooth in [false, true] {
     start = Clock.monotonic()
@@ -16,6 +16,7 @@ fn check(name: Str, most_pieces: Size, curve: fn(F64) -> Point) {
       tolerance: 0.01,
       min_radius: 0.5,
       max_radius: 1e4,
+      max_sweep,
       is_smooth,
       is_closed: true,
     }).size
@@ -43,4 +44,7 @@ fn main() {
   check("wavy", 70, t => polar(30.0 + 2.0 * (7.0 * tau * t).sin(), tau * t))
   check("square", 4, square)
   check("scribble", edges, _ => point(rng.float(), rng.float()) * 100.0)
+  check("hole in halves", 2, t => polar(100.0 + 0.002 * rng.float(), tau * t), pi)
+  check("hole in quarters", 6, t => polar(100.0 + 0.002 * rng.float(), tau * t), pi / 2.0)
+  check("limited wavy", 90, t => polar(30.0 + 2.0 * (7.0 * tau * t).sin(), tau * t), pi / 8.0)
 }

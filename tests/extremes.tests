@@ -79,3 +79,13 @@ test "any finite numbers give the same unbroken loop, wherever their list starts
   expect ends == starts[1..] + starts[..1]
   expect arcs.fit(points[1..] + points[..1], options).map(piece => piece.end) == ends
 }
+
+test "the units don't matter to a limit on the sweep" {
+  (scale, is_smooth, is_closed) = (1.0.ldexp(each(-700, 700)), each(false, true), each(false, true))
+  points = each(rounded_rectangle(20), circle(10.0, 1.0, 200), circle(10.0, 0.5, 200))
+  options = Options { ..scaled_options(1.0, is_smooth), is_closed, max_sweep: 1.0 }
+  scaled = Options { ..scaled_options(scale, is_smooth), is_closed, max_sweep: 1.0 }
+  (expected, pieces) =
+    (checked_fit(points, options), arcs.fit(points.map(each => each * scale), scaled))
+  expect letters(pieces) == letters(expected) and ranges(pieces) == ranges(expected)
+}

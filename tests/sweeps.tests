@@ -3,8 +3,12 @@
 import arcs { Options, Piece, Point, point }
 import math { pi, tau }
 import random
+import ./loops { expect_same_cuts }
 import ./oracle { checked_fit, kinks, letters, loop_kinks }
-import ./shapes { chopped, circle, on_grid, plate_outline, polar, shaken, wandering, with_sides }
+import ./shapes {
+  bends_and_sides, chopped, circle, on_grid, plate_outline, polar, rounded_polygon, shaken,
+  wandering, with_sides,
+}
 
 // An open polyline with no radius limits, outside smooth mode.
 pub fn within(degrees: F64) -> Options {
@@ -101,6 +105,24 @@ test "a slot's ends are cut in two" {
   (slot, options) = (with_sides(ends, _ => 60), Options { ..within(100.0), is_closed: true })
   expect letters(checked_fit(slot, options)) is "LAALAA" | "AALAAL"
   expect loop_kinks(checked_fit(slot, Options { ..options, is_smooth: true })) == []
+}
+
+// The keyway's sides and its end are one edge each.
+test "a bore with a keyway takes as few arcs as the limit allows, wherever its list starts" {
+  (degrees, count) = each((180.0, 2), (90.0, 4))
+  vertices = bend(325) + [polar(13.0, 325.0.to_radians()), point(13.0, 0.0)]
+  options = in_each_mode(Options { ..within(degrees), is_closed: true })
+  pieces = checked_fit(vertices, options)
+  expect pieces.size == count + 3 and letters(pieces).count("A") == count
+  expect_same_cuts(vertices, options, [1, 100, 325, 326, 327])
+}
+
+// The seeds are fixed, since the search can't promise to find each smooth path.
+test "a limit that leaves room adds no kinks" {
+  (seed, options) = (each(0..20), Options { ..within(each(45.0, 90.0)), is_smooth: true })
+  expect kinks(checked_fit(bends_and_sides(seed, 3), options)) == []
+  expect loop_kinks(checked_fit(rounded_polygon(seed), Options { ..options, is_closed: true }))
+    == []
 }
 
 test "a limit of a full turn or more is no limit" (seed: Int, is_smooth: Bool, is_closed: Bool) {
