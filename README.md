@@ -36,9 +36,11 @@ demo/main.stet writes G-code. Build it with `stet build demo/main.stet -o tmp/de
 | `corners` | The indexes of points that must be the end of a piece. There are none by default. |
 | `is_smooth` | Whether to fit biarcs, which are pairs of pieces that share a tangent. It's off by default. |
 | `is_closed` | Whether the polyline is a loop, as under [Closed outlines](#closed-outlines). It's off by default. |
+| `max_sweep` | The most that one arc may turn, in radians, as under [Limiting the sweep](#limiting-the-sweep). There's no limit by default. |
 
 `fit` fails with a `Problem` if a point isn't finite, a corner isn't the index of a point, or the
-tolerance or the radius limits make no sense. Fewer than two points give no pieces.
+tolerance, the radius limits or the limit on the sweep make no sense. Fewer than two points give no
+pieces.
 
 A `Piece` has a `start`, an `end`, a `shape` and a source range, from `first` to `last` inclusive.
 The two pieces of a biarc have the same range. An arc has a `center`, a `radius` and a `direction`,
@@ -59,9 +61,9 @@ little under the middle three fifths, and more of an arc that's under 125 tolera
 
 **Smooth mode never breaks another rule to avoid a kink.** A join may stay sharp at a marked corner,
 at a sharp turn, where the polyline is coarse or noisy for the tolerance, where the radius limits
-leave little room, at a bend so slight that a line covers it, or where an outline closes if
-`is_closed` is off. The search also misses a smooth path now and then. `piece.flows_into(next)` says
-whether a join is smooth.
+or `max_sweep` leave little room, at a bend so slight that a line covers it, or where an outline
+closes if `is_closed` is off. The search also misses a smooth path now and then.
+`piece.flows_into(next)` says whether a join is smooth.
 
 A million points take up to about three seconds, or nine on a circle whose noise is near the
 tolerance. In smooth mode, they take three to 30 on a clean drawing, up to about 25 on points that
@@ -115,13 +117,63 @@ This prints `Points 5 to 37 turn by 180.` and `Points 37 to 5 turn by 180.`
   limits, with every vertex within a fifth of the tolerance of that circle, and every edge's
   midpoint within three quarters. With at most one marked vertex, it becomes two arcs with the very
   same center and radius, each with its own range, and each within 45 degrees of half a turn. That
-  gives way where no such pair keeps the other rules, as on a tiny hole. Rougher circles are often
-  cut so too.
+  gives way where no such pair keeps the other rules, as on a tiny hole, or because of
+  `max_sweep`. Rougher circles are often cut so too.
 - **The closing join,** from the last piece to the first, is like any other in smooth mode.
 
 A loop mostly takes under one and a half times as long as the same points do open, and a round one
 far less. One of only a few pieces may take twice as long, and now and then more. A straight line
 there and back takes three or four times as long as the one line.
+
+## Limiting the sweep
+Many controllers refuse an arc of over half a turn, or over a quarter. `max_sweep` keeps every arc
+within such a limit, in either mode, on open polylines and on loops.
+
+```stet
+import local/arcs
+
+fn main() {
+  // A bend of radius 10, with a point at every degree up to 300.
+  points = List.filled_by(301, degrees => {
+    angle = F64(degrees).to_radians()
+    arcs.point(10.0 * angle.cos(), 10.0 * angle.sin())
+  })
+
+  options = arcs.Options {
+    tolerance: 0.01,
+    min_radius: 1.0,
+    max_radius: 1000.0,
+    max_sweep: 180.0.to_radians(),
+  }
+
+  for piece in arcs.fit(points, options) {
+    degrees = piece.sweep().to_degrees().round()
+    Console.print("Points {piece.first} to {piece.last} turn by {degrees}.")
+  }
+}
+```
+
+This prints `Points 0 to 150 turn by 150.` and `Points 150 to 300 turn by 150.`
+
+- **The limit** holds in either direction, and for each arc of a biarc by itself. An arc may be
+  exactly at it, or over it by up to a billionth of a radian, for rounding.
+- **No limit.** Infinity, or any limit of a full turn or more, is the same as none.
+- **A bad limit** is zero, negative or not a number. `fit` then fails with `:bad_sweep_limit`, even
+  with no points. A bad tolerance or bad radius limits are reported first, and a bad point or corner
+  after it.
+- **A bend that turns farther** is cut in about as few pieces as the limit allows. Runs end on
+  vertices, so it may take one more, or two more in smooth mode, and more than that where the
+  points are rough for the tolerance. One that's only just over may become a slightly flatter arc.
+- **A round loop** keeps its two halves where there's such a pair within the limit. At exactly half
+  a turn, that takes two vertices that are opposite, to about the tolerance. Otherwise it takes more
+  pieces, whose centers and radii needn't be the very same.
+
+A limit mostly costs no time, and up to about two and a half times as much on a smooth slot. The
+exceptions are circles and single arcs that can't be cut in even parts: a rough one, one whose limit
+is so small that lines go farther than arcs, or in smooth mode a whole circle that isn't fitted as a
+loop, or a noisy one with no room in its radius limits. Those are unusually quick with no limit, and
+then take as long as other drawings do: up to about seven seconds for a million points, or 20 in
+smooth mode.
 
 ## What's proved
 `fit` never panics, unless memory runs out, and it always ends. It fails exactly when its input is
@@ -154,6 +206,8 @@ The shape of each run:
   biarc's range is the whole pair's.
 - The polyline bends beside the middle of every arc that's over 97 tolerances long, as above.
 - Every arc's radius is within the limits, and its ends are more than two tolerances apart.
+- If `max_sweep` is under a full turn, no arc's `sweep()` is over it by more than a billionth of a
+  radian, in either direction.
 - An arc's ends lie on its circle. They miss it by no more than the tolerance, and by no more than
   4e-15 times the sum of its radius and its center's larger coordinate.
 - A biarc's pieces share a tangent, to a millionth of a radian. The longer one is never an arc
@@ -184,7 +238,12 @@ fitting/promises.stet and fitting/loop_promises.stet define their terms.
 - That a round loop becomes two halves of one circle. Where the radius is at a limit, or the hole is
   tiny, few pairs of vertices may do. The search tries thousands, but on a long list not all.
 - That an unmarked loop's start cuts no side or bend in two. On noisy points, it now and then does.
+- That a limit on the sweep adds few pieces, and no kinks where it leaves room. With a limit of
+  exactly half a turn, about 1 in 1,000 slightly noisy slots gets one.
+- That a round loop keeps its halves where a pair is within the limit. The search tries up to 3,840
+  starts, so on a longer list it may miss the only vertices that are opposite.
+- That a limit of a full turn or more changes no answer, and which problem is reported first.
 - That the chain is short, that runs go as far as they can, that curves become arcs at all, and that
   repeated points are merged.
 - That `fit` ends in good time. test/large.stet and test/large_loops.stet fit 200,000 edges. A
-  loop's time against an open path's was measured by hand.
+  loop's time against an open path's was measured by hand, and so was the cost of a limit.
