@@ -177,7 +177,8 @@ smooth mode.
 
 ## What's proved
 `fit` never panics, unless memory runs out, and it always ends. It fails exactly when its input is
-bad, as above. Below, a *run* is one piece, or the two pieces of a biarc.
+bad, as above, though which `Problem` it names is only tested. Below, a *run* is one piece, or the
+two pieces of a biarc.
 
 An open path and its ranges:
 - The path starts on the first point and ends on the last, and each piece starts exactly where the
@@ -186,25 +187,27 @@ An open path and its ranges:
 - The runs' ranges go from the first point to the last, and each starts where the one before ended.
   A run starts and ends exactly on the points that its range names.
 - At most two pieces share a range, and outside smooth mode none do.
-- If one line is within the tolerance of everything between two corners, and the polyline takes no
-  step back along it of over two tolerances, that line is the only piece there.
+- If the line from one corner to the next is within the tolerance of everything between them, and
+  the polyline never steps back along it by over two tolerances, that line is the only piece there.
+  The first and last points count as corners.
 
 A loop's path and its ranges:
 - Each piece starts exactly where the one before it ended, and the first where the last ended.
 - Each run's range starts where the one before ended, and every edge is in exactly one run's range.
 - If any vertex is marked, the path starts on the one with the lowest index.
-- Take the open polyline that goes once round from the path's start. The path keeps every rule above
-  and below on that polyline, so those rules hold across the end of the list too.
+- The rules for an open path and the rules of shape hold all the way round, across the end of the
+  list too. For those, the path's start counts as both the first point and the last.
 
 The shape of each run:
 - Every vertex and edge midpoint is within the tolerance of a piece whose range includes it.
-- None of them is more than two tolerances behind an earlier one, measured along their run. So a run
-  skips no stroke that doubles back.
-- From one of them to the next, an arc bows out by no more than the tolerance, and a biarc's joint
-  is within the tolerance of the polyline.
+- A run skips no stroke that doubles back by over two tolerances: no vertex or midpoint is that far
+  behind an earlier one, measured along the run.
+- Between a vertex and the midpoint next to it, an arc bows out by no more than the tolerance. If a
+  biarc's joint falls there, it's within the tolerance of the polyline.
 - No piece is an arc if the line between the ends of its range would be within the tolerance. A
   biarc's range is the whole pair's.
-- The polyline bends beside the middle of every arc that's over 97 tolerances long, as above.
+- Beside the middle of every arc that's over 97 tolerances long, the polyline bends by over a 45th
+  of the tolerance.
 - Every arc's radius is within the limits, and its ends are more than two tolerances apart.
 - If `max_sweep` is under a full turn, no arc's `sweep()` is over it by more than a billionth of a
   radian, in either direction.
@@ -242,7 +245,7 @@ fitting/promises.stet and fitting/loop_promises.stet define their terms.
   exactly half a turn, about 1 in 1,000 slightly noisy slots gets one.
 - That a round loop keeps its halves where a pair is within the limit. The search tries up to 3,840
   starts, so on a longer list it may miss the only vertices that are opposite.
-- That a limit of a full turn or more changes no answer, and which problem is reported first.
+- That a limit of a full turn or more changes no answer, and which problem is reported.
 - That the chain is short, that runs go as far as they can, that curves become arcs at all, and that
   repeated points are merged.
 - That `fit` ends in good time. test/large.stet and test/large_loops.stet fit 200,000 edges. A
