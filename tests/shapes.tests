@@ -59,6 +59,22 @@ pub fn plate_outline(side_edges: Size) -> List<Point> {
   )
 }
 
+// The vertices of a plate from the origin to `size`. They begin where its first corner does.
+pub fn upright_plate(
+  size: Point,
+  radius: F64,
+  corner_edges: Size,
+  side_edges: fn(Int) -> Size,
+) -> List<Point> {
+  (right, top) = (size.x - radius, size.y - radius)
+  centers = polyline([(right, radius), (right, top), (radius, top), (radius, radius)])
+  corners = List.filled_by(4, at => {
+    chopped(corner_edges, t => centers[at] + polar(radius, (F64(at - 1) + t) * pi / 2.0))
+  })
+
+  with_sides(corners, side_edges)
+}
+
 // The vertices of a slot of any size and angle, whose edges are all about as long.
 pub fn slot(seed: Int) -> List<Point> {
   var rng = random.new(seed)

@@ -7,7 +7,7 @@ import ./loops { expect_same_cuts }
 import ./oracle { checked_fit, kinks, letters, loop_kinks }
 import ./shapes {
   bends_and_sides, chopped, circle, on_grid, plate_outline, polar, rounded_polygon, shaken,
-  wandering, with_sides,
+  upright_plate, wandering, with_sides,
 }
 
 // An open polyline with no radius limits, outside smooth mode.
@@ -130,6 +130,14 @@ test "a limit of a full turn or more is no limit" (seed: Int, is_smooth: Bool, i
   options = Options { tolerance: 0.05, min_radius: 0.0, max_radius: 1e4, is_smooth, is_closed }
   max_sweep = each(tau, 7.0, F64.infinity())
   expect arcs.fit(points, Options { ..options, max_sweep }) == arcs.fit(points, options)
+}
+
+test "a limit that's just under a full turn takes no arc away" {
+  options = Options { ..within(360.0), max_sweep: each(6.283185306, 6.283185307, 6.28318530717958) }
+  expect letters(checked_fit(bend(90), options)) == "A"
+  plate = upright_plate(point(60.0, 40.0), 2.0, 45, _ => 1)
+  expect letters(checked_fit(plate, Options { ..options, is_closed: true })) is "LALALALA"
+    | "ALALALAL"
 }
 
 test "a bad limit is reported after the other limits, and before a point or a corner" {
