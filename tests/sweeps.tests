@@ -140,6 +140,21 @@ test "a limit that's just under a full turn takes no arc away" {
     | "ALALALAL"
 }
 
+// An arc's ends are over two tolerances apart, so none of these comes near such a limit. The gap
+// goes down to the last bit.
+test "a limit that no arc comes near changes no answer" (
+  seed: Int,
+  is_smooth: Bool,
+  is_closed: Bool,
+) {
+  points = wandering(seed, 4)
+  options = Options { tolerance: 0.05, min_radius: 0.0, max_radius: 100.0, is_smooth, is_closed }
+  expected = arcs.fit(points, options)
+  for power in 4..=15 {
+    expect arcs.fit(points, Options { ..options, max_sweep: tau - 0.1.powi(power) }) == expected
+  }
+}
+
 test "a bad limit is reported after the other limits, and before a point or a corner" {
   options = in_each_mode(within(each(0.0, -0.0, -1.0, -F64.infinity(), F64.nan())))
   points = each(bend(90), List<Point>())
