@@ -4,6 +4,7 @@
 // center from the middle of the chord. Each vertex and midpoint allows one range of offsets, so one
 // pass finds all the arcs that fit, with no search.
 
+import math { tau }
 import ../geometry/piece { Arc, Direction, Heading, Piece, Point, distance, heading_from, midpoint }
 import ../geometry/run { Run }
 import ./promises { spans }
@@ -177,8 +178,11 @@ fn nearest_allowed(job: Job, frame: Frame, fitting: Offsets, wanted: F64) -> F64
 // rounding. If it's more than that, the rules will find the arc's ends off its circle.
 fn offset_for(radius: F64) -> F64 { (max(radius - 1.0, 0.0) * (radius + 1.0)).sqrt() }
 
-// The offset of the arc that turns this far. A greater one turns less.
-fn offset_turning(sweep: F64) -> F64 { 1.0 / (sweep / 2.0).tan() }
+// The offset of the arc that turns this far. A greater one turns less. Past a full turn the tangent
+// would start over, as if the sweep were tiny.
+fn offset_turning(sweep: F64) -> F64 {
+  if sweep < tau { 1.0 / (sweep / 2.0).tan() } else { -F64.infinity() }
+}
 
 fn Offsets.nearest(self, wanted: F64) -> F64? {
   if @low <= @high { wanted.clamp(@low, @high) } else { none }
