@@ -201,6 +201,11 @@ pub fn shaken(points: [Point], amount: F64, seed: Int) -> List<Point> {
   points.map(each => each + point(rng.float() - 0.5, rng.float() - 0.5) * (2.0 * amount))
 }
 
+// Turns the points about the origin.
+pub fn turned(points: [Point], degrees: F64) -> List<Point> {
+  points.map(each => each.rotate(polar(1.0, degrees.to_radians())))
+}
+
 // Points on a small grid, so that ties, repeats and reversals are common.
 pub fn on_grid(cells: [(u8, u8)]) -> List<Point> {
   cells.map(((x, y)) => point(F64(x % 6), F64(y % 6)))
