@@ -1,8 +1,10 @@
 // In smooth mode, a drawing of straight sides and round bends is cut as it was drawn.
 
 import arcs { Options, Piece, Point, point }
+import math { pi }
+import random
 import ./oracle { checked_fit, letters, loop_kinks }
-import ./shapes { turned, upright_plate }
+import ./shapes { bends_and_sides, plate, rounded_polygon, slot, turned, upright_plate }
 
 const options = Options {
   tolerance: 0.01,
@@ -28,4 +30,42 @@ test "an exact plate is four lines and four arcs" {
   side_edges = each(1, 40)
   points = turned(upright_plate(size, 2.0, 45, _ => side_edges), each(0.0, 30.0))
   expect_as_drawn(checked_fit(points, options), 2.0)
+}
+
+// A side is one edge, or is chopped. The plate goes either way round.
+fn any_plate(edit rng: random.Rng, sides: Point, radius: F64, corner_edges: Size) -> List<Point> {
+  side_edges = List.filled_by(4, _ => if rng.chance(0.5) { 1 } else { rng.between(2, 100) })
+  upright =
+    upright_plate(sides + point(2.0, 2.0) * radius, radius, corner_edges, at => side_edges[at])
+  origin = point(rng.float(), rng.float()) * 100.0
+  points = turned(upright.map(each => origin + each), 360.0 * rng.float())
+  if rng.chance(0.5) { points.reversed() } else { points }
+}
+
+// The corners go from 5 tolerances in radius, and from as coarse as the tolerance allows.
+test "every exact plate is cut as it was drawn, even at its limits" (seed: Int) {
+  var rng = random.new(seed)
+  radius = 0.05 * 400.0.pow(rng.float())
+  sides = point(500.0.pow(rng.float()), 500.0.pow(rng.float())) * 0.2
+  fewest = (pi / 4.0 / (1.0 - 0.0099 / radius).acos()).ceil().to_int() else panic("it's small")
+  points = any_plate(edit rng, sides, radius, fewest + rng.below(2) * rng.below(90))
+  tightest = Options { ..options, min_radius: radius, max_radius: radius, max_sweep: pi / 2.0 }
+  expect_as_drawn(checked_fit(points, each(options, tightest)), radius)
+}
+
+test "an exact outline has one piece for each side and each bend" (seed: Int) {
+  expect letters(checked_fit(bends_and_sides(seed, 3), Options { ..options, is_closed: false }))
+    == "ALALALA"
+  expect letters(checked_fit(slot(seed), options)) is "LALA" | "ALAL"
+  pieces = checked_fit(rounded_polygon(seed), options)
+  expect loop_kinks(pieces) == [] and pieces.size <= 16
+  expect letters(pieces) == "AL".repeat(pieces.size / 2)
+    or letters(pieces) == "LA".repeat(pieces.size / 2)
+}
+
+test "an exact plate is cut as it was drawn if it's open, marked or has repeats" (seed: Int) {
+  drawn = plate(seed)
+  points = each(drawn.points, drawn.points.reversed(), drawn.points.flat_map(each => [each, each]))
+  (is_closed, corners) = (each(false, true), each(List<Int>(), [0]))
+  expect_as_drawn(checked_fit(points, Options { ..options, is_closed, corners }), drawn.radius)
 }
