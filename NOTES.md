@@ -53,6 +53,8 @@ None.
   exactly at the tolerance from a line is within it.
 - An arc whose radius misses a limit only by rounding isn't refused. It gets the limit as its
   radius.
+- In smooth mode, a loop or a stretch between corners that has nothing but round bends, with a
+  straight side between each two, is cut as it was drawn. README.md says how far that goes.
 - Otherwise runs grow greedily, so the chain is short but not always the shortest. On points whose
   noise is close to the tolerance, a run may stop short of an end that would have fitted.
 - Outside smooth mode, an arc has to be a quarter longer than the line, or else reach the next

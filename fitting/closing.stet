@@ -15,6 +15,7 @@ import ./ring { sharp_turn }
 import ./rules { Job }
 import ./smooth
 import ./tangents
+import ./tracing
 
 // The most runs that are added on the second lap.
 const max_overlap = 6
@@ -27,6 +28,7 @@ const in_step = 8.0
 pub fn fit(job: Job, count: Size, is_smooth: Bool) -> List<Run> {
   require count > 0 and job.points.size == 2 * count + 1
 
+  if is_smooth and tracing.fit_loop(job, count) is some(runs) { return runs }
   lap = path.fit_stretch(job, 0, count, is_smooth)
   [first, .., last] = lap else return lap
 

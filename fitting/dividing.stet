@@ -4,7 +4,7 @@
 // took only a few with no limit, and it may leave a stub at the end.
 
 import math { tau }
-import ../geometry/piece { Arc, Heading, Point, heading_from, turn_between }
+import ../geometry/piece { Arc, Point, turn_between }
 import ../geometry/run { Run }
 import ./curves
 import ./plain
@@ -88,9 +88,9 @@ fn in_biarcs(job: Job, bend: Bend, parts: Int) -> List<Run>? {
     invariant is_chain(job, runs, bend.first, reached)
 
     end = try bend.end_of_part(job, part, parts, reached)
-    leaving = try bend.heading_beside(job.points[reached])
+    leaving = try bend.arc.heading_beside(job.points[reached])
     runs.push(
-      try curves.between(job, reached, leaving, end, try bend.heading_beside(job.points[end]))
+      try curves.between(job, reached, leaving, end, try bend.arc.heading_beside(job.points[end]))
     )
     if end == bend.last { return runs }
     reached = end
@@ -122,9 +122,4 @@ fn Bend.end_of_part(self, job: Job, part: Int, parts: Int, reached: Size) -> Siz
 fn Bend.turn_to(self, from: Point, to: Point) -> F64 {
   angle = turn_between((from - @arc.center) / @arc.radius, (to - @arc.center) / @arc.radius)
   (angle * @arc.direction.sign).floor_mod(tau)
-}
-
-// Which way the arc is going where it passes a point.
-fn Bend.heading_beside(self, point: Point) -> Heading? {
-  (try heading_from(@arc.center, point)).perpendicular() * @arc.direction.sign
 }

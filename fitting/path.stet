@@ -10,6 +10,7 @@ import ./promises {
 }
 import ./rules { Job }
 import ./smooth
+import ./tracing
 
 // Fits an open polyline. If the draft has runs for a stretch between corners, and they keep every
 // rule, they're used in place of a search.
@@ -82,7 +83,8 @@ pub fn fit_stretch(
   end = job.before_repeats(first, last)
   var runs = dividing.fit_stretch(job, first, end, is_smooth)
     else if is_smooth {
-      smooth.fit_stretch(job, first, end)
+      confirmed(job, first, end, true, tracing.propose(job, first, end))
+        else smooth.fit_stretch(job, first, end)
     } else {
       plain.fit_stretch(job, first, end)
     }

@@ -52,7 +52,7 @@ pub fn neighbor(points: [Point], from: Size, step: Way, spacing: F64) -> Size {
 }
 
 // Inverting the plane about `point` turns the circle into a line that's parallel to the tangent.
-fn tangent_of_circle(before: Point, point: Point, after: Point) -> Heading? {
+pub fn tangent_of_circle(before: Point, point: Point, after: Point) -> Heading? {
   heading_from(try inverted(before, point), try inverted(after, point))
 }
 

@@ -27,13 +27,7 @@ fn bend(chord: Piece, pinned_end: Point, other_end: Point, heading: Heading) -> 
 
   // It's positive if the center is on the left.
   radius = distance(pinned_end, other_end) / (2.0 * sine)
-  arc = Arc {
-    center: pinned_end + heading.perpendicular() * radius,
-    radius: radius.abs(),
-    direction: if radius > 0.0 { :counterclockwise } else { :clockwise },
-  }
-
-  Piece { ..chord, shape: :arc(arc) }
+  Piece { ..chord, shape: :arc(Arc.about(pinned_end + heading.perpendicular() * radius, radius)) }
 }
 
 // Gives an arc the nearest radius within the limits, if that barely turns its ends. A drawing's own
@@ -51,6 +45,16 @@ pub fn rounded_to_limits(piece: Piece, min_radius: F64, max_radius: F64) -> Piec
   turn = distance((piece.start - center) / radius, (piece.start - arc.center) / arc.radius)
   if not (turn <= slack_angle) { return piece }
   Piece { ..piece, shape: :arc(Arc { ..arc, center, radius }) }
+}
+
+// The direction of the line that leaves one circle and joins another, with no kink at either.
+pub fn common_tangent(from: Arc, to: Arc) -> Heading? {
+  sine = (from.signed_radius() - to.signed_radius()) / distance(from.center, to.center)
+  if not (sine.abs() < 1.0) { return none }
+  (try heading_from(from.center, to.center)).rotate(Point {
+    x: (1.0 - sine * sine).sqrt(),
+    y: sine,
+  })
 }
 
 // All the biarcs that join a chord's ends in two given directions.

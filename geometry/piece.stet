@@ -71,6 +71,24 @@ pub fn turn_between(before: Heading, after: Heading) -> F64 {
   before.cross(after).atan2(before.dot(after))
 }
 
+// The radius is positive for a turn to the left, and negative for one to the right.
+pub fn Arc.about(center: Point, signed_radius: F64) -> Arc {
+  direction: Direction = if signed_radius > 0.0 { :counterclockwise } else { :clockwise }
+  Arc { center, radius: signed_radius.abs(), direction }
+}
+
+pub fn Arc.signed_radius(self) -> F64 { @radius * @direction.sign }
+
+// Where the circle is going in this direction.
+pub fn Arc.point_at(self, heading: Heading) -> Point {
+  @center - heading.perpendicular() * @signed_radius()
+}
+
+// Which way the circle is going where it passes a point.
+pub fn Arc.heading_beside(self, point: Point) -> Heading? {
+  (try heading_from(@center, point)).perpendicular() * @direction.sign
+}
+
 fn Arc.heading_at(self, point: Point) -> Heading {
   ((point - @center) / @radius).perpendicular() * @direction.sign
 }
