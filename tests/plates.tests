@@ -3,8 +3,9 @@
 import arcs { Options, Piece, Point, point }
 import math { pi }
 import random
+import ./loops { expect_same_cuts }
 import ./oracle { checked_fit, letters, loop_kinks }
-import ./shapes { bends_and_sides, plate, rounded_polygon, slot, turned, upright_plate }
+import ./shapes { bends_and_sides, plate, rounded, rounded_polygon, slot, turned, upright_plate }
 
 const options = Options {
   tolerance: 0.01,
@@ -68,4 +69,13 @@ test "an exact plate is cut as it was drawn if it's open, marked or has repeats"
   points = each(drawn.points, drawn.points.reversed(), drawn.points.flat_map(each => [each, each]))
   (is_closed, corners) = (each(false, true), each(List<Int>(), [0]))
   expect_as_drawn(checked_fit(points, Options { ..options, is_closed, corners }), drawn.radius)
+}
+
+test "a plate with rounded points has no kink if its radius is the smallest, or the only one" {
+  (radius, degrees) = each((1.0, 0.0), (3.0, 30.0))
+  points = rounded(turned(upright_plate(size, radius, 90, _ => 1), degrees))
+  limited = Options { ..options, min_radius: radius, max_radius: each(F64.infinity(), radius) }
+  pieces = checked_fit(points, limited)
+  expect loop_kinks(pieces) == [] and pieces.size == 8
+  expect_same_cuts(points, limited, [1, 45, 90, 91, 363])
 }

@@ -206,6 +206,11 @@ pub fn turned(points: [Point], degrees: F64) -> List<Point> {
   points.map(each => each.rotate(polar(1.0, degrees.to_radians())))
 }
 
+// Rounds each coordinate to this many decimal places, as an export does.
+pub fn rounded(points: [Point], places: Int = 3) -> List<Point> {
+  points.map(each => point(each.x.round_to(places), each.y.round_to(places)))
+}
+
 // Points on a small grid, so that ties, repeats and reversals are common.
 pub fn on_grid(cells: [(u8, u8)]) -> List<Point> {
   cells.map(((x, y)) => point(F64(x % 6), F64(y % 6)))
