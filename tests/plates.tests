@@ -4,8 +4,10 @@ import arcs { Options, Piece, Point, point }
 import math { pi }
 import random
 import ./loops { expect_same_cuts }
-import ./oracle { checked_fit, letters, loop_kinks }
-import ./shapes { bends_and_sides, plate, rounded, rounded_polygon, slot, turned, upright_plate }
+import ./oracle { checked_fit, kinks, letters, loop_kinks }
+import ./shapes {
+  Plate, bends_and_sides, plate, rounded, rounded_polygon, slot, turned, upright_plate,
+}
 
 const options = Options {
   tolerance: 0.01,
@@ -78,4 +80,60 @@ test "a plate with rounded points has no kink if its radius is the smallest, or 
   pieces = checked_fit(points, limited)
   expect loop_kinks(pieces) == [] and pieces.size == 8
   expect_same_cuts(points, limited, [1, 45, 90, 91, 363])
+}
+
+// The radius is the smallest that's allowed, or the largest, or both.
+fn at_each_limit(radius: F64) -> Options {
+  (min_radius, max_radius) = each((radius, F64.infinity()), (0.0, radius), (radius, radius))
+  Options { ..options, min_radius, max_radius }
+}
+
+// The seeds are fixed from here on, since the search can't promise to find each smooth path.
+fn slanted_plate(seed: Int) -> Plate {
+  var rng = random.new(seed)
+  (radius, sides) =
+    (1.0 + 9.0 * rng.float(), point(5.0 + 95.0 * rng.float(), 5.0 + 55.0 * rng.float()))
+  Plate { points: any_plate(edit rng, sides, radius, rng.between(20, 90)), radius }
+}
+
+test "none of 200 slanted plates gets a kink at a limit, however its points are rounded" {
+  drawn = slanted_plate(each(0..200))
+  points = rounded(drawn.points, each(3, 4, 6))
+  expect loop_kinks(checked_fit(points, at_each_limit(drawn.radius))) == []
+}
+
+test "none of 100 open plates gets a kink at a limit, whichever end has a corner" {
+  drawn = plate(each(0..100))
+  points = rounded(each(drawn.points, drawn.points.reversed()))
+  expect kinks(checked_fit(points, Options { ..at_each_limit(drawn.radius), is_closed: false }))
+    == []
+}
+
+test "a plate at a limit needs no vertex where a side meets a corner" {
+  var rng = random.new(each(0..20))
+  radius = 1.0 + 4.0 * rng.float()
+  fine = upright_plate(point(3.0, 4.0) * radius, radius, 900, _ => 600)
+  points = List.filled_by(fine.size / 13, at => fine[13 * at + 5])
+  expect loop_kinks(
+    checked_fit(rounded(turned(points, 360.0 * rng.float())), at_each_limit(radius))
+  ) == []
+}
+
+test "under 5% of plates at a limit get a kink if their corners also turn as far as an arc may" {
+  unit = at_each_limit(1.0)
+  kinked = List.filled_by(100, seed => slanted_plate(seed)).count(drawn => {
+    (min_radius, max_radius) = (unit.min_radius * drawn.radius, unit.max_radius * drawn.radius)
+    limited = Options { ..options, min_radius, max_radius, max_sweep: pi / 2.0 }
+    loop_kinks(checked_fit(rounded(drawn.points), limited)) != []
+  })
+
+  expect kinked < 5
+}
+
+test "a plate at a limit has no other kink if one of its corners is sharp" {
+  var rng = random.new(each(0..20))
+  (radius, degrees) = (1.0 + 9.0 * rng.float(), 360.0 * rng.float())
+  upright = upright_plate(size, radius, 90, _ => 40)
+  points = rounded(turned([point(60.0, 0.0)] + upright[91..], degrees))
+  expect loop_kinks(checked_fit(points, at_each_limit(radius))) == [points[0]]
 }
