@@ -55,6 +55,8 @@ None.
   radius.
 - In smooth mode, a loop or a stretch between corners that has nothing but round bends, with a
   straight side between each two, is cut as it was drawn. README.md says how far that goes.
+- If that drawing's points are rounded, a bend and the side next to it may be one biarc. A bend at a
+  radius limit may instead be two arcs, each with a line, which takes twice the pieces.
 - Otherwise runs grow greedily, so the chain is short but not always the shortest. On points whose
   noise is close to the tolerance, a run may stop short of an end that would have fitted.
 - Outside smooth mode, an arc has to be a quarter longer than the line, or else reach the next

@@ -15,6 +15,10 @@ const joint_fractions = [0.5, 0.3, 0.7, 0.12, 0.88]
 const wide_spacing = 1.0 / 8.0
 const narrow_spacing = 1.0 / 64.0
 
+// An arc that rises no more than this many tolerances could fit a sharp corner, and not just a bend
+// of its own radius.
+const least_height = 2.0
+
 // A curve that arrives in whichever direction suits the polyline. `limit` is the next corner.
 pub fn starting(job: Job, first: Size, heading: Heading, last: Size, limit: Size) -> Run? {
   require first < last <= limit < job.points.size
@@ -36,6 +40,27 @@ pub fn starting(job: Job, first: Size, heading: Heading, last: Size, limit: Size
     end_heading = estimate else continue
     if end_headings[..at].has(estimate) { continue }
     if between(job, first, heading, last, end_heading) is some(run) { return run }
+  }
+
+  at_limit(job, first, heading, last)
+}
+
+// A bend of just the smallest or the largest radius, and a line before or after it. No estimate of
+// a heading is good enough to find that on rounded points.
+fn at_limit(job: Job, first: Size, heading: Heading, last: Size) -> Run? {
+  require first < last < job.points.size
+  claim if result is some(run) { is_run(job, run, first, last) }
+
+  chord = job.chord(first, last)
+  for limit in [job.min_radius, job.max_radius] {
+    if not (0.0 < limit < F64.infinity()) { continue }
+    radius = limit.copysign(heading.cross(chord.end - chord.start))
+    arc_first = biarc.arc_then_line(chord, heading, radius)
+    for proposed in [arc_first, biarc.line_then_arc(chord, heading, radius)] {
+      run = proposed else continue
+      height = max(run.head.height(), run.final_piece().height())
+      if height > least_height * job.tolerance and job.accepted(run) is not none { return run }
+    }
   }
 
   none

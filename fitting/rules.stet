@@ -26,6 +26,11 @@ pub fn Job.limits_sweep(self) -> Bool { @max_sweep < tau }
 // The farthest that an arc may turn, rounding included.
 pub fn Job.widest_sweep(self) -> F64 { @max_sweep + sweep_rounding }
 
+// Whether a drawing's own radius leaves no room on one side.
+pub fn Job.is_at_limit(self, radius: F64) -> Bool {
+  not (@min_radius + @tolerance < radius < @max_radius - @tolerance)
+}
+
 // The straight line between two of the polyline's points, whether or not it covers those between.
 pub fn Job.chord(self, first: Size, last: Size) -> Piece {
   require first < @points.size and last < @points.size
@@ -125,9 +130,7 @@ fn Job.bends_a_straight(self, run: Run) -> Bool {
 }
 
 fn Job.is_flat_arc(self, piece: Piece) -> Bool {
-  :arc(arc) = piece.shape else return false
-  height = 2.0 * arc.radius * (piece.sweep() / 4.0).sin().powi(2)
-  height <= @tolerance
+  piece.shape is :arc(_) and piece.height() <= @tolerance
 }
 
 // Whether the run passes within the tolerance of each vertex and edge midpoint in its range.

@@ -5,18 +5,31 @@
 // limit may not allow.
 
 import ../geometry/biarc
-import ../geometry/piece { Arc, Heading, Point, distance }
+import ../geometry/piece { Arc, Heading, Point, distance, max_kink, turn_between }
 import ../geometry/run { Run }
-import ./bends { Bend, Side }
+import ./bends { Bend, Side, overrun }
 import ./plain
 import ./rules { Job }
 
 // The slacks that are tried, in tolerances. The first is for exact points.
 const slacks = [1e-7, 0.25, 0.5]
 
-// One run, which carries on from the one before to the vertex at `last`.
+// How many times a loop is walked, to find the heading that it comes back with.
+const max_laps = 6
+
+// How the sides and bends are divided into runs, with the best first.
+type Style =
+  // Each is a run of its own. Those only flow into each other if the points are exact.
+  | as_drawn
+  // A bend and the side after it are one biarc, whose joint needn't be a vertex.
+  | paired
+  // Each half of a bend is paired with the side next to it. That takes twice the pieces, so it's
+  // only for a bend at a radius limit, where the search does badly.
+  | halved
+
+// One run, which carries on from the one before to the vertex at `last`. Radii are signed.
 type Leg { last: Int, form: Form }
-type Form = line | arc
+type Form = line | arc | arc_then_line(F64) | line_then_arc(F64)
 
 // A drawing and its bends. A loop's points go round twice, and its first two bends come again.
 type Outline { job: Job, bends: [Bend], slack: F64, is_closed: Bool }
@@ -75,11 +88,37 @@ fn lap_from(job: Job, start: Size, count: Size, slack: F64) -> List<Run>? {
   Outline { job: Job { ..job, points }, bends: all, slack, is_closed: true }.traced()
 }
 
-// Returns none unless the runs keep every rule, and have no kink.
+// A paired bend needs a side after it, so a drawing that ends in a bend may have to be traced from
+// that end.
 fn Outline.traced(self) -> List<Run>? {
   claim if result is some(runs) { @has_ranges(runs) }
 
-  runs = try if @is_closed { @closed() } else { @open() }
+  end = @job.points.size - 1
+  points = @job.points.reversed()
+  mirrored = @bends.reversed().map(bend => Bend {
+    first: end - bend.last,
+    last: end - bend.first,
+    circle: bend.circle.reversed(),
+  })
+
+  backward = Outline { ..self, job: Job { ..@job, points }, bends: mirrored }
+  for style in Style.all {
+    if style is :halved and not @bends.any(bend => @job.is_at_limit(bend.circle.radius)) { break }
+    if @in_style(style) is some(runs) { return runs }
+    if backward.in_style(style) is some(runs) {
+      return runs.reversed()
+        .map(run => run.reversed().with_range(end - run.last(), end - run.first()))
+    }
+  }
+
+  none
+}
+
+// Returns none unless the runs keep every rule, and have no kink.
+fn Outline.in_style(self, style: Style) -> List<Run>? {
+  claim if result is some(runs) { @has_ranges(runs) }
+
+  runs = try if @is_closed { @closed(style) } else { @open(style) }
   for at, run in runs {
     if at > 0 and not runs[at - 1].flows_into(run) { return none }
     _ = try @job.accepted(run)
@@ -88,7 +127,7 @@ fn Outline.traced(self) -> List<Run>? {
   runs
 }
 
-fn Outline.open(self) -> List<Run>? {
+fn Outline.open(self, style: Style) -> List<Run>? {
   claim if result is some(runs) { @has_ranges(runs) }
 
   end = @job.points.size - 1
@@ -98,10 +137,16 @@ fn Outline.open(self) -> List<Run>? {
   if lead_in is some(bend) { all.insert(0, bend) }
   if lead_out is some(bend) { all.push(bend) }
 
-  // The search does as well on a lone bend, and on one with a single side.
-  if all.size < 3 { return none }
-  var legs = try @legs(all)
-  if lead_out is none { legs.push(Leg { last: end, form: :arc }) }
+  // The search does as well on a lone bend, and on one with a single side unless it's at a limit.
+  if all.size < if @job.is_at_limit(head.circle.radius) { 2 } else { 3 } { return none }
+  var legs = try @legs(all, style)
+  if lead_out is none {
+    legs.push(Leg {
+      last: end,
+      form: if style is :halved { :line_then_arc(@radius_of(tail)) } else { :arc },
+    })
+  }
+
   @walk(0, try head.circle.heading_beside(@job.points[0]), legs)
 }
 
@@ -114,47 +159,72 @@ fn Outline.end_beside(self, bend: Bend, at: Size) -> Bend? {
   Bend { first: at, last: at, circle: Arc.about(point, 0.0) }
 }
 
-fn Outline.closed(self) -> List<Run>? {
+// With every radius fixed, the first heading decides the whole path. Each lap's last heading misses
+// it by an angle that's all but linear in it, so the secant method soon closes the gap.
+fn Outline.closed(self, style: Style) -> List<Run>? {
   claim if result is some(runs) { @has_ranges(runs) }
 
   [before, bend, ..] = @bends else return none
   side = try Side.between(before.circle, bend.circle)
-  first = @stop_before(bend, before, side)
+  first = @stop_before(bend, before, side, style)
 
   // The first bend is left for the end of the lap, where it comes again.
-  legs = (try @legs(@bends)).filter(leg => leg.last > first)
-  runs = try @walk(first, side.heading, legs)
-  if (try runs.last()).flows_into(runs[0]) { runs } else { none }
+  legs = (try @legs(@bends, style)).filter(leg => leg.last > first)
+  var turn = 0.0, tried: (F64, F64)? = none
+  for _ in 0..max_laps {
+    heading = side.heading.rotate(Point { x: turn.cos(), y: turn.sin() })
+    runs = try @walk(first, heading, legs)
+    miss = turn_between(heading, try (try runs.last()).end_heading())
+    if miss.abs() <= max_kink / 4.0 { return runs }
+    step = if tried is some((earlier, missed)) {
+      miss * (turn - earlier) / (missed - miss)
+    } else {
+      miss
+    }
+
+    tried = (turn, miss)
+    turn += step
+  }
+
+  none
 }
 
 // The legs from within the first bend to just before the last.
-fn Outline.legs(self, all: [Bend]) -> List<Leg>? {
+fn Outline.legs(self, all: [Bend], style: Style) -> List<Leg>? {
   proved require every bend in all { bend.first <= bend.last < @job.points.size }
 
   var legs = List<Leg>()
   for at in 1..all.size {
     (bend, next) = (all[at - 1], all[at])
     side = try Side.between(bend.circle, next.circle)
-    last = @stop_before(next, bend, side)
+    (last, radius) = (@stop_before(next, bend, side, style), @radius_of(bend))
     if bend.circle.radius == 0.0 {
       legs.push(Leg { last, form: :line })
-    } else {
+    } else if style is :as_drawn {
       legs.extend([
         Leg { last: @nearest(side.start, bend.first, next.first), form: :arc },
         Leg { last, form: :line },
       ])
+    } else {
+      // The first bend has no side before it.
+      if style is :halved and at > 1 {
+        legs.push(Leg { last: @middle_of(bend), form: :line_then_arc(radius) })
+      }
+
+      legs.push(Leg { last, form: :arc_then_line(radius) })
     }
   }
 
   legs
 }
 
-// The vertex at which a run leaves off before a bend.
-fn Outline.stop_before(self, bend: Bend, before: Bend, side: Side) -> Size {
+// The vertex at which a run leaves off before a bend. A halved one has to have room for its line.
+fn Outline.stop_before(self, bend: Bend, before: Bend, side: Side, style: Style) -> Size {
   require bend.first < @job.points.size
 
   if bend.circle.radius == 0.0 { return bend.first }
-  @nearest(side.end, before.last, bend.first)
+  room = if style is :halved { overrun(bend.circle, @slack) } else { 0.0 }
+  @nearest(side.end - side.heading * room, before.last, bend.first)
 }
 
 fn Outline.nearest(self, point: Point, first: Size, last: Size) -> Size {
@@ -166,6 +236,21 @@ fn Outline.nearest(self, point: Point, first: Size, last: Size) -> Size {
   }
 
   best
+}
+
+// A line and then an arc can't reach a vertex that's inside the arc that starts at once. So this
+// takes the outermost one in the bend's middle third.
+fn Outline.middle_of(self, bend: Bend) -> Size {
+  require bend.first <= bend.last < @job.points.size
+
+  third = (bend.last - bend.first) / 3
+  middle = @job.points[bend.first + third..bend.last - third + 1]
+  bend.first + third + (middle.find_max_by(each => distance(each, bend.circle.center)) else 0)
+}
+
+// A drawing's own radius is often a limit, and rounding would put half its bends on the wrong side.
+fn Outline.radius_of(self, bend: Bend) -> F64 {
+  min(max(bend.circle.radius, @job.min_radius), @job.max_radius) * bend.circle.direction.sign
 }
 
 fn Outline.walk(self, first: Size, start: Heading, legs: [Leg]) -> List<Run>? {
@@ -181,6 +266,8 @@ fn Outline.walk(self, first: Size, start: Heading, legs: [Leg]) -> List<Run>? {
         arc = try biarc.leaving(chord, heading)
         Run { head: biarc.rounded_to_limits(arc, @job.min_radius, @job.max_radius) }
       }
+      :arc_then_line(radius) => try biarc.arc_then_line(chord, heading, radius)
+      :line_then_arc(radius) => try biarc.line_then_arc(chord, heading, radius)
     }
 
     runs.push(run)

@@ -47,6 +47,31 @@ pub fn rounded_to_limits(piece: Piece, min_radius: F64, max_radius: F64) -> Piec
   Piece { ..piece, shape: :arc(Arc { ..arc, center, radius }) }
 }
 
+// The biarc that starts in the given direction with an arc of the given radius, and then goes
+// straight on to the chord's end. The radius is positive for a turn to the left.
+pub fn arc_then_line(chord: Piece, heading: Heading, radius: F64) -> Run? {
+  arc = Arc.about(chord.start + heading.perpendicular() * radius, radius)
+  joint = arc.point_at(try common_tangent(arc, Arc.about(chord.end, 0.0)))
+  Run {
+    head: Piece { ..chord, end: joint, shape: :arc(arc) },
+    tail: Piece { ..chord, start: joint },
+  }
+}
+
+// The same, but it starts with the line. Its arc turns by up to half a turn.
+pub fn line_then_arc(chord: Piece, heading: Heading, radius: F64) -> Run? {
+  span = chord.end - chord.start
+  rise = heading.cross(span) / radius
+  length = heading.dot(span) - radius.abs() * (rise * (2.0 - rise)).sqrt()
+  if not (length > 0.0) { return none }
+  joint = chord.start + heading * length
+  arc = Arc.about(joint + heading.perpendicular() * radius, radius)
+  Run {
+    head: Piece { ..chord, end: joint },
+    tail: Piece { ..chord, start: joint, shape: :arc(arc) },
+  }
+}
+
 // The direction of the line that leaves one circle and joins another, with no kink at either.
 pub fn common_tangent(from: Arc, to: Arc) -> Heading? {
   sine = (from.signed_radius() - to.signed_radius()) / distance(from.center, to.center)

@@ -44,3 +44,20 @@ test "a radius is rounded to a limit only if the arc's joins stay smooth" {
     and piece.start_heading() is some(before)
     and distance(before, after) <= slack_angle
 }
+
+test "a biarc of a line and a given radius leaves as asked, and its pieces share a tangent" {
+  (start, radius) = each((heading(-20.0), 4.0), (heading(60.0), -4.0))
+  proposed = each(arc_then_line(chord, start, radius), line_then_arc(chord, start, radius * 1.5))
+  run = proposed else panic("the chord's end is in reach")
+  expect is_along(run.start_heading(), start) and run.head.flows_into(run.final_piece())
+  for piece in run.pieces() {
+    :arc(arc) = piece.shape else continue
+    expect arc.signed_radius() == if piece == run.head { radius } else { radius * 1.5 }
+    expect [piece.start, piece.end].all(end => distance(arc.center, end).is_near(arc.radius, 1e-9))
+  }
+}
+
+test "no line and arc reach a point that's inside the arc's circle" {
+  expect arc_then_line(chord, heading(0.0), 20.0) is none
+  expect line_then_arc(chord, heading(0.0), 20.0) is none
+}

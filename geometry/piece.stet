@@ -79,6 +79,8 @@ pub fn Arc.about(center: Point, signed_radius: F64) -> Arc {
 
 pub fn Arc.signed_radius(self) -> F64 { @radius * @direction.sign }
 
+pub fn Arc.reversed(self) -> Arc { Arc.about(@center, -@signed_radius()) }
+
 // Where the circle is going in this direction.
 pub fn Arc.point_at(self, heading: Heading) -> Point {
   @center - heading.perpendicular() * @signed_radius()
@@ -99,6 +101,12 @@ fn Arc.angle_to(self, start: Point, point: Point) -> F64 {
   outward = (point - @center).dot((start - @center) / @radius)
   angle = ahead.atan2(outward)
   if angle < 0.0 { angle + tau } else { angle }
+}
+
+// The same piece, drawn from its other end. Its range stays as it is.
+pub fn Piece.reversed(self) -> Piece {
+  shape: Shape = if @shape is :arc(arc) { :arc(arc.reversed()) } else { :line }
+  Piece { ..self, start: @end, end: @start, shape }
 }
 
 // Which way the piece is going at its start. A line of no length has no heading.
@@ -131,6 +139,12 @@ pub fn Piece.sweep(self) -> F64 {
     :line => 0.0
     :arc(arc) => arc.angle_to(@start, @end) * arc.direction.sign
   }
+}
+
+// How far the piece rises from the line between its ends.
+pub fn Piece.height(self) -> F64 {
+  :arc(arc) = @shape else return 0.0
+  2.0 * arc.radius * (@sweep() / 4.0).sin().powi(2)
 }
 
 pub fn Piece.length(self) -> F64 {

@@ -36,6 +36,12 @@ pub fn Run.spanning(self, chord: Piece) -> Run {
   }
 }
 
+// The same run, drawn from its other end. Its range stays as it is.
+pub fn Run.reversed(self) -> Run {
+  tail = @tail else return Run { head: @head.reversed() }
+  Run { head: tail.reversed(), tail: @head.reversed() }
+}
+
 pub fn Run.is_line(self) -> Bool { @head.shape is :line and @tail is none }
 
 pub fn Run.start_heading(self) -> Heading? { @head.start_heading() }
