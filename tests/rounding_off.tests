@@ -2,8 +2,10 @@
 // or left as a plain corner between two lines.
 
 import arcs { Options, Point, point }
+import math { tau }
+import random
 import ./oracle { checked_fit, kinks, letters }
-import ./shapes { circle, divided, polar }
+import ./shapes { circle, divided, polar, rounded }
 
 const options = Options {
   tolerance: 0.01,
@@ -40,4 +42,60 @@ test "an octagon's corners aren't rounded too far" {
     ..options,
     is_closed: true,
   })
+}
+
+// Chops each side in up to 300 edges, and half of the time rounds the points.
+fn any_chopping(edit rng: random.Rng, outline: [Point]) -> List<Point> {
+  var points = copy outline[..1]
+  for at in 1..outline.size {
+    points.extend(
+      divided(outline[at - 1..at + 1], 300.0.pow(rng.float()).to_int_clamped(1, 300))[1..]
+    )
+  }
+
+  if rng.chance(0.5) { rounded(points) } else { points }
+}
+
+fn any_options(edit rng: random.Rng) -> Options {
+  tolerance = if rng.chance(0.5) { 0.01 } else { 0.05 }
+  Options { ..options, tolerance, min_radius: F64(rng.below(2)) * rng.float() }
+}
+
+test "no corner of a zigzag is spoiled" (seed: Int) {
+  var rng = random.new(seed)
+  var outline: List<Point> = [point(0.0, 0.0)]
+  var degrees = 360.0 * rng.float()
+  for side in 0..rng.between(2, 6) {
+    outline.push(outline[side] + polar(6.0 + 24.0 * rng.float(), degrees.to_radians()))
+    degrees += 10.0 * 15.0.pow(rng.float()) * if rng.chance(0.5) { 1.0 } else { -1.0 }
+  }
+
+  expect_sound_corners(any_chopping(edit rng, outline), outline, any_options(edit rng))
+}
+
+test "no corner of a polygon is spoiled, even where it closes" (seed: Int) {
+  var rng = random.new(seed)
+  sides = rng.between(3, 12)
+  corners =
+    List.filled_by(sides, at => polar(30.0, tau * (F64(at) + 0.4 * rng.float()) / F64(sides)))
+  points = any_chopping(edit rng, corners + corners[..1])
+  expect_sound_corners(points, corners, Options { ..any_options(edit rng), is_closed: true })
+}
+
+test "no corner of a regular polygon is spoiled" {
+  outline = circle(20.0, 1.0, each(3..20))
+  points = divided(outline, each(25, 50, 100, 150))
+  expect_sound_corners(points, outline, Options { ..options, is_closed: each(false, true) })
+}
+
+test "a corner that can be rounded off still is" {
+  outline = [point(-20.0, 0.0), point(0.0, 0.0), polar(20.0, each(5.0, 10.0, 20.0).to_radians())]
+  expect kinks(checked_fit(divided(outline, 2000), options)) == []
+}
+
+// Leaving one of its corners sharp could spoil the one before, and so on all the way back.
+test "a coarse curve keeps its arcs, though each of its edges is chopped" {
+  curve = circle(100.0, 0.5, each(80, 85, 90, 95, 100))
+  pieces = checked_fit(divided(curve + [point(0.0, 0.0)], 30), options)
+  expect kinks(pieces).size <= 6
 }
