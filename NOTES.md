@@ -27,6 +27,8 @@ None.
     Each arc of a biarc counts by itself.
 15. With no limit on the sweep, or one of a full turn or more, the option changes no answer and
     costs no time.
+16. Smooth mode never rounds a corner between two straight sides too far and then kinks back.
+    README.md says what counts as such a corner.
 
 ## Other rules
 - Smoothness gives way to every other rule: the join stays sharp, and the call still succeeds. So
@@ -73,5 +75,7 @@ None.
   tolerance of being straight.
 - Smooth mode may end a run early so that the next one can follow it without a kink. It may round
   off an unmarked corner, if the tolerance and the smallest radius leave room.
+- If rounding off a corner between two straight sides would leave a kink near it, the corner stays
+  sharp instead. A slight corner next to it may then stay sharp too, so that two lines meet there.
 - If smooth mode is left with a lone kink of under 17 degrees, it tries dividing the last few runs
   another way. It doesn't where such kinks come close together, as they do on a rough polyline.

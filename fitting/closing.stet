@@ -8,6 +8,7 @@ part smooth_closing
 
 import ../geometry/piece { Piece, distance }
 import ../geometry/run { Run }
+import ./corners { Corner, Corners, is_suspect }
 import ./path
 import ./plain
 import ./promises { is_chain }
@@ -30,6 +31,14 @@ pub fn fit(job: Job, count: Size, is_smooth: Bool) -> List<Run> {
 
   if is_smooth and tracing.fit_loop(job, count) is some(runs) { return runs }
   lap = path.fit_stretch(job, 0, count, is_smooth)
+  runs = close(job, count, lap, is_smooth)
+  if is_smooth { with_sound_corners(job, count, lap, runs) } else { runs }
+}
+
+fn close(job: Job, count: Size, take lap: List<Run>, is_smooth: Bool) -> List<Run> {
+  require count > 0 and job.points.size == 2 * count + 1
+  proved require is_chain(job, lap, 0, count)
+
   [first, .., last] = lap else return lap
 
   // A search that began at a corner cut nothing in two.

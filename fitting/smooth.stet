@@ -3,10 +3,11 @@
 // The longest run often ends where nothing can follow it smoothly, such as partway into a tight
 // bend. So this looks one run ahead, and settles for a shorter run if that gets past the spot.
 
-part mending, rejoining
+part mending, rejoining, sharpening
 
 import ../geometry/piece { distance, max_kink }
 import ../geometry/run { Run }
+import ./corners { Corner, Corners, is_suspect, will_do }
 import ./curves
 import ./growth { grow }
 import ./plain
@@ -29,22 +30,6 @@ type Front { job: Job, previous: Run?, first: Size, limit: Size }
 type Plan { last: Size, is_line: Bool }
 
 type Outlook = clear | doubtful | blocked
-
-// Covers the points from `first` to `last`.
-pub fn fit_stretch(job: Job, first: Size, last: Size) -> List<Run> {
-  require first < last < job.points.size
-  claim is_chain(job, result, first, last)
-
-  var runs = List<Run>(), reached = first
-  for at in first..last {
-    invariant at <= reached <= last and is_chain(job, runs, first, reached)
-
-    if at < reached { continue }
-    reached = advance(job, edit runs, at, last)
-  }
-
-  runs
-}
 
 // Adds a run to a chain that ends at `at`, and returns where it ends now.
 pub fn advance(job: Job, edit runs: List<Run>, at: Size, limit: Size) -> Size {

@@ -75,3 +75,39 @@ fn rejoined(job: Job, count: Size, runs: [Run], at: Size, may_divide: Bool) -> L
   is_kink = at > 1 and not runs[at - 1].flows_into(runs[at])
   smooth.ending_at(job, runs[at..], goal, if is_kink { none } else { runs[at] }, may_divide)
 }
+
+// Closing a loop may spoil a corner. Then the loop begins on a corner instead, and leaves it sharp.
+fn with_sound_corners(
+  job: Job,
+  count: Size,
+  take lap: List<Run>,
+  take closed: List<Run>,
+) -> List<Run> {
+  require count > 0 and job.points.size == 2 * count + 1
+
+  if not joins(closed).any(((before, after)) => is_suspect(job, before, after)) { return closed }
+  found = corners.find(job, 0, 2 * count)
+  corner = first_spoiled(job, count, found, closed) else return closed
+  if found.has(count) and first_spoiled(job, count, found, lap) is none { return lap }
+
+  start = corner.at % count
+  smooth.fit_stretch(job, start, start + count, is_cornered: true)
+}
+
+// A corner that's near the list's start has both its sides only on the second lap.
+fn first_spoiled(job: Job, count: Size, found: Corners, runs: [Run]) -> Corner? {
+  require count > 0 and job.points.size == 2 * count + 1 and found.last < job.points.size
+
+  for (before, after) in joins(runs) {
+    for at in [after.first() % count, after.first() % count + count] {
+      if found.spoiled(job, at, before, after) is some(corner) { return corner }
+    }
+  }
+
+  none
+}
+
+// Each run of a loop, after the one that leads into it.
+fn joins(runs: [Run]) -> List<(Run, Run)> {
+  List.filled_by(runs.size, at => (runs[if at == 0 { runs.size - 1 } else { at - 1 }], runs[at]))
+}
