@@ -48,7 +48,8 @@ None.
   smooth mode, a limit that leaves little room is one more reason for a kink.
 - If only the limit keeps one arc from covering everything between two corners, that bend is cut in
   even parts where its vertices allow. So is a round loop that can't keep its halves. Those parts
-  needn't be a quarter longer than a line.
+  needn't be a quarter longer than a line. In smooth mode, they may be uneven if the bend's radius is
+  at a limit.
 - A limit that's zero, negative or not a number is a problem, even with no points. It's reported
   after a bad tolerance or bad radius limits, and before a bad point or corner.
 - If one line covers everything between two corners, it's the only piece there. A point that's

@@ -4,12 +4,13 @@
 // took only a few with no limit, and it may leave a stub at the end.
 
 import math { tau }
-import ../geometry/piece { Arc, Point, turn_between }
+import ../geometry/piece { Arc, Heading, Point, heading_from, turn_between }
 import ../geometry/run { Run }
 import ./curves
 import ./plain
 import ./promises { is_chain }
 import ./rules { Job }
+import ./shifting
 import ./single_arc
 
 // A bend may do without one more arc if it's only over by this fraction of the limit, since the
@@ -80,23 +81,47 @@ fn in_arcs(job: Job, bend: Bend, parts: Int, is_smooth: Bool) -> List<Run>? {
 }
 
 fn in_biarcs(job: Job, bend: Bend, parts: Int) -> List<Run>? {
-  require bend.first < bend.last < job.points.size
+  require bend.first < bend.last < job.points.size and parts > 0
   claim if result is some(runs) { is_chain(job, runs, bend.first, bend.last) }
 
-  var runs = List<Run>(), reached = bend.first
+  var stops: List<Size> = [bend.first]
   for part in 0..parts {
-    invariant is_chain(job, runs, bend.first, reached)
+    invariant stops.size == part + 1 and stops[0] == bend.first
+    invariant every stop in stops { bend.first <= stop <= bend.last }
+    invariant (stops[part] == bend.last) == (part == parts)
 
-    end = try bend.end_of_part(job, part, parts, reached)
-    leaving = try bend.arc.heading_beside(job.points[reached])
-    runs.push(
-      try curves.between(job, reached, leaving, end, try bend.arc.heading_beside(job.points[end]))
-    )
-    if end == bend.last { return runs }
-    reached = end
+    end = try bend.end_of_part(job, part, parts, stops[part])
+    stops.push(end)
+    if end == bend.last { break }
   }
 
-  none
+  headings = stops.map(stop => bend.arc.heading_beside(job.points[stop]))
+  if through(job, stops, headings) is some(runs) { return runs }
+  if not job.is_at_limit(bend.arc.radius) { return none }
+
+  // The parts may be this much longer than even before their arcs turn too far.
+  spare = 2.0 * job.max_sweep * F64(parts) / bend.turn - 1.0
+  shifted = shifting.within_limits(job, stops, spare)
+  through(job, shifted, List.filled_by(shifted.size, at => shifting.heading_at(job, shifted, at)))
+}
+
+// A biarc from each stop to the next.
+fn through(job: Job, stops: [Size], headings: [Heading?]) -> List<Run>? {
+  require not stops.is_empty() and headings.size == stops.size
+  proved require every stop in stops { stop < job.points.size }
+  claim if result is some(runs) { is_chain(job, runs, stops[0], stops[stops.size - 1]) }
+
+  var runs = List<Run>()
+  for at in 1..stops.size {
+    invariant is_chain(job, runs, stops[0], stops[at - 1])
+
+    if stops[at - 1] >= stops[at] { return none }
+    runs.push(
+      try curves.between(job, stops[at - 1], try headings[at - 1], stops[at], try headings[at])
+    )
+  }
+
+  runs
 }
 
 // The vertex that's nearest to where a part should end, if that's past `reached`.
