@@ -63,7 +63,9 @@ fn curve_to(job: Job, first: Size, last: Size, slack: F64) -> Run? {
   claim if result is some(run) { run.first() == first and run.last() == last }
 
   arc = try through_middle(job, first, last)
-  for at in first..last {
+
+  // An arc that has gone a little too far only misses near its end.
+  for at in reverse first..last {
     middle = midpoint(job.points[at], job.points[at + 1])
     if not (arc.distance_to(job.points[at]) <= slack
         and arc.distance_to(middle) <= job.tolerance + slack) {

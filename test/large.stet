@@ -8,13 +8,19 @@ const edges = 200_000
 
 data TooManyPieces { count: Size }
 
-fn check(name: Str, most_pieces: Size, curve: fn(F64) -> Point, max_sweep: F64 = tau) {
+fn check(
+  name: Str,
+  most_pieces: Size,
+  curve: fn(F64) -> Point,
+  max_sweep: F64 = tau,
+  min_radius: F64 = 0.5,
+) {
   points = List.filled_by(edges + 1, at => curve(F64(at) / F64(edges)))
   for is_smooth in [false, true] {
     start = Clock.monotonic()
     count = arcs.fit(points, Options {
       tolerance: 0.01,
-      min_radius: 0.5,
+      min_radius,
       max_radius: 1e4,
       max_sweep,
       is_smooth,
@@ -36,6 +42,11 @@ fn trough(t: F64) -> Point {
   point(1000.0 * t, 1000.0 * max((t - 0.5).abs() - 0.4, 0.0).powi(2))
 }
 
+// There are 2,000 sides, and rounding off a corner between two would end in a kink.
+fn saw(t: F64) -> Point {
+  point(20_000.0 * t, 6.5 * ((1000.0 * t).floor_mod(1.0) - 0.5).abs())
+}
+
 fn main() {
   var rng = random.new(1)
   check("line", 1, t => point(1000.0 * t, 0.0))
@@ -44,6 +55,7 @@ fn main() {
   check("limited coil", 22, t => point((30.0 * t).cos(), (30.0 * t).sin()) * 100.0, pi / 2.0)
   check("wave", 1600, t => point(4000.0 * t, 5.0 * (100.0 * tau * t).sin()))
   check("zigzag", 20, t => point(1000.0 * t, 50.0 * ((10.0 * t).floor_mod(1.0) - 0.5).abs()))
+  check("saw", 2000, saw, min_radius: 0.0)
   check("square", 4, square)
   check("trough", 12, trough)
   check("jitter", edges, _ => point(rng.float(), rng.float()) * 0.04)

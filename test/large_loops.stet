@@ -34,6 +34,16 @@ fn square(t: F64) -> Point {
   point(min(side, 3.0 - side).clamp(0.0, 1.0), min(side - 1.0, 4.0 - side).clamp(0.0, 1.0)) * 100.0
 }
 
+// A square plate whose corners have the smallest radius, rounded to three places.
+fn plate(t: F64) -> Point {
+  (quarter, along) = ((4.0 * t).floor(), 2.0 * (4.0 * t).floor_mod(1.0))
+  corner = point(50.0, 50.0) + polar(0.5, min(along, 1.0) * pi / 2.0)
+  exact = (corner - point(100.0 * max(along - 1.0, 0.0), 0.0)).rotate(
+    polar(1.0, 0.3 + quarter * pi / 2.0)
+  )
+  point(exact.x.round_to(3), exact.y.round_to(3))
+}
+
 fn main() {
   var rng = random.new(1)
   check("dot", 1, _ => point(1.0, 2.0))
@@ -43,6 +53,7 @@ fn main() {
   check("nearly round", 8, t => polar(100.0 + 0.012 * (3.0 * tau * t).sin(), tau * t))
   check("wavy", 70, t => polar(30.0 + 2.0 * (7.0 * tau * t).sin(), tau * t))
   check("square", 4, square)
+  check("plate", 8, plate)
   check("scribble", edges, _ => point(rng.float(), rng.float()) * 100.0)
   check("hole in halves", 2, t => polar(100.0 + 0.002 * rng.float(), tau * t), pi)
   check("hole in quarters", 6, t => polar(100.0 + 0.002 * rng.float(), tau * t), pi / 2.0)
