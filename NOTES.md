@@ -1,7 +1,9 @@
 # Notes
 
 ## Open questions about the spec
-None.
+1. How short, noisy or nearly in line may two sides be, and still make a corner for rule 16? Taking
+   every turn for one would give coarse curves a kink at each vertex, so README.md draws a line.
+   Past that line, a corner is fitted like any curve, and now and then still kinks back.
 
 ## Rules that must always hold
 1. The path has no gaps: each piece starts exactly where the one before it ended. An open path
@@ -48,8 +50,8 @@ None.
   smooth mode, a limit that leaves little room is one more reason for a kink.
 - If only the limit keeps one arc from covering everything between two corners, that bend is cut in
   even parts where its vertices allow. So is a round loop that can't keep its halves. Those parts
-  needn't be a quarter longer than a line. In smooth mode, they may be uneven if the bend's radius is
-  at a limit.
+  needn't be a quarter longer than a line. In smooth mode, they may be uneven if the bend's radius
+  is at a limit.
 - A limit that's zero, negative or not a number is a problem, even with no points. It's reported
   after a bad tolerance or bad radius limits, and before a bad point or corner.
 - If one line covers everything between two corners, it's the only piece there. A point that's

@@ -65,10 +65,35 @@ or `max_sweep` leave little room, at a bend so slight that a line covers it, or 
 closes if `is_closed` is off. The search also misses a smooth path now and then.
 `piece.flows_into(next)` says whether a join is smooth.
 
+**Smooth mode cuts a plate as it was drawn,** with one line for each side and one arc for each
+corner. That goes for any loop, or any stretch between marked corners, that has nothing but round
+bends with a straight side between each two, such as a slot or a polygon with rounded corners.
+- It takes exact points, with a vertex wherever a side meets a bend, at any slant and chopping.
+- Each bend has to be clearly round, so that no line covers it, and within the limits. So does the
+  part of a bend that's left beside a mark or an open end.
+- It may not hold where the sides are all under about ten tolerances long, or for tiny corners of
+  only two edges. A lone bend with very short sides may be one arc.
+- Rounded points nearly always take as few pieces, even where the radius is a limit, though a bend
+  may then share a run with a side. At a limit, it takes about twice as many if there's no vertex
+  where a side meets a bend, or if a bend turns by `max_sweep` or more.
+- Any other drawing is searched, such as a plate with a sharp corner or with two bends that meet.
+  Its chain is short, but may have more pieces than were drawn.
+
+**An unmarked corner between two straight sides is either rounded off with no kink, or left as a
+plain corner between two lines.** It's never rounded too far and then kinked back.
+- Here a side is straight to within a quarter of the tolerance, and over 100 tolerances long. Sides
+  down to 12 tolerances are treated the same way, but an arc may stand for one, and between such
+  short sides about 1 corner in 1,000 still kinks back.
+- The corner stands over three tolerances from the line between its sides' far ends. Up to nine, it
+  counts as part of a coarse curve if both sides are single edges, or if the next corner is as
+  slight and turns the same way.
+- An arc that rounds off a slight corner may reach the next one, and meet it in place of a line.
+
 A million points take up to about three seconds, or nine on a circle whose noise is near the
 tolerance. In smooth mode, they take three to 30 on a clean drawing, up to about 25 on points that
 are coarser or noisier than the tolerance, and about a minute on one short arc with a step back in
-it. Those are the slowest inputs that have been measured, and not a bound.
+it. Those are the slowest inputs that have been measured, and not a bound. A plate that's cut as it
+was drawn takes about one.
 
 ## Closed outlines
 With `is_closed`, a hole, a slot or a plate is fitted as a loop, in either mode.
@@ -164,15 +189,19 @@ This prints `Points 0 to 150 turn by 150.` and `Points 150 to 300 turn by 150.`
 - **A bend that turns farther** is cut in about as few pieces as the limit allows. Runs end on
   vertices, so it may take one more, or two more in smooth mode, and more than that where the
   points are rough for the tolerance. One that's only just over may become a slightly flatter arc.
+- **A bend at a radius limit** takes no more pieces than that in smooth mode, and has no kink, if
+  the search finds vertices that allow it. On a rounded hole at 60 degrees or more, it nearly always
+  does, and [What's only tested](#whats-only-tested) gives the rates. Where both limits are the
+  bend's radius, a kink may stay.
 - **A round loop** keeps its two halves where there's such a pair within the limit. At exactly half
   a turn, that takes two vertices that are opposite, to about the tolerance. Otherwise it takes more
   pieces, whose centers and radii needn't be the very same.
 
-A limit mostly costs no time, and up to about two and a half times as much on a smooth slot. The
-exceptions are circles and single arcs that can't be cut in even parts: a rough one, one whose limit
-is so small that lines go farther than arcs, or in smooth mode a whole circle that isn't fitted as a
-loop, or a noisy one with no room in its radius limits. Those are unusually quick with no limit, and
-then take as long as other drawings do: up to about seven seconds for a million points, or 20 in
+A limit mostly costs no time. The exceptions are smooth plates and slots whose bends it divides, and
+circles and single arcs that can't be cut in even parts: a rough one, one whose limit is so small
+that lines go farther than arcs, or in smooth mode a whole circle that isn't fitted as a loop, or a
+noisy one with no room in its radius limits. Those are unusually quick with no limit, and then take
+as long as other drawings do: up to about seven seconds for a million points, or a little over 20 in
 smooth mode.
 
 ## What's proved
@@ -234,18 +263,56 @@ fitting/promises.stet and fitting/loop_promises.stet define their terms.
   but this last step isn't proved. tests/oracle.tests tries every stretch against the rule's own
   words.
 - That smooth mode leaves no kinks between runs, on fixed curves, random wavy outlines, rounded
-  rectangles and sides between bends. The search can't promise that. It leaves one in up to 5% of
-  rounded rectangles whose radius is exactly a limit, and in under 1 in 1,000 paths of lines and
-  clear bends with no limits. The same goes for loops, counting the closing join.
+  rectangles and sides between bends. The search can't promise that. It leaves one in under 1 in
+  1,000 paths of lines and clear bends with no limits. The same goes for loops, counting the closing
+  join.
+- That a plate whose radius is exactly a limit has no kink. This is how many of 1,000 had one, at
+  any slant, with radii of 1 to 10 and a tolerance of 0.01. The points were rounded to three places,
+  except where it says otherwise.
+
+  | Plate | At `min_radius` | At `max_radius` | At both |
+  |-|-|-|-|
+  | A loop, exact or rounded to three or four places | 0 | 0 | 0 |
+  | A loop with no vertex where a side meets a corner | 0 | 0 | 0 |
+  | Open, from where a side meets a corner | 0 | 0 | 0 |
+  | A loop with a `max_sweep` of 90 degrees | 21 | 0 | 18 |
+  | The same at 60 degrees | 131 | 0 | 141 |
+  | The same at 30 degrees | 993 | 16 | 1,000 |
+  | A loop rounded to two places, at a tolerance of 0.02 | 81 | 1 | 222 |
+  | Open and lacking one side, with sides of one edge | 67 | 0 | 140 |
+  | Open from partway round a corner, with sides of one edge | 236 | 51 | 350 |
+  | A polygon with one sharp corner, not counting that | 60 | 0 | 100 |
+
+- That an exact plate is cut as it was drawn, and that a corner between two straight sides is either
+  smooth or plain.
 - That a loop gives the same pieces wherever its list starts.
 - That a round loop becomes two halves of one circle. Where the radius is at a limit, or the hole is
   tiny, few pairs of vertices may do. The search tries thousands, but on a long list not all.
 - That an unmarked loop's start cuts no side or bend in two. On noisy points, it now and then does.
 - That a limit on the sweep adds few pieces, and no kinks where it leaves room. With a limit of
   exactly half a turn, about 1 in 1,000 slightly noisy slots gets one.
+- The same for a smooth bend at a radius limit. These are out of 1,000 bends with radii of 3 to 25
+  and a point at every degree, rounded to three places, at a tolerance of 0.01. Angles are in
+  degrees, and too many pieces is over two more than the fewest. With both limits at the radius, 36
+  holes and up to 786 open bends had a kink at 90.
+
+  | Bend | `max_sweep` | A kink at `min_radius` | Too many pieces at `max_radius` |
+  |-|-|-|-|
+  | A hole | 90 to 180 | 0 | 0 |
+  | A hole | 60 | 0 | 1 |
+  | A hole | 45 | 36 | 30 |
+  | A hole | 30 | 721 | 704 |
+  | Open, of 150, 300 or 340 | 90 | 0 | 0 |
+  | Open, of 240 | 90 | 21 | 13 |
+  | Open, of 200 | 90 | 255 | 111 |
+  | Open, of 180 | 90 | 485 | 105 |
+  | Open, of 300 | 45 | 204 | 215 |
+
+  Near half a turn, rounding often leaves a bend's ends too close together for `min_radius`.
 - That a round loop keeps its halves where a pair is within the limit. The search tries up to 3,840
   starts, so on a longer list it may miss the only vertices that are opposite.
-- That a limit of a full turn or more changes no answer, and which problem is reported.
+- That a limit of a full turn or more changes no answer, nor one that's just under it and that no
+  arc comes near. Which problem is reported is only tested too.
 - That the chain is short, that runs go as far as they can, that curves become arcs at all, and that
   repeated points are merged.
 - That `fit` ends in good time. test/large.stet and test/large_loops.stet fit 200,000 edges. A
