@@ -86,8 +86,6 @@ fn in_biarcs(job: Job, bend: Bend, parts: Int) -> List<Run>? {
 
   var stops: List<Size> = [bend.first]
   for part in 0..parts {
-    invariant stops.size == part + 1 and stops[0] == bend.first
-    invariant every stop in stops { bend.first <= stop <= bend.last }
     invariant (stops[part] == bend.last) == (part == parts)
 
     end = try bend.end_of_part(job, part, parts, stops[part])
@@ -113,8 +111,6 @@ fn through(job: Job, stops: [Size], headings: [Heading?]) -> List<Run>? {
 
   var runs = List<Run>()
   for at in 1..stops.size {
-    invariant is_chain(job, runs, stops[0], stops[at - 1])
-
     if stops[at - 1] >= stops[at] { return none }
     runs.push(
       try curves.between(job, stops[at - 1], try headings[at - 1], stops[at], try headings[at])

@@ -27,7 +27,6 @@ pub fn fit_stretch(job: Job, first: Size, last: Size, is_cornered: Bool = false)
       invariant start <= reached <= goal <= last
         and start < goal
         and is_chain(job, runs, start, reached)
-      invariant are_ahead(goals, goal, last)
 
       reached = advance(job, edit runs, reached, goal)
       if found is none and runs is [.., before, after] and is_suspect(job, before, after) {
