@@ -5,43 +5,35 @@
 
 part of smooth
 
-// Part of a stretch that's searched by itself. Either end may be a corner that's been left sharp.
-type Section { start: Size, goal: Size, starts_sharp: Bool, ends_sharp: Bool }
+// The part from `start` to `goal` of the stretch from `first` to `last`, which is searched by
+// itself.
+type Section { first: Size, last: Size, is_cornered: Bool, start: Size, goal: Size }
+
+// Whether that end is an unmarked corner that's been left sharp.
+fn Section.starts_sharp(self) -> Bool { @is_cornered or @start > @first }
+fn Section.ends_sharp(self) -> Bool { @is_cornered or @goal < @last }
 
 // Covers the points from `first` to `last`. If `is_cornered`, those two are unmarked corners.
 pub fn fit_stretch(job: Job, first: Size, last: Size, is_cornered: Bool = false) -> List<Run> {
   require first < last < job.points.size
   claim is_chain(job, result, first, last)
 
-  // Finding the corners takes a while, so that waits for a kink that may spoil one.
   var found = if is_cornered { corners.find(job, first, last) } else { none }
   var done = List<Run>(), start = first, goals = List<Size>()
-  while start < last {
-    decreases last - start
-    invariant first <= start <= last and is_chain(job, done, first, start)
+  for at in first..last {
+    invariant at <= start <= last and is_chain(job, done, first, start)
     invariant are_ahead(goals, start, last)
 
+    if at < start { continue }
     var runs = List<Run>(), reached = start, goal = goals.pop() else last
-    while reached < goal {
-      decreases (goal - start, goal - reached)
-      invariant start <= reached <= goal <= last
-        and start < goal
-        and is_chain(job, runs, start, reached)
 
-      reached = advance(job, edit runs, reached, goal)
-      if found is none and runs is [.., before, after] and is_suspect(job, before, after) {
-        found = corners.find(job, first, last)
-      }
+    // Each try but the last brings the goal nearer. A `while` would make `stet add` warn.
+    for farthest in reverse start..goal {
+      invariant start <= reached < goal <= min(farthest, last)
+      invariant is_chain(job, runs, start, reached)
 
-      known = found else continue
-      section = Section {
-        start,
-        goal,
-        starts_sharp: is_cornered or start > first,
-        ends_sharp: is_cornered or goal < last,
-      }
-
-      corner = section.corner_to_sharpen(job, known, runs) else continue
+      section = Section { first, last, is_cornered, start, goal }
+      corner = section.search(job, edit found, edit runs, reached) else break
       goals.push(goal)
       goal = corner.at
 
@@ -54,6 +46,42 @@ pub fn fit_stretch(job: Job, first: Size, last: Size, is_cornered: Bool = false)
   }
 
   done
+}
+
+// Adds runs from `from` to the goal, unless it comes to a corner that has to be left sharp.
+fn Section.search(
+  self,
+  job: Job,
+  edit found: Corners?,
+  edit runs: List<Run>,
+  from: Size,
+) -> Corner? {
+  require @first <= @start <= from < @goal <= @last < job.points.size
+  proved require is_chain(job, runs, @start, from)
+  proved require if found is some(known) { known.last == @last }
+  claim if found is some(known) { known.last == @last }
+  claim not runs.is_empty()
+    and is_chain(job, runs, @start, if result is none { @goal } else { runs[runs.size - 1].last() })
+  claim if result is some(corner) { @start < corner.at < @goal and corner.from < corner.at }
+
+  var reached = from
+  for at in from..@goal {
+    invariant at <= reached <= @goal and is_chain(job, runs, @start, reached)
+
+    if at < reached { continue }
+    reached = advance(job, edit runs, at, @goal)
+
+    // Finding the corners takes a while, so that waits for a kink that may spoil one.
+    if found is none and runs is [.., before, after] and is_suspect(job, before, after) {
+      found = corners.find(job, @first, @last)
+    }
+
+    if found is some(known) and @corner_to_sharpen(job, known, runs) is some(corner) {
+      return corner
+    }
+  }
+
+  none
 }
 
 // Drops the runs that end past a vertex, and returns where the chain ends now.
@@ -105,13 +133,13 @@ fn Section.corner_to_sharpen(self, job: Job, found: Corners, runs: [Run]) -> Cor
   }
 
   (head, final) = (runs[0].head, runs[runs.size - 1].final_piece())
-  if @starts_sharp
+  if @starts_sharp()
       and next is some(corner)
       and not will_do(job, head, job.chord(@start, corner.at)) {
     return next
   }
 
-  if not (@ends_sharp and final.last == @goal) { return none }
+  if not (@ends_sharp() and final.last == @goal) { return none }
   corner = try previous
   if will_do(job, final, job.chord(corner.at, @goal)) { none } else { corner }
 }
