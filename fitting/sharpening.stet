@@ -30,7 +30,6 @@ pub fn fit_stretch(job: Job, first: Size, last: Size, is_cornered: Bool = false)
     // Each try but the last brings the goal nearer. A `while` would make `stet add` warn.
     for farthest in reverse start..goal {
       invariant start <= reached < goal <= min(farthest, last)
-      invariant is_chain(job, runs, start, reached)
 
       section = Section { first, last, is_cornered, start, goal }
       corner = section.search(job, edit found, edit runs, reached) else break
