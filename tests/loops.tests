@@ -81,6 +81,12 @@ test "a repeated point is a line of no length, and fewer than two points make no
   expect checked_fit([], closed()) == []
 }
 
+test "a loop that's smaller than the tolerance is a line of no length, on its mark" {
+  points = polyline([(0.0, 0.0), (0.004, 0.0), (0.004, 0.004), (0.0, 0.004)])
+  expect checked_fit(points, closed(corners: [2]))
+    == [Piece { start: points[2], end: points[2], shape: :line, first: 2, last: 2 }]
+}
+
 test "bad input fails as it does on an open polyline" {
   points = polyline([(0.0, 0.0), (each(10.0, 0.0), 0.0)])
   expect arcs.fit(points, closed(corners: [2])) fails :corner_out_of_range(2)

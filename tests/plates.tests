@@ -1,12 +1,13 @@
 // In smooth mode, a drawing of straight sides and round bends is cut as it was drawn.
 
 import arcs { Options, Piece, Point, point }
-import math { pi }
+import math { pi, tau }
 import random
 import ./loops { expect_same_cuts }
-import ./oracle { checked_fit, kinks, letters, loop_kinks }
+import ./oracle { checked_fit, kinks, letters, loop_kinks, ranges }
 import ./shapes {
-  Plate, bends_and_sides, plate, rounded, rounded_polygon, slot, turned, upright_plate,
+  Plate, bends_and_sides, chopped, plate, polar, rounded, rounded_polygon, slot, turned,
+  upright_plate, with_sides,
 }
 
 const options = Options {
@@ -71,6 +72,44 @@ test "an exact plate is cut as it was drawn if it's open, marked or has repeats"
   points = each(drawn.points, drawn.points.reversed(), drawn.points.flat_map(each => [each, each]))
   (is_closed, corners) = (each(false, true), each(List<Int>(), [0]))
   expect_as_drawn(checked_fit(points, Options { ..options, is_closed, corners }), drawn.radius)
+}
+
+// Checks each line's length, and each arc's radius and the degrees that it turns by.
+fn expect_sizes(pieces: [Piece], sides: [F64], bends: [(F64, F64)]) {
+  lines = pieces.filter(piece => piece.shape is :line)
+  curves = pieces.filter(piece => piece.shape is :arc(_))
+  expect lines.size == sides.size and curves.size == bends.size
+  for at, length in sides { expect lines[at].length().is_near(length, 0.001) }
+  for at, (radius, degrees) in bends {
+    expect curves[at].shape is :arc(arc) and arc.radius.is_near(radius, 0.001)
+    expect curves[at].sweep().to_degrees().is_near(degrees, 0.001)
+  }
+}
+
+test "a mark halfway round a plate's corner cuts only that corner in two" {
+  pieces = checked_fit(upright_plate(size, 2.0, 40, _ => 1), Options { ..options, corners: [20] })
+  expect letters(pieces) == "ALALALALA" and loop_kinks(pieces) == []
+  expect ranges(pieces) is [(20, 40), .., (0, 20)]
+  bends = [45.0, 90.0, 90.0, 90.0, 45.0].map(degrees => (2.0, degrees))
+  expect_sizes(pieces, [36.0, 56.0, 36.0, 56.0], bends)
+}
+
+test "an open plate may start and end partway along a side" {
+  points = [point(30.0, 0.0)] + upright_plate(size, 2.0, 40, _ => 1) + [point(30.0, 0.0)]
+  pieces = checked_fit(points, Options { ..options, is_closed: false })
+  expect letters(pieces) == "LALALALAL" and kinks(pieces) == []
+  expect_sizes(pieces, [28.0, 36.0, 56.0, 36.0, 28.0], List.filled(4, (2.0, 90.0)))
+}
+
+test "a belt round two pulleys is two lines and two arcs" {
+  angle = 0.2.acos()
+  large = chopped(200, t => polar(10.0, angle + t * (tau - 2.0 * angle)))
+  small = chopped(100, t => point(25.0, 0.0) + polar(5.0, (2.0 * t - 1.0) * angle))
+  pieces = checked_fit(with_sides([large, small], _ => 1), options)
+  expect letters(pieces) is "LALA" | "ALAL"
+  expect loop_kinks(pieces) == []
+  by_sweep = pieces.sorted_by(piece => piece.sweep())
+  expect_sizes(by_sweep, [24.495, 24.495], [(5.0, 156.926), (10.0, 203.074)])
 }
 
 test "a plate with rounded points has no kink if its radius is the smallest, or the only one" {

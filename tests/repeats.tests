@@ -2,7 +2,7 @@
 
 import arcs { Options, point }
 import random
-import ./oracle { checked_fit, merges_repeats, ranges }
+import ./oracle { checked_fit, letters, merges_repeats, ranges }
 import ./shapes { polyline }
 
 const options = Options { tolerance: 0.0, min_radius: 0.0, max_radius: F64.infinity() }
@@ -16,6 +16,16 @@ test "a repeated last point is merged into a biarc" {
   points = polyline([(7.0, 1.0), (4.0, 0.0), (0.0, 4.0), (2.0, 5.0), (2.0, 5.0)])
   pieces = checked_fit(points, Options { ..options, tolerance: 1.0, is_smooth: true })
   expect ranges(pieces) == [(0, 4), (0, 4)]
+}
+
+test "two marks on a repeated point have a line between them, with no length and no heading" {
+  points = polyline([(0.0, 0.0), (10.0, 0.0), (10.0, 0.0), (20.0, 0.0)])
+  marked = Options { ..options, tolerance: 0.01, corners: [1, 2], is_smooth: each(false, true) }
+  pieces = checked_fit(points, marked)
+  expect letters(pieces) == "LLL" and ranges(pieces) == [(0, 1), (1, 2), (2, 3)]
+  dot = pieces[1]
+  expect dot.length() == 0.0 and dot.start_heading() is none and dot.end_heading() is none
+  expect not pieces[0].flows_into(dot) and not dot.flows_into(pieces[2])
 }
 
 // A search seldom stumbles on a repeat, so each run tries many short polylines.
