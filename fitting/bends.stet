@@ -6,7 +6,7 @@
 import ../geometry/biarc
 import ../geometry/piece { Arc, Heading, Piece, Point, distance, midpoint }
 import ../geometry/run { Run }
-import ./growth { grow }
+import ./growth { grow, step_forward }
 import ./plain
 import ./rules { Job }
 import ./tangents
@@ -28,9 +28,8 @@ pub fn find(job: Job, slack: F64) -> List<Bend>? {
   }
 
   var found = List<Bend>(), reached = 0
-  for at in 0..job.points.size {
-    if at < reached { continue }
-    curve = next_curve(job, at, slack) else break
+  while reached < job.points.size {
+    curve = next_curve(job, reached, slack) else break
     if plain.line(job, curve.first(), curve.last()) is not none { return none }
     bend = try trimmed(job, curve.head, slack)
     if found.last() is some(before) {
@@ -40,7 +39,7 @@ pub fn find(job: Job, slack: F64) -> List<Bend>? {
     }
 
     found.push(bend)
-    reached = curve.last()
+    reached = step_forward(reached, curve.last())
   }
 
   found

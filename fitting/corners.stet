@@ -4,6 +4,7 @@
 
 import ../geometry/piece { Piece, distance }
 import ../geometry/run { Run }
+import ./growth { step_forward }
 import ./plain
 import ./rules { Job }
 
@@ -37,16 +38,15 @@ pub fn find(job: Job, first: Size, last: Size) -> Corners {
 
   exacting = Job { ..job, tolerance: wobble * job.tolerance }
   var turns = List<Corner>(), before: Run? = none, reached = first
-  for at in first..last {
+  while reached < last {
     invariant every corner in turns { corner.from < corner.at < corner.to <= last }
 
-    if at < reached { continue }
-    line = plain.longest_line(exacting, at, last)
-    reached = line.last()
+    line = plain.longest_line(exacting, reached, last)
+    reached = step_forward(reached, line.last())
     if line.length() > shortest_side * job.tolerance {
       if before is some(side) and between(job, side, line) is some(corner) { turns.push(corner) }
       before = line
-    } else if before?.last() != at {
+    } else if before?.last() != line.first() {
       // One short line may cut across a corner, but more are a detail of their own.
       before = none
     }

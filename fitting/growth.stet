@@ -46,3 +46,13 @@ pub inline fn grow(seed: Run, first: Size, limit: Size, run_to: pure fn(Size) ->
 
   run
 }
+
+// Takes one step of a walk along the polyline, which has to be forward.
+//
+// Only the searches' claims say that a run gets anywhere, and `stet add` doesn't use those. The
+// `require` is what shows it that each walk ends, so that it doesn't warn the package's users.
+pub fn step_forward(from: Size, to: Size) -> Size {
+  require from < to
+
+  to
+}

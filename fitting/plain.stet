@@ -1,7 +1,7 @@
 // Fits one piece to each run, with no regard for the angles at which they meet.
 
 import ../geometry/run { Run }
-import ./growth { grow }
+import ./growth { grow, step_forward }
 import ./promises { is_chain, is_run, is_sound, line_will_do }
 import ./rules { Job }
 import ./single_arc
@@ -16,15 +16,13 @@ pub fn fit_stretch(job: Job, first: Size, last: Size) -> List<Run> {
   claim is_chain(job, result, first, last)
   claim every run in result { run.tail is none }
 
-  // A `while` would need claims to show that it ends, so `stet add` would warn of it.
   var runs = List<Run>(), reached = first
-  for at in first..last {
-    invariant at <= reached <= last and is_chain(job, runs, first, reached)
+  while reached < last {
+    invariant first <= reached <= last and is_chain(job, runs, first, reached)
 
-    if at < reached { continue }
-    run = longest_run(job, at, last)
+    run = longest_run(job, reached, last)
     runs.push(run)
-    reached = run.last()
+    reached = step_forward(reached, run.last())
   }
 
   runs

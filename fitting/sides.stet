@@ -5,6 +5,7 @@
 
 import ../geometry/piece { Piece }
 import ../geometry/run { Run }
+import ./growth { step_forward }
 import ./plain
 import ./promises { follows_a_bend, is_bent, keeps_sides }
 import ./rules { Job }
@@ -67,11 +68,10 @@ pub fn longest(job: Job, first: Size, last: Size) -> Run {
 
   exacting = Job { ..job, tolerance: straightness(job) }
   var best = job.straight(first, first + 1), reached = first
-  for at in first..last {
-    if at < reached { continue }
-    side = plain.longest_line(exacting, at, last)
+  while reached < last {
+    side = plain.longest_line(exacting, reached, last)
     if side.length() > best.length() { best = side }
-    reached = side.last()
+    reached = step_forward(reached, side.last())
   }
 
   best
