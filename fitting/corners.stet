@@ -4,9 +4,8 @@
 
 import ../geometry/piece { Piece, distance }
 import ../geometry/run { Run }
-import ./growth { step_forward }
-import ./plain
 import ./rules { Job }
+import ./sides
 
 // A side is straight to within `wobble`, which allows for rounded points. An arc may stand for one
 // that isn't long.
@@ -36,13 +35,13 @@ pub type Corners { first: Size, pub readonly last: Size, all: List<Corner> }
 pub fn find(job: Job, first: Size, last: Size) -> Corners {
   require first < last < job.points.size
 
-  exacting = Job { ..job, tolerance: wobble * job.tolerance }
-  var turns = List<Corner>(), before: Run? = none, reached = first
-  while reached < last {
+  stops = sides.divide(job, first, last, wobble * job.tolerance)
+  var turns = List<Corner>(), before: Run? = none
+  for at in 1..stops.size {
     invariant every corner in turns { corner.from < corner.at < corner.to <= last }
+    invariant if before is some(side) { side.first() < stops[at - 1] }
 
-    line = plain.longest_line(exacting, reached, last)
-    reached = step_forward(reached, line.last())
+    line = job.straight(stops[at - 1], stops[at])
     if line.length() > shortest_side * job.tolerance {
       if before is some(side) and between(job, side, line) is some(corner) { turns.push(corner) }
       before = line

@@ -61,17 +61,34 @@ fn is_straight(job: Job, first: Size, last: Size) -> Bool {
   true
 }
 
-// Divides a range into straight stretches, each going as far as it can, and returns the longest.
+// Divides a range into stretches that are straight to within `wobble`, each going as far as it can.
+// Returns the vertices at their ends, from `first` to `last`.
+pub fn divide(job: Job, first: Size, last: Size, wobble: F64) -> List<Size> {
+  require first < last < job.points.size
+  claim every at in 1..result.size { first <= result[at - 1] < result[at] <= last }
+
+  exacting = Job { ..job, tolerance: wobble }
+  var stops: List<Size> = [first], reached = first
+  while reached < last {
+    invariant stops.last() == reached
+
+    reached = step_forward(reached, plain.longest_line(exacting, reached, last).last())
+    stops.push(reached)
+  }
+
+  stops
+}
+
+// The longest of a range's straight stretches.
 pub fn longest(job: Job, first: Size, last: Size) -> Run {
   require first < last < job.points.size
   claim first <= result.first() < result.last() <= last
 
-  exacting = Job { ..job, tolerance: straightness(job) }
-  var best = job.straight(first, first + 1), reached = first
-  while reached < last {
-    side = plain.longest_line(exacting, reached, last)
+  stops = divide(job, first, last, straightness(job))
+  var best = job.straight(first, first + 1)
+  for at in 1..stops.size {
+    side = job.straight(stops[at - 1], stops[at])
     if side.length() > best.length() { best = side }
-    reached = step_forward(reached, side.last())
   }
 
   best
