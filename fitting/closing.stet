@@ -55,12 +55,9 @@ fn close(job: Job, count: Size, take lap: List<Run>, is_smooth: Bool) -> List<Ru
 
 // A very short piece may point anywhere, as an edge between two near repeats does.
 fn is_corner(job: Job, before: Run, after: Run) -> Bool {
-  turn(before, after) >= sharp_turn
+  before.kink_into(after) is some(kink)
+    and kink >= sharp_turn
     and min(before.final_piece().length(), after.head.length()) > 2.0 * job.tolerance
-}
-
-fn turn(before: Run, after: Run) -> F64 {
-  distance(before.end_heading() else return 0.0, after.start_heading() else return 0.0)
 }
 
 // Along a curve that keeps changing, the laps may never fall into step. So each run is also tried
@@ -122,7 +119,8 @@ fn clearest_join(runs: [Run]) -> Size {
     before = runs[if at == 0 { runs.size - 1 } else { at - 1 }]
     (arriving, leaving) = (before.final_piece(), runs[at].head)
     reach = min(arriving.length(), leaving.length()) / 2.0
-    turn(before, runs[at]) + reach * (curvature(arriving) - curvature(leaving)).abs()
+    kink = before.kink_into(runs[at]) else 0.0
+    kink + reach * (curvature(arriving) - curvature(leaving)).abs()
   })
 
   contrasts.find_max_by(contrast => contrast) else 0

@@ -2,7 +2,7 @@
 //
 // The lengths here are in tolerances.
 
-import ../geometry/piece { Piece, distance }
+import ../geometry/piece { Piece }
 import ../geometry/run { Run }
 import ./rules { Job }
 import ./sides
@@ -92,8 +92,8 @@ pub fn is_suspect(job: Job, before: Run, after: Run) -> Bool {
   if before.flows_into(after) { return false }
   (arriving, leaving) = (before.final_piece(), after.head)
   if not (arriving.shape is :line and leaving.shape is :line) { return true }
-  turn = distance(arriving.end_heading() else return true, leaving.start_heading() else return true)
-  turn * min(arriving.length(), leaving.length()) <= clear_parting * job.tolerance
+  kink = before.kink_into(after) else return true
+  kink * min(arriving.length(), leaving.length()) <= clear_parting * job.tolerance
 }
 
 // The corner that two runs leave neither rounded off nor plain, where they meet at this vertex.

@@ -30,9 +30,7 @@ fn needs_mending(runs: [Run]) -> Bool {
 }
 
 fn is_slight_kink(before: Run, after: Run) -> Bool {
-  before.end_heading() is some(arriving)
-    and after.start_heading() is some(leaving)
-    and max_kink < distance(arriving, leaving) < slight_turn
+  before.kink_into(after) is some(kink) and max_kink < kink < slight_turn
 }
 
 // Replaces the last few runs with smooth ones that cover the same range, if it finds any.

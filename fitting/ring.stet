@@ -3,9 +3,9 @@
 // The searches count points, so even a repeat can change what they find. A list that starts between
 // two repeats has one vertex fewer than it would otherwise, so a ring leaves repeats out.
 
-import ../geometry/piece { Point, distance, heading_from }
+import ../geometry/piece { Point, distance, heading_from, kink_between }
 
-// Headings that are this far apart differ by 60 degrees, which makes a corner.
+// A kink of this size is a turn of 60 degrees, which makes a corner.
 pub const sharp_turn = 1.0
 
 // A finely chopped stretch's direction is taken over this many tolerances, to even out its noise.
@@ -122,7 +122,6 @@ pub fn is_evident_corner(vertices: [Point], is_marked: [Bool], at: Size, toleran
 }
 
 fn is_sharp(before: Point, here: Point, after: Point) -> Bool {
-  heading_from(before, here) is some(arriving)
-    and heading_from(here, after) is some(leaving)
-    and distance(arriving, leaving) >= sharp_turn
+  kink_between(heading_from(before, here), heading_from(here, after)) is some(kink)
+    and kink >= sharp_turn
 }

@@ -71,6 +71,11 @@ pub fn turn_between(before: Heading, after: Heading) -> F64 {
   before.cross(after).atan2(before.dot(after))
 }
 
+// How sharply a path turns from one heading to another, either way, if it has both. It's the
+// distance between them, which is quicker to find than their angle. A slight turn gives its angle
+// in radians, 60 degrees gives 1, and a reversal gives 2.
+pub fn kink_between(before: Heading?, after: Heading?) -> F64? { distance(try before, try after) }
+
 // The radius is positive for a turn to the left, and negative for one to the right.
 pub fn Arc.about(center: Point, signed_radius: F64) -> Arc {
   direction: Direction = if signed_radius > 0.0 { :counterclockwise } else { :clockwise }
@@ -127,9 +132,7 @@ pub fn Piece.end_heading(self) -> Heading? {
 
 // Whether the next piece starts in the direction in which this one ends.
 pub fn Piece.flows_into(self, next: Piece) -> Bool {
-  @end_heading() is some(before)
-    and next.start_heading() is some(after)
-    and distance(before, after) <= max_kink
+  kink_between(@end_heading(), next.start_heading()) is some(kink) and kink <= max_kink
 }
 
 // The angle that the piece turns through, in radians. It's negative for a clockwise arc, and 0 for

@@ -1,6 +1,6 @@
 // What replaces one range of the polyline: a line, an arc or a biarc.
 
-import ./piece { Heading, Piece, Point }
+import ./piece { Heading, Piece, Point, kink_between }
 
 // Only a biarc has a tail. Either of its pieces may be a line, which is an arc with no curvature.
 pub data Run { head: Piece, tail: Piece? = none }
@@ -48,6 +48,9 @@ pub fn Run.start_heading(self) -> Heading? { @head.start_heading() }
 pub fn Run.end_heading(self) -> Heading? { @final_piece().end_heading() }
 
 pub fn Run.flows_into(self, next: Run) -> Bool { @final_piece().flows_into(next.head) }
+
+// Returns none if a line of no length is at the join.
+pub fn Run.kink_into(self, next: Run) -> F64? { kink_between(@end_heading(), next.start_heading()) }
 
 pub fn Run.length(self) -> F64 { @head.length() + (@tail?.length() else 0.0) }
 
