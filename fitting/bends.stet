@@ -15,7 +15,7 @@ import ./tangents
 // chord of a curve whose radius keeps changing.
 const least_side = 2.0
 
-// The vertices from `first` to `last` are on the circle. The bend may reach a little farther.
+// The vertices from `first` to `last` are near the circle. The bend may reach a little farther.
 pub data Bend { first: Size, last: Size, circle: Arc }
 
 // The line that leaves one circle at `start` and joins another at `end`, with no kink.

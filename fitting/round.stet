@@ -9,7 +9,8 @@ import ../geometry/piece {
   Arc, Direction, Piece, Point, distance, heading_from, midpoint, turn_between,
 }
 import ../geometry/run { Run }
-import ./dividing { Bend }
+import ./bends { Bend }
+import ./dividing
 import ./rules { Job }
 import ./single_arc
 
@@ -40,8 +41,8 @@ pub fn fit(job: Job, count: Size, is_pinned: Bool, is_smooth: Bool) -> List<Run>
   if halves(job, count, dial, is_pinned) is some(runs) { return runs }
   if not job.limits_sweep() { return none }
 
-  arc = Arc { center, radius: distance(center, job.points[0]), direction: dial.direction }
-  dividing.evenly(job, Bend { first: 0, last: count, arc, turn: tau }, is_smooth)
+  circle = Arc { center, radius: distance(center, job.points[0]), direction: dial.direction }
+  dividing.evenly(job, Bend { first: 0, last: count, circle }, tau, is_smooth)
 }
 
 fn halves(job: Job, count: Size, dial: Dial, is_pinned: Bool) -> List<Run>? {
