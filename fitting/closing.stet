@@ -32,7 +32,7 @@ pub fn fit(job: Job, count: Size, is_smooth: Bool) -> List<Run> {
   if is_smooth and tracing.fit_loop(job, count) is some(runs) { return runs }
   lap = path.fit_stretch(job, 0, count, is_smooth)
   runs = close(job, count, lap, is_smooth)
-  if is_smooth { with_sound_corners(job, count, lap, runs) } else { runs }
+  if is_smooth { with_no_spoiled_corner(job, count, lap, runs) } else { runs }
 }
 
 fn close(job: Job, count: Size, take lap: List<Run>, is_smooth: Bool) -> List<Run> {

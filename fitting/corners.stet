@@ -29,7 +29,8 @@ const clear_parting = 8.0
 pub data Corner { from: Size, at: Size, to: Size, height: F64 }
 
 // The corners of a stretch, in order.
-pub type Corners { first: Size, pub readonly last: Size, all: List<Corner> }
+pub type Corners { job: Job, first: Size, pub readonly last: Size, all: List<Corner> }
+  where last < job.points.size
   claim every corner in @all { corner.from < corner.at < corner.to <= @last }
 
 pub fn find(job: Job, first: Size, last: Size) -> Corners {
@@ -56,7 +57,7 @@ pub fn find(job: Job, first: Size, last: Size) -> Corners {
     if not is_on_coarse_curve(turns, at) { all.push(corner) }
   }
 
-  Corners { first, last, all }
+  Corners { job, first, last, all }
 }
 
 fn between(job: Job, before: Run, after: Run) -> Corner? {
@@ -97,52 +98,64 @@ pub fn is_suspect(job: Job, before: Run, after: Run) -> Bool {
 }
 
 // The corner that two runs leave neither rounded off nor plain, where they meet at this vertex.
-pub fn Corners.spoiled(self, job: Job, vertex: Size, before: Run, after: Run) -> Corner? {
-  require @last < job.points.size
-
-  if not is_suspect(job, before, after) { return none }
+pub fn Corners.spoiled(self, vertex: Size, before: Run, after: Run) -> Corner? {
+  if not is_suspect(@job, before, after) { return none }
   next = @all.partition_point(corner => corner.at < vertex)
   nearest = @all[max(next - 1, 0)..min(next + 1, @all.size)]
-  corner = try nearest.first_where(each => @answers_for(job, each, vertex))
+  corner = try nearest.first_where(each => @answers_for(each, vertex))
   is_plain = vertex == corner.at
-    and will_do(job, before.final_piece(), job.chord(corner.from, corner.at))
-    and will_do(job, after.head, job.chord(corner.at, corner.to))
+    and @suits_side(before.final_piece(), corner.from, corner.at)
+    and @suits_side(after.head, corner.at, corner.to)
   if is_plain { none } else { corner }
 }
 
 // A corner answers for the nearer half of each side, and for all of one that ends the stretch.
-fn Corners.answers_for(self, job: Job, corner: Corner, vertex: Size) -> Bool {
-  require corner.from < corner.at < corner.to < job.points.size
+fn Corners.answers_for(self, corner: Corner, vertex: Size) -> Bool {
+  require corner.from < corner.at < corner.to <= @last
 
   if not (corner.from < vertex < corner.to) { return false }
   end = if vertex < corner.at { corner.from } else { corner.to }
-  end == @first
-    or end == @last
-    or 2.0 * job.chord(corner.at, vertex).length() <= job.chord(corner.at, end).length()
+  end == @first or end == @last or 2.0 * @distance(corner.at, vertex) <= @distance(corner.at, end)
 }
 
-// Whether a piece may meet a sharp corner, on this side of it.
-pub fn will_do(job: Job, piece: Piece, side: Piece) -> Bool {
-  piece.shape is :line or side.length() <= long_side * job.tolerance
+// Whether a piece may meet a sharp corner, along the side between these two vertices.
+pub fn Corners.suits_side(self, piece: Piece, from: Size, to: Size) -> Bool {
+  require from <= @last and to <= @last
+
+  piece.shape is :line or @distance(from, to) <= long_side * @job.tolerance
 }
 
-// The corner between `start` and `goal` that's at the far end of a side from one of those two.
-pub fn Corners.facing(self, job: Job, start: Size, goal: Size, is_from_start: Bool) -> Corner? {
-  require @last < job.points.size and start < goal <= @last
+// The corner at the far end of a side that leaves this vertex.
+pub fn Corners.one_side_after(self, vertex: Size) -> Corner? {
+  require vertex <= @last
   claim if result is some(corner) {
-    start < corner.at < goal and corner.from < corner.at < corner.to <= @last
+    vertex < corner.at and corner.from < corner.at < corner.to <= @last
   }
 
-  corner = try @all.get(
-    if is_from_start {
-      @all.partition_point(each => each.at <= start)
-    } else {
-      @all.partition_point(each => each.at < goal) - 1
-    }
-  )
+  corner = try @all.get(@all.partition_point(each => each.at <= vertex))
+  if @is_at_far_end(vertex, corner.at, corner.from) { corner } else { none }
+}
 
-  // A side's own end may be a little way round the corner.
-  (vertex, end) = if is_from_start { (start, corner.from) } else { (goal, corner.to) }
-  is_facing = 4.0 * job.chord(vertex, end).length() < job.chord(vertex, corner.at).length()
-  if is_facing and start < corner.at < goal { corner } else { none }
+// The corner at the far end of a side that arrives at this vertex.
+pub fn Corners.one_side_before(self, vertex: Size) -> Corner? {
+  require vertex <= @last
+  claim if result is some(corner) {
+    corner.at < vertex and corner.from < corner.at < corner.to <= @last
+  }
+
+  corner = try @all.get(@all.partition_point(each => each.at < vertex) - 1)
+  if @is_at_far_end(vertex, corner.at, corner.to) { corner } else { none }
+}
+
+// The end that was found for a side may be a little way round the next corner, so near will do.
+fn Corners.is_at_far_end(self, vertex: Size, corner: Size, far_end: Size) -> Bool {
+  require vertex <= @last and corner <= @last and far_end <= @last
+
+  4.0 * @distance(vertex, far_end) < @distance(vertex, corner)
+}
+
+fn Corners.distance(self, from: Size, to: Size) -> F64 {
+  require from <= @last and to <= @last
+
+  @job.chord(from, to).length()
 }

@@ -55,6 +55,7 @@ fn Section.search(
   edit runs: List<Run>,
   from: Size,
 ) -> Corner? {
+  from job
   require @first <= @start <= from < @goal <= @last < job.points.size
   proved require is_chain(job, runs, @start, from)
   proved require if found is some(known) { known.last == @last }
@@ -75,9 +76,7 @@ fn Section.search(
       found = corners.find(job, @first, @last)
     }
 
-    if found is some(known) and @corner_to_sharpen(job, known, runs) is some(corner) {
-      return corner
-    }
+    if found is some(known) and @corner_to_sharpen(known, runs) is some(corner) { return corner }
   }
 
   none
@@ -109,36 +108,62 @@ spec fn are_ahead(goals: [Size], from: Int, last: Int) -> Bool {
   }
 }
 
-// A corner that's already sharp can only be spoiled by rounding off the one that it faces.
-fn Section.corner_to_sharpen(self, job: Job, found: Corners, runs: [Run]) -> Corner? {
-  require @start < @goal <= found.last < job.points.size and not runs.is_empty()
-  claim if result is some(corner) { @start < corner.at < @goal and corner.from < corner.at }
+// The corner is within the section, and its first side leads up to it.
+spec fn Section.can_divide_at(self, corner: Corner) -> Bool {
+  @start < corner.at < @goal and corner.from < corner.at
+}
 
-  next = found.facing(job, @start, @goal, is_from_start: true)
-  previous = found.facing(job, @start, @goal, is_from_start: false)
+// The corner that has to be left sharp, if the section's runs so far show that one does.
+fn Section.corner_to_sharpen(self, found: Corners, runs: [Run]) -> Corner? {
+  require @start < @goal <= found.last
+  claim if result is some(corner) { @can_divide_at(corner) }
+
+  @blamed_for_kink(found, runs)
+    else @blamed_for_start(found, runs)
+    else @blamed_for_goal(found, runs)
+}
+
+// The corner that a recent kink spoils. One that's already sharp can only have been spoiled by
+// rounding off the one at the far end of its side, so that one is blamed instead.
+fn Section.blamed_for_kink(self, found: Corners, runs: [Run]) -> Corner? {
+  require @start < @goal <= found.last
 
   // Mending may have changed any of these joins.
   for at in max(runs.size - max_replaced - 1, 1)..runs.size {
-    corner = found.spoiled(job, runs[at].first(), runs[at - 1], runs[at]) else continue
+    corner = found.spoiled(runs[at].first(), runs[at - 1], runs[at]) else continue
     culprit = if corner.at <= @start {
-      next
+      found.one_side_after(@start)
     } else if corner.at >= @goal {
-      previous
+      found.one_side_before(@goal)
     } else {
       corner
     }
 
-    if culprit is not none { return culprit }
+    if @if_inside(culprit) is some(inside) { return inside }
   }
 
-  (head, final) = (runs[0].head, runs[runs.size - 1].final_piece())
-  if @starts_sharp()
-      and next is some(corner)
-      and not will_do(job, head, job.chord(@start, corner.at)) {
-    return next
-  }
+  none
+}
 
+// The corner after a sharp start, if rounding it off has bent the side between the two.
+fn Section.blamed_for_start(self, found: Corners, runs: [Run]) -> Corner? {
+  require @start < @goal <= found.last
+
+  if not @starts_sharp() { return none }
+  corner = try @if_inside(found.one_side_after(@start))
+  if found.suits_side((try runs.first()).head, @start, corner.at) { none } else { corner }
+}
+
+// The same for the corner before a sharp goal, once the runs have got there.
+fn Section.blamed_for_goal(self, found: Corners, runs: [Run]) -> Corner? {
+  require @start < @goal <= found.last
+
+  final = (try runs.last()).final_piece()
   if not (@ends_sharp() and final.last == @goal) { return none }
-  corner = try previous
-  if will_do(job, final, job.chord(corner.at, @goal)) { none } else { corner }
+  corner = try @if_inside(found.one_side_before(@goal))
+  if found.suits_side(final, corner.at, @goal) { none } else { corner }
+}
+
+fn Section.if_inside(self, corner: Corner?) -> Corner? {
+  if @start < (try corner).at < @goal { corner } else { none }
 }

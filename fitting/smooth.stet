@@ -7,7 +7,7 @@ part mending, rejoining, sharpening
 
 import ../geometry/piece { distance, max_kink }
 import ../geometry/run { Run }
-import ./corners { Corner, Corners, is_suspect, will_do }
+import ./corners { Corner, Corners, is_suspect }
 import ./curves
 import ./growth { grow }
 import ./plain

@@ -77,7 +77,7 @@ fn rejoined(job: Job, count: Size, runs: [Run], at: Size, may_divide: Bool) -> L
 }
 
 // Closing a loop may spoil a corner. Then the loop begins on a corner instead, and leaves it sharp.
-fn with_sound_corners(
+fn with_no_spoiled_corner(
   job: Job,
   count: Size,
   take lap: List<Run>,
@@ -96,11 +96,11 @@ fn with_sound_corners(
 
 // A corner that's near the list's start has both its sides only on the second lap.
 fn first_spoiled(job: Job, count: Size, found: Corners, runs: [Run]) -> Corner? {
-  require count > 0 and job.points.size == 2 * count + 1 and found.last < job.points.size
+  require count > 0 and job.points.size == 2 * count + 1
 
   for (before, after) in joins(runs) {
     for at in [after.first() % count, after.first() % count + count] {
-      if found.spoiled(job, at, before, after) is some(corner) { return corner }
+      if found.spoiled(at, before, after) is some(corner) { return corner }
     }
   }
 
