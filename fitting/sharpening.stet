@@ -5,81 +5,59 @@
 
 part of smooth
 
-// The part from `start` to `goal` of the stretch from `first` to `last`, which is searched by
-// itself.
-type Section { first: Size, last: Size, is_cornered: Bool, start: Size, goal: Size }
+// One end of a section. It's sharp if it's an unmarked corner that's being left as it is.
+type End { at: Size, is_sharp: Bool }
 
-// Whether that end is an unmarked corner that's been left sharp.
-fn Section.starts_sharp(self) -> Bool { @is_cornered or @start > @first }
-fn Section.ends_sharp(self) -> Bool { @is_cornered or @goal < @last }
+// A stretch, or a part of one between sharp corners, which is searched by itself.
+type Section { start: End, goal: End } where start.at < goal.at
 
-// Covers the points from `first` to `last`. If `is_cornered`, those two are unmarked corners.
-pub fn fit_stretch(job: Job, first: Size, last: Size, is_cornered: Bool = false) -> List<Run> {
-  require first < last < job.points.size
-  claim is_chain(job, result, first, last)
+fn Section.new(first: Size, last: Size, is_sharp: Bool) -> Section {
+  require first < last
 
-  var found = if is_cornered { corners.find(job, first, last) } else { none }
-  var done = List<Run>(), start = first, goals = List<Size>()
-  for at in first..last {
-    invariant at <= start <= last and is_chain(job, done, first, start)
-    invariant are_ahead(goals, start, last)
+  Section { start: End { at: first, is_sharp }, goal: End { at: last, is_sharp } }
+}
 
-    if at < start { continue }
-    var runs = List<Run>(), reached = start, goal = goals.pop() else last
+// As in `step_forward`, the `require` shows `stet add` that the search ends.
+fn Section.up_to(self, corner: Corner) -> Section {
+  require @start.at < corner.at < @goal.at
 
-    // Each try but the last brings the goal nearer. A `while` would make `stet add` warn.
-    for farthest in reverse start..goal {
-      invariant start <= reached < goal <= min(farthest, last)
+  Section { start: @start, goal: End { at: corner.at, is_sharp: true } }
+}
 
-      section = Section { first, last, is_cornered, start, goal }
-      corner = section.search(job, edit found, edit runs, reached) else break
-      goals.push(goal)
-      goal = corner.at
+// Carries on from the runs that have begun a stretch, and watches for corners to leave sharp. Each
+// of those ends the section that's being searched, whose own goal is put off until it's done.
+fn finish_sharpening(job: Job, stretch: Section, take runs: List<Run>) -> List<Run> {
+  require stretch.goal.at < job.points.size
+  spec so_far = (old runs).last()?.last() else stretch.start.at
+  proved require stretch.start.at <= so_far <= stretch.goal.at
+  proved require is_chain(job, runs, stretch.start.at, so_far)
+  claim is_chain(job, result, stretch.start.at, stretch.goal.at)
+
+  (first, last) = (stretch.start.at, stretch.goal.at)
+  found = corners.find(job, first, last)
+  var done = List<Run>(), later_goals = List<End>()
+  var section = stretch, reached = runs.last()?.last() else first
+  loop {
+    decreases (found.last - section.start.at, section.goal.at, section.goal.at - reached)
+    invariant section.start.at <= reached <= section.goal.at
+    invariant is_chain(job, done, first, section.start.at)
+    invariant is_chain(job, runs, section.start.at, reached)
+    invariant lead_on(later_goals, section.goal.at, last)
+
+    if section.corner_to_sharpen(found, runs) is some(corner) {
+      later_goals.push(section.goal)
+      section = section.up_to(corner)
 
       // The runs along the first side were chosen to round the corner off.
       reached = back_to(job, edit runs, corner.from)
+    } else if reached == section.goal.at {
+      done.append(replace(edit runs, []))
+      goal = later_goals.pop() else return done
+      section = Section { start: section.goal, goal }
     }
 
-    done.append(runs)
-    start = goal
+    reached = step_forward(reached, advance(job, edit runs, reached, section.goal.at))
   }
-
-  done
-}
-
-// Adds runs from `from` to the goal, unless it comes to a corner that has to be left sharp.
-fn Section.search(
-  self,
-  job: Job,
-  edit found: Corners?,
-  edit runs: List<Run>,
-  from: Size,
-) -> Corner? {
-  from job
-  require @first <= @start <= from < @goal <= @last < job.points.size
-  proved require is_chain(job, runs, @start, from)
-  proved require if found is some(known) { known.last == @last }
-  claim if found is some(known) { known.last == @last }
-  claim not runs.is_empty()
-    and is_chain(job, runs, @start, if result is none { @goal } else { runs[runs.size - 1].last() })
-  claim if result is some(corner) { @start < corner.at < @goal and corner.from < corner.at }
-
-  var reached = from
-  for at in from..@goal {
-    invariant at <= reached <= @goal and is_chain(job, runs, @start, reached)
-
-    if at < reached { continue }
-    reached = advance(job, edit runs, at, @goal)
-
-    // Finding the corners takes a while, so that waits for a kink that may spoil one.
-    if found is none and runs is [.., before, after] and is_suspect(job, before, after) {
-      found = corners.find(job, @first, @last)
-    }
-
-    if found is some(known) and @corner_to_sharpen(known, runs) is some(corner) { return corner }
-  }
-
-  none
 }
 
 // Drops the runs that end past a vertex, and returns where the chain ends now.
@@ -101,22 +79,22 @@ fn back_to(job: Job, edit runs: List<Run>, vertex: Size) -> Size {
   reached
 }
 
-// The goals that have been put off, with the nearest last.
-spec fn are_ahead(goals: [Size], from: Int, last: Int) -> Bool {
-  every at in 0..goals.size {
-    from < goals[at] <= last and every earlier in 0..at { goals[earlier] > goals[at] }
+// The goals that have been put off lead on from the current one to `last`, with the nearest on top.
+spec fn lead_on(goals: [End], current: Int, last: Int) -> Bool {
+  (goals.first()?.at else current) == last and every at in 0..goals.size {
+    current < goals[at].at and every earlier in 0..at { goals[earlier].at > goals[at].at }
   }
 }
 
 // The corner is within the section, and its first side leads up to it.
 spec fn Section.can_divide_at(self, corner: Corner) -> Bool {
-  @start < corner.at < @goal and corner.from < corner.at
+  @start.at < corner.at < @goal.at and corner.from < corner.at
 }
 
 // The corner that has to be left sharp, if the section's runs so far show that one does.
 fn Section.corner_to_sharpen(self, found: Corners, runs: [Run]) -> Corner? {
-  require @start < @goal <= found.last
-  claim if result is some(corner) { @can_divide_at(corner) }
+  require @goal.at <= found.last
+  claim if result is some(corner) { @can_divide_at(corner) and not runs.is_empty() }
 
   @blamed_for_kink(found, runs)
     else @blamed_for_start(found, runs)
@@ -126,15 +104,15 @@ fn Section.corner_to_sharpen(self, found: Corners, runs: [Run]) -> Corner? {
 // The corner that a recent kink spoils. One that's already sharp can only have been spoiled by
 // rounding off the one at the far end of its side, so that one is blamed instead.
 fn Section.blamed_for_kink(self, found: Corners, runs: [Run]) -> Corner? {
-  require @start < @goal <= found.last
+  require @goal.at <= found.last
 
   // Mending may have changed any of these joins.
   for at in max(runs.size - max_replaced - 1, 1)..runs.size {
     corner = found.spoiled(runs[at].first(), runs[at - 1], runs[at]) else continue
-    culprit = if corner.at <= @start {
-      found.one_side_after(@start)
-    } else if corner.at >= @goal {
-      found.one_side_before(@goal)
+    culprit = if corner.at <= @start.at {
+      found.one_side_after(@start.at)
+    } else if corner.at >= @goal.at {
+      found.one_side_before(@goal.at)
     } else {
       corner
     }
@@ -147,23 +125,23 @@ fn Section.blamed_for_kink(self, found: Corners, runs: [Run]) -> Corner? {
 
 // The corner after a sharp start, if rounding it off has bent the side between the two.
 fn Section.blamed_for_start(self, found: Corners, runs: [Run]) -> Corner? {
-  require @start < @goal <= found.last
+  require @goal.at <= found.last
 
-  if not @starts_sharp() { return none }
-  corner = try @if_inside(found.one_side_after(@start))
-  if found.suits_side((try runs.first()).head, @start, corner.at) { none } else { corner }
+  if not @start.is_sharp { return none }
+  corner = try @if_inside(found.one_side_after(@start.at))
+  if found.suits_side((try runs.first()).head, @start.at, corner.at) { none } else { corner }
 }
 
 // The same for the corner before a sharp goal, once the runs have got there.
 fn Section.blamed_for_goal(self, found: Corners, runs: [Run]) -> Corner? {
-  require @start < @goal <= found.last
+  require @goal.at <= found.last
 
   final = (try runs.last()).final_piece()
-  if not (@ends_sharp() and final.last == @goal) { return none }
-  corner = try @if_inside(found.one_side_before(@goal))
-  if found.suits_side(final, corner.at, @goal) { none } else { corner }
+  if not (@goal.is_sharp and final.last == @goal.at) { return none }
+  corner = try @if_inside(found.one_side_before(@goal.at))
+  if found.suits_side(final, corner.at, @goal.at) { none } else { corner }
 }
 
 fn Section.if_inside(self, corner: Corner?) -> Corner? {
-  if @start < (try corner).at < @goal { corner } else { none }
+  if @start.at < (try corner).at < @goal.at { corner } else { none }
 }

@@ -2,6 +2,7 @@
 //
 // The longest run often ends where nothing can follow it smoothly, such as partway into a tight
 // bend. So this looks one run ahead, and settles for a shorter run if that gets past the spot.
+// If it's left with a kink all the same, it may go back, as mending.stet and sharpening.stet say.
 
 part mending, rejoining, sharpening
 
@@ -9,7 +10,7 @@ import ../geometry/piece { distance, max_kink }
 import ../geometry/run { Run }
 import ./corners { Corner, Corners, is_suspect }
 import ./curves
-import ./growth { grow }
+import ./growth { grow, step_forward }
 import ./plain
 import ./promises { is_chain, is_run, is_sound }
 import ./rules { Job }
@@ -30,6 +31,34 @@ type Front { job: Job, previous: Run?, first: Size, limit: Size }
 type Plan { last: Size, is_line: Bool }
 
 type Outlook = clear | doubtful | blocked
+
+// Covers the points from `first` to `last`.
+pub fn fit_stretch(job: Job, first: Size, last: Size) -> List<Run> {
+  require first < last < job.points.size
+  claim is_chain(job, result, first, last)
+
+  var runs = List<Run>(), reached = first
+  while reached < last {
+    invariant first <= reached <= last and is_chain(job, runs, first, reached)
+
+    reached = step_forward(reached, advance(job, edit runs, reached, last))
+
+    // Finding the unmarked corners takes a while, so that waits for a kink that may spoil one.
+    if runs is [.., before, after] and is_suspect(job, before, after) {
+      return finish_sharpening(job, Section(first, last, is_sharp: false), runs)
+    }
+  }
+
+  runs
+}
+
+// The same, where `first` and `last` are unmarked corners that are to be left sharp.
+pub fn fit_between_corners(job: Job, first: Size, last: Size) -> List<Run> {
+  require first < last < job.points.size
+  claim is_chain(job, result, first, last)
+
+  finish_sharpening(job, Section(first, last, is_sharp: true), [])
+}
 
 // Adds a run to a chain that ends at `at`, and returns where it ends now.
 pub fn advance(job: Job, edit runs: List<Run>, at: Size, limit: Size) -> Size {

@@ -91,7 +91,7 @@ fn with_no_spoiled_corner(
   if found.has(count) and first_spoiled(job, count, found, lap) is none { return lap }
 
   start = corner.at % count
-  smooth.fit_stretch(job, start, start + count, is_cornered: true)
+  smooth.fit_between_corners(job, start, start + count)
 }
 
 // A corner that's near the list's start has both its sides only on the second lap.
