@@ -17,6 +17,7 @@ import ./rules { Job }
 import ./smooth
 import ./tangents
 import ./tracing
+import ./two_laps { TwoLaps }
 
 // The most runs that are added on the second lap.
 const max_overlap = 6
@@ -24,31 +25,22 @@ const max_overlap = 6
 // The two laps are in step once their runs end within this many tolerances of each other.
 const in_step = 8.0
 
-// The job's points go twice round a loop of `count` edges. The runs go once round, from any of
-// them.
-pub fn fit(job: Job, count: Size, is_smooth: Bool) -> List<Run> {
-  require count > 0 and job.points.size == 2 * count + 1
-
-  if is_smooth and tracing.fit_loop(job, count) is some(runs) { return runs }
-  lap = path.fit_stretch(job, 0, count, is_smooth)
-  runs = close(job, count, lap, is_smooth)
-  if is_smooth { with_no_spoiled_corner(job, count, lap, runs) } else { runs }
+// The runs go once round, from any vertex.
+pub fn fit(laps: TwoLaps, is_smooth: Bool) -> List<Run> {
+  if is_smooth and tracing.fit_loop(laps) is some(runs) { return runs }
+  lap = path.fit_stretch(laps.job, 0, laps.count, is_smooth)
+  runs = close(laps, lap, is_smooth)
+  if is_smooth { with_no_spoiled_corner(laps, lap, runs) } else { runs }
 }
 
-fn close(job: Job, count: Size, take lap: List<Run>, is_smooth: Bool) -> List<Run> {
-  require count > 0 and job.points.size == 2 * count + 1
-  proved require is_chain(job, lap, 0, count)
+fn close(laps: TwoLaps, take lap: List<Run>, is_smooth: Bool) -> List<Run> {
+  proved require is_chain(laps.job, lap, 0, laps.count)
 
   [first, .., last] = lap else return lap
 
   // A search that began at a corner cut nothing in two.
-  if is_corner(job, last, first) { return lap }
-  runs = if is_smooth {
-    close_smooth(job, count, lap) else lap
-  } else {
-    close_plain(job, count, lap)
-  }
-
+  if is_corner(laps.job, last, first) { return lap }
+  runs = if is_smooth { close_smooth(laps, lap) else lap } else { close_plain(laps, lap) }
   start = clearest_join(runs)
   runs[start..] + runs[..start]
 }
@@ -62,24 +54,24 @@ fn is_corner(job: Job, before: Run, after: Run) -> Bool {
 
 // Along a curve that keeps changing, the laps may never fall into step. So each run is also tried
 // with its end moved to where an earlier one began, and the shortest chain is kept.
-fn close_plain(job: Job, count: Size, take lap: List<Run>) -> List<Run> {
-  require lap.size >= 2 and job.points.size == 2 * count + 1
+fn close_plain(laps: TwoLaps, take lap: List<Run>) -> List<Run> {
+  require lap.size >= 2
 
   // A loop of only a few runs would otherwise be fitted twice over.
   overlap = min(lap.size / 2 + 1, max_overlap)
   var runs = copy lap[..lap.size - 1], best = lap
   for _ in 0..overlap {
     reached = runs[runs.size - 1].last()
-    if reached >= 2 * count { break }
-    run = plain.longest_run(job, reached, min(reached + count, 2 * count))
-    for at in starts_around(runs, count, run) {
-      goal = runs[at].first() + count
-      final = moved_end(job, run, goal) else continue
+    if reached >= laps.last() { break }
+    run = plain.longest_run(laps.job, reached, laps.limit_from(reached))
+    for at in starts_around(laps, runs, run) {
+      goal = runs[at].first() + laps.count
+      final = moved_end(laps.job, run, goal) else continue
       if runs.size - at < best.size { best = runs[at..] + [final] }
 
       // The very first run began wherever the search did, so meeting it proves nothing.
-      miss = distance(job.points[goal], job.points[run.last()])
-      if at > 0 and miss <= in_step * job.tolerance { return best }
+      miss = distance(laps.job.points[goal], laps.job.points[run.last()])
+      if at > 0 and miss <= in_step * laps.job.tolerance { return best }
       break
     }
 
@@ -99,14 +91,14 @@ fn moved_end(job: Job, run: Run, last: Size) -> Run? {
 }
 
 // The first run that began past the end of this one, a lap earlier, and then the last that didn't.
-fn starts_around(runs: [Run], count: Size, run: Run) -> List<Int> {
+fn starts_around(laps: TwoLaps, runs: [Run], run: Run) -> List<Int> {
   claim every at in result {
-    0 <= at < runs.size and run.first() < runs[at].first() + count <= 2 * count
+    0 <= at < runs.size and run.first() < runs[at].first() + laps.count <= laps.last()
   }
 
-  later = runs.partition_point(each => each.first() + count <= run.last())
+  later = runs.partition_point(each => each.first() + laps.count <= run.last())
   [later, later - 1].filter(at => {
-    0 <= at < runs.size and run.first() < runs[at].first() + count <= 2 * count
+    0 <= at < runs.size and run.first() < runs[at].first() + laps.count <= laps.last()
   })
 }
 

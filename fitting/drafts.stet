@@ -10,6 +10,7 @@ import ./path
 import ./ring
 import ./round
 import ./rules { Job }
+import ./two_laps { TwoLaps }
 
 // The runs' ranges count edges from the vertex at `start`.
 pub data Draft { start: Size, runs: List<Run> }
@@ -36,8 +37,9 @@ fn marked(job: Job, indexes: [Size], is_marked: [Bool], is_smooth: Bool) -> List
 
   corners = corners_of(job, indexes, is_marked)
   if corners.size == 1 {
-    points = laps(job.points, indexes, 2)
-    if round.fit(Job { ..job, points }, indexes.size, true, is_smooth) is some(runs) { return runs }
+    points = going_round(job.points, indexes, 2)
+    laps = TwoLaps { job: Job { ..job, points }, count: indexes.size }
+    if round.fit(laps, true, is_smooth) is some(runs) { return runs }
   }
 
   // Each stretch between marks is fitted by itself, so if that's all there is, it needs no draft.
@@ -56,9 +58,9 @@ fn unmarked(job: Job, is_marked: [Bool], is_smooth: Bool) -> Draft {
     indexes = begun_at(indexes, first)
     between_corners(job, indexes, corners.map(corner => corner - first), is_smooth)
   } else {
-    points = laps(job.points, indexes, 2)
-    round.fit(Job { ..job, points }, indexes.size, false, is_smooth)
-      else closing.fit(Job { ..job, points }, indexes.size, is_smooth)
+    points = going_round(job.points, indexes, 2)
+    laps = TwoLaps { job: Job { ..job, points }, count: indexes.size }
+    round.fit(laps, false, is_smooth) else closing.fit(laps, is_smooth)
   }
 
   start = indexes[(runs.first()?.first() else 0) % indexes.size]
@@ -90,12 +92,12 @@ fn corners_of(job: Job, indexes: [Size], is_marked: [Bool]) -> List<Int> {
 fn between_corners(job: Job, indexes: [Size], corners: [Int], is_smooth: Bool) -> List<Run> {
   proved require not indexes.is_empty() and every at in indexes { at < job.points.size }
 
-  points = laps(job.points, indexes, 1)
+  points = going_round(job.points, indexes, 1)
   path.fit_runs(Job { ..job, points }, corners, is_smooth)
 }
 
 // The open polyline that goes round a ring this many times.
-fn laps(vertices: [Point], indexes: [Size], times: u8) -> List<Point> {
+fn going_round(vertices: [Point], indexes: [Size], times: u8) -> List<Point> {
   proved require not indexes.is_empty() and every at in indexes { at < vertices.size }
   claim result.size == times * indexes.size + 1
 

@@ -11,8 +11,8 @@ import ../geometry/piece {
 import ../geometry/run { Run }
 import ./bends { Bend }
 import ./dividing
-import ./rules { Job }
 import ./single_arc
+import ./two_laps { TwoLaps }
 
 // From the middle of a round loop's bounding box, its samples' distances differ by less than this
 // many tolerances.
@@ -31,27 +31,24 @@ const close_ends = 3
 // on after this many.
 const max_walks = 24
 
-// The job's points go twice round a loop of `count` edges. If `is_pinned`, the first arc has to
-// start on the first point.
-pub fn fit(job: Job, count: Size, is_pinned: Bool, is_smooth: Bool) -> List<Run>? {
-  require count > 0 and job.points.size == 2 * count + 1
+// If `is_pinned`, the first arc has to start on the first point.
+pub fn fit(laps: TwoLaps, is_pinned: Bool, is_smooth: Bool) -> List<Run>? {
+  center = try rough_center(laps)
+  dial = try Dial.of(laps.lap_from(0), center)
+  if halves(laps, dial, is_pinned) is some(runs) { return runs }
+  if not laps.job.limits_sweep() { return none }
 
-  center = try rough_center(job, count)
-  dial = try Dial.of(job.points[..count + 1], center)
-  if halves(job, count, dial, is_pinned) is some(runs) { return runs }
-  if not job.limits_sweep() { return none }
-
-  circle = Arc { center, radius: distance(center, job.points[0]), direction: dial.direction }
-  dividing.evenly(job, Bend { first: 0, last: count, circle }, tau, is_smooth)
+  circle = Arc { center, radius: distance(center, laps.job.points[0]), direction: dial.direction }
+  dividing.evenly(laps.job, Bend { first: 0, last: laps.count, circle }, tau, is_smooth)
 }
 
-fn halves(job: Job, count: Size, dial: Dial, is_pinned: Bool) -> List<Run>? {
-  require count > 0 and job.points.size == 2 * count + 1 and dial.angles.size == job.points.size
+fn halves(laps: TwoLaps, dial: Dial, is_pinned: Bool) -> List<Run>? {
+  require dial.angles.size == laps.job.points.size
 
+  TwoLaps { job, count } = laps
   if job.widest_sweep() < pi { return none }
   var search = Search {
-    job,
-    count,
+    laps,
     direction: dial.direction,
     spread: List.filled_by(12, at => job.points[dial.nearest(F64(at) * pi / 6.0)]),
   }
@@ -68,9 +65,8 @@ fn halves(job: Job, count: Size, dial: Dial, is_pinned: Bool) -> List<Run>? {
 }
 
 // Returns none if the loop is clearly not round.
-fn rough_center(job: Job, count: Size) -> Point? {
-  require count < job.points.size
-
+fn rough_center(laps: TwoLaps) -> Point? {
+  TwoLaps { job, count } = laps
   var low = job.points[0], high = job.points[0]
   for vertex in job.points[..count] { (low, high) = (low.min(vertex), high.max(vertex)) }
   center = midpoint(low, high)
@@ -118,8 +114,7 @@ fn Dial.nearest(self, angle: F64) -> Size {
 }
 
 type Search {
-  job: Job,
-  count: Size,
+  laps: TwoLaps,
   direction: Direction,
 
   // Vertices from all round the loop, which the circle should fit as well as it can.
@@ -132,10 +127,10 @@ type Search {
 
 // Tries `firsts` starts from all round the loop. Each has `steps` ends, which are `stride` apart.
 fn Search.among(edit self, dial: Dial, firsts: Size, steps: Size, stride: Size) -> List<Run>? {
-  require @job.points.size == 2 * @count + 1 and dial.angles.size == @job.points.size
-  require firsts <= starts * ends and steps <= starts * ends and stride <= @count
+  require dial.angles.size == @laps.job.points.size
+  require firsts <= starts * ends and steps <= starts * ends and stride <= @laps.count
 
-  count = @count
+  count = @laps.count
   pairs = List
     .filled_by(firsts, at => count * at / firsts)
     .map(first => (first, dial.nearest(dial.angles[first] + pi)))
@@ -145,7 +140,7 @@ fn Search.among(edit self, dial: Dial, firsts: Size, steps: Size, stride: Size) 
     shift = stride * if step % 2 == 0 { step / 2 } else { -(step + 1) / 2 }
     for (first, opposite) in pairs {
       middle = opposite + shift
-      if not (0 <= first < middle < first + count <= 2 * count) { continue }
+      if not (0 <= first < middle < first + count <= @laps.last()) { continue }
 
       // This is generous, since a small circle's own center may be well away from the dial's.
       if (dial.angles[middle] - dial.angles[first] - pi).abs() > pi / 2.0 { continue }
@@ -159,18 +154,18 @@ fn Search.among(edit self, dial: Dial, firsts: Size, steps: Size, stride: Size) 
 
 // The arcs from `first` to `middle`, and from there round to `first` again.
 fn Search.halves_at(edit self, first: Size, middle: Size) -> List<Run>? {
-  require first < middle < first + @count < @job.points.size
+  require first < middle < first + @laps.count <= @laps.last()
 
-  (out, back) = (@job.chord(first, middle), @job.chord(middle, first + @count))
+  (out, back) = (@laps.job.chord(first, middle), @laps.job.chord(middle, first + @laps.count))
   for walks in @walks..max_walks {
-    arc = try single_arc.halved_circle(@job, out, @direction, @missed, @spread)
+    arc = try single_arc.halved_circle(@laps.job, out, @direction, @missed, @spread)
     (head, tail) = (Piece { ..out, shape: :arc(arc) }, Piece { ..back, shape: :arc(arc) })
-    if not @job.allows(head) { return none }
+    if not @laps.job.allows(head) { return none }
 
     @walks = walks + 1
-    worst = farthest_from(arc, @job.points[..@count + 1])
-    if gap(arc, worst) <= @job.tolerance {
-      return [try @job.accepted(Run { head }), try @job.accepted(Run { head: tail })]
+    worst = farthest_from(arc, @laps.lap_from(0))
+    if gap(arc, worst) <= @laps.job.tolerance {
+      return [try @laps.job.accepted(Run { head }), try @laps.job.accepted(Run { head: tail })]
     }
 
     @missed.push(worst)

@@ -10,6 +10,7 @@ import ../geometry/run { Run }
 import ./bends { Bend, Side, overrun }
 import ./plain
 import ./rules { Job }
+import ./two_laps { TwoLaps }
 
 // The slacks that are tried, in tolerances. The first is for exact points.
 const slacks = [1e-7, 0.25, 0.5]
@@ -57,19 +58,18 @@ pub fn propose(job: Job, first: Size, last: Size) -> List<Run> {
   []
 }
 
-// The job's points go twice round a loop of `count` edges. The runs go once round.
-pub fn fit_loop(job: Job, count: Size) -> List<Run>? {
-  require count > 0 and job.points.size == 2 * count + 1
-
+// The runs go once round, from any vertex.
+pub fn fit_loop(laps: TwoLaps) -> List<Run>? {
   for share in slacks {
-    slack = share * job.tolerance
+    slack = share * laps.job.tolerance
 
     // The first curve may only be a side, if the list begins on a bend's last edge.
-    curve = bends.next_curve(job, 0, slack) else continue
-    start = (bends.next_curve(job, curve.last(), slack) else continue).last() % count
-    runs = lap_from(job, start, count, slack) else continue
+    curve = bends.next_curve(laps.job, 0, slack) else continue
+    second = bends.next_curve(laps.job, curve.last(), slack) else continue
+    start = laps.on_first_lap(second.last())
+    runs = trace_lap(laps, start, slack) else continue
     return runs.map(
-      run => run.with_range((start + run.first()) % count, (start + run.last()) % count)
+      run => run.with_range((start + run.first()) % laps.count, (start + run.last()) % laps.count)
     )
   }
 
@@ -77,15 +77,15 @@ pub fn fit_loop(job: Job, count: Size) -> List<Run>? {
 }
 
 // The vertex at `start` is just after a bend. The runs' ranges count edges from there.
-fn lap_from(job: Job, start: Size, count: Size, slack: F64) -> List<Run>? {
-  require start < count and job.points.size == 2 * count + 1
+fn trace_lap(laps: TwoLaps, start: Size, slack: F64) -> List<Run>? {
+  require start < laps.count
 
-  lap = job.points[start..start + count + 1]
-  found = try bends.find(Job { ..job, points: lap }, slack)
+  lap = laps.lap_from(start)
+  found = try bends.find(Job { ..laps.job, points: lap }, slack)
   again = found.first_items(2)
-    .map(bend => Bend { ..bend, first: bend.first + count, last: bend.last + count })
+    .map(bend => Bend { ..bend, first: bend.first + laps.count, last: bend.last + laps.count })
   (points, all) = (lap + lap[1..], found + again)
-  Outline { job: Job { ..job, points }, bends: all, slack, is_closed: true }.traced()
+  Outline { job: Job { ..laps.job, points }, bends: all, slack, is_closed: true }.traced()
 }
 
 // A paired bend needs a side after it, so a drawing that ends in a bend may have to be traced from
