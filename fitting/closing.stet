@@ -108,7 +108,7 @@ fn clearest_join(runs: [Run]) -> Size {
   claim result <= runs.size
 
   contrasts = List.filled_by(runs.size, at => {
-    before = runs[if at == 0 { runs.size - 1 } else { at - 1 }]
+    before = run_before(runs, at)
     (arriving, leaving) = (before.final_piece(), runs[at].head)
     reach = min(arriving.length(), leaving.length()) / 2.0
     kink = before.kink_into(runs[at]) else 0.0
@@ -116,6 +116,13 @@ fn clearest_join(runs: [Run]) -> Size {
   })
 
   contrasts.find_max_by(contrast => contrast) else 0
+}
+
+// The run that leads into the one at `at`, in a loop.
+fn run_before(runs: [Run], at: Size) -> Run {
+  require at < runs.size
+
+  runs[if at == 0 { runs.size - 1 } else { at - 1 }]
 }
 
 fn curvature(piece: Piece) -> F64 {

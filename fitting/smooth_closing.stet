@@ -79,10 +79,7 @@ fn rejoined(laps: TwoLaps, runs: [Run], at: Size, may_divide: Bool) -> List<Run>
 
 // Closing a loop may spoil a corner. Then the loop begins on a corner instead, and leaves it sharp.
 fn with_no_spoiled_corner(laps: TwoLaps, take lap: List<Run>, take closed: List<Run>) -> List<Run> {
-  if not joins(closed).any(((before, after)) => is_suspect(laps.job, before, after)) {
-    return closed
-  }
-
+  if not has_suspect_join(laps.job, closed) { return closed }
   found = corners.find(laps.job, 0, laps.last())
   corner = first_spoiled(laps, found, closed) else return closed
   if found.has(laps.count) and first_spoiled(laps, found, lap) is none { return lap }
@@ -91,19 +88,22 @@ fn with_no_spoiled_corner(laps: TwoLaps, take lap: List<Run>, take closed: List<
   smooth.fit_between_corners(laps.job, start, start + laps.count)
 }
 
+fn has_suspect_join(job: Job, runs: [Run]) -> Bool {
+  for at, run in runs {
+    if is_suspect(job, run_before(runs, at), run) { return true }
+  }
+
+  false
+}
+
 // A corner that's near the list's start has both its sides only on the second lap.
 fn first_spoiled(laps: TwoLaps, found: Corners, runs: [Run]) -> Corner? {
-  for (before, after) in joins(runs) {
-    vertex = laps.on_first_lap(after.first())
-    for at in [vertex, vertex + laps.count] {
-      if found.spoiled(at, before, after) is some(corner) { return corner }
+  for at, run in runs {
+    join = laps.on_first_lap(run.first())
+    for vertex in [join, join + laps.count] {
+      if found.spoiled(vertex, run_before(runs, at), run) is some(corner) { return corner }
     }
   }
 
   none
-}
-
-// Each run of a loop, after the one that leads into it.
-fn joins(runs: [Run]) -> List<(Run, Run)> {
-  List.filled_by(runs.size, at => (runs[if at == 0 { runs.size - 1 } else { at - 1 }], runs[at]))
 }

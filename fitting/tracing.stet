@@ -68,9 +68,10 @@ pub fn fit_loop(laps: TwoLaps) -> List<Run>? {
     second = bends.next_curve(laps.job, curve.last(), slack) else continue
     start = laps.on_first_lap(second.last())
     runs = trace_lap(laps, start, slack) else continue
-    return runs.map(
-      run => run.with_range((start + run.first()) % laps.count, (start + run.last()) % laps.count)
-    )
+    return runs.map(run => {
+      first = laps.on_first_lap(start + run.first())
+      run.with_range(first, first + run.last() - run.first())
+    })
   }
 
   none

@@ -1,5 +1,8 @@
 // A loop as the searches see it: an open polyline that goes round twice. Any stretch of the loop is
 // then a plain range of its points, even one that crosses the end of the caller's list.
+//
+// So a run's range here never wraps round, though the next run may be given on the other lap.
+// drafts.stet turns those ranges into the loop's own.
 
 import ../geometry/piece { Point }
 import ./rules { Job }
