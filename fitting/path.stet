@@ -63,6 +63,7 @@ pub fn fit_runs(job: Job, corners: [Int], is_smooth: Bool, draft: [Run] = []) ->
   runs
 }
 
+// Covers the points from `first` to `last` with one line, or else with the draft, or else afresh.
 pub fn fit_stretch(
   job: Job,
   first: Size,
@@ -75,22 +76,35 @@ pub fn fit_stretch(
   claim is_smooth or every run in result { run.tail is none }
   claim if line_will_do(job, first, last) { identical(result[0], job.straight(first, last)) }
 
-  // On noisy points, a growing line can get stuck short of an end that it would have reached.
+  // One line always wins. No search is left to find it, since on noisy points a growing line can
+  // get stuck short of an end that it would have reached.
   if plain.line(job, first, last) is some(line) { return [line] }
+
+  // A loop's draft comes next, since it's the same wherever the list starts.
   if confirmed(job, first, last, is_smooth, draft) is some(runs) { return runs }
 
-  // The search stops before any repeats of the last point, or it could be left with only those.
+  // A search has to stop before any repeats of the last point, or it could be left with only those.
   end = job.before_repeats(first, last)
-  var runs = dividing.fit_stretch(job, first, end, is_smooth)
-    else if is_smooth {
-      confirmed(job, first, end, true, tracing.propose(job, first, end))
-        else smooth.fit_stretch(job, first, end)
-    } else {
-      plain.fit_stretch(job, first, end)
-    }
-
+  var runs = find_runs(job, first, end, is_smooth)
   if end < last { take_in_repeats(job, edit runs, last) }
   runs
+}
+
+// Dividing and tracing each suit one kind of drawing, which they cut better and sooner than a
+// search would, and they decline any other. So they come first. The two searches always succeed.
+fn find_runs(job: Job, first: Size, last: Size, is_smooth: Bool) -> List<Run> {
+  require first < last < job.points.size
+  claim is_chain(job, result, first, last)
+  claim is_smooth or every run in result { run.tail is none }
+
+  if dividing.fit_stretch(job, first, last, is_smooth) is some(runs) { return runs }
+  if not is_smooth { return plain.fit_stretch(job, first, last) }
+  if tracing.propose(job, first, last) is some(traced)
+      and confirmed(job, first, last, is_smooth, traced) is some(runs) {
+    return runs
+  }
+
+  smooth.fit_stretch(job, first, last)
 }
 
 // The draft's runs from `first` to `last`, if they keep every rule.

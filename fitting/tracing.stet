@@ -40,8 +40,8 @@ spec fn Outline.has_ranges(self, runs: [Run]) -> Bool {
   every run in runs { run.first() < run.last() < @job.points.size }
 }
 
-// Proposes runs from `first` to `last`, or none at all.
-pub fn propose(job: Job, first: Size, last: Size) -> List<Run> {
+// Proposes runs from `first` to `last`. Returns none if the stretch is better left to the search.
+pub fn propose(job: Job, first: Size, last: Size) -> List<Run>? {
   require first < last < job.points.size
 
   stretch = Job { ..job, points: job.points[first..last + 1] }
@@ -50,12 +50,12 @@ pub fn propose(job: Job, first: Size, last: Size) -> List<Run> {
     found = bends.find(stretch, slack) else continue
 
     // One arc may cover a bend and short sides as well, and the search will find that.
-    if found.size == 1 and plain.arc(job, first, last) is not none { break }
+    if found.size == 1 and plain.arc(job, first, last) is not none { return none }
     runs = Outline { job: stretch, bends: found, slack, is_closed: false }.traced() else continue
     return runs.map(run => run.with_range(first + run.first(), first + run.last()))
   }
 
-  []
+  none
 }
 
 // The runs go once round, from any vertex.
