@@ -106,3 +106,7 @@ pub fn Side.between(from: Arc, to: Arc) -> Side? {
   heading = try biarc.common_tangent(from, to)
   Side { start: from.point_at(heading), end: to.point_at(heading), heading }
 }
+
+// A tangent through a point is one to a circle of no radius.
+pub fn Side.from_point(from: Point, to: Arc) -> Side? { Side.between(Arc.about(from, 0.0), to) }
+pub fn Side.to_point(from: Arc, to: Point) -> Side? { Side.between(from, Arc.about(to, 0.0)) }

@@ -5,7 +5,7 @@
 // limit may not allow.
 
 import ../geometry/biarc
-import ../geometry/piece { Arc, Heading, Point, distance, max_kink, turn_between }
+import ../geometry/piece { Heading, Point, distance, max_kink, turn_between }
 import ../geometry/run { Run }
 import ./bends { Bend, Side, overrun }
 import ./plain
@@ -32,12 +32,21 @@ type Style =
 type Leg { last: Int, form: Form }
 type Form = line | arc | arc_then_line(F64) | line_then_arc(F64)
 
+// A side, and the bends that it joins. There's none where it starts or ends an open polyline.
+type Link { from: Bend?, side: Side, to: Bend? }
+
 // A drawing and its bends. A loop's points go round twice, and its first two bends come again.
 type Outline { job: Job, bends: [Bend], slack: F64, is_closed: Bool }
+  where not job.points.is_empty()
   claim every bend in @bends { bend.first <= bend.last < @job.points.size }
 
 spec fn Outline.has_ranges(self, runs: [Run]) -> Bool {
   every run in runs { run.first() < run.last() < @job.points.size }
+}
+
+spec fn Outline.has_bends_of(self, link: Link) -> Bool {
+  (if link.from is some(bend) { bend.first <= bend.last < @job.points.size })
+    and if link.to is some(bend) { bend.first <= bend.last < @job.points.size }
 }
 
 // Proposes runs from `first` to `last`. Returns none if the stretch is better left to the search.
@@ -133,31 +142,47 @@ fn Outline.open(self, style: Style) -> List<Run>? {
 
   end = @job.points.size - 1
   (head, tail) = (try @bends.first(), try @bends.last())
-  (lead_in, lead_out) = (@end_beside(head, 0), @end_beside(tail, end))
-  var all: List<Bend> = copy @bends
-  if lead_in is some(bend) { all.insert(0, bend) }
-  if lead_out is some(bend) { all.push(bend) }
+  (start, finish) = (@job.points[0], @job.points[end])
+  var links = try @links_between_bends()
+  if @is_outside(head, start) {
+    links.insert(0, Link { from: none, side: try Side.from_point(start, head.circle), to: head })
+  }
+
+  ends_on_side = @is_outside(tail, finish)
+  if ends_on_side {
+    links.push(Link { from: tail, side: try Side.to_point(tail.circle, finish), to: none })
+  }
 
   // The search does as well on a lone bend, and on one with a single side unless it's at a limit.
-  if all.size < if @job.is_at_limit(head.circle.radius) { 2 } else { 3 } { return none }
-  var legs = try @legs(all, style)
-  if lead_out is none {
+  if links.size < if @job.is_at_limit(head.circle.radius) { 1 } else { 2 } { return none }
+  var legs = @legs(links, style)
+  if not ends_on_side {
     legs.push(Leg {
       last: end,
       form: if style is :halved { :line_then_arc(@radius_of(tail)) } else { :arc },
     })
   }
 
-  @walk(0, try head.circle.heading_beside(@job.points[0]), legs)
+  @walk(0, try head.circle.heading_beside(start), legs)
 }
 
-// An end of the polyline as a bend of no radius, unless it's on the bend that's next to it.
-fn Outline.end_beside(self, bend: Bend, at: Size) -> Bend? {
-  require at < @job.points.size
+// An end of the polyline that's outside the nearest bend's circle has a side leading to that bend.
+fn Outline.is_outside(self, bend: Bend, point: Point) -> Bool {
+  not (distance(bend.circle.center, point) <= bend.circle.radius + @slack)
+}
 
-  point = @job.points[at]
-  if distance(bend.circle.center, point) <= bend.circle.radius + @slack { return none }
-  Bend { first: at, last: at, circle: Arc.about(point, 0.0) }
+fn Outline.links_between_bends(self) -> List<Link>? {
+  claim if result is some(links) {
+    every link in links { @has_bends_of(link) }
+  }
+
+  var links = List<Link>()
+  for at in 1..@bends.size {
+    (from, to) = (@bends[at - 1], @bends[at])
+    links.push(Link { from, side: try Side.between(from.circle, to.circle), to })
+  }
+
+  links
 }
 
 // With every radius fixed, the first heading decides the whole path. Each lap's last heading misses
@@ -165,15 +190,15 @@ fn Outline.end_beside(self, bend: Bend, at: Size) -> Bend? {
 fn Outline.closed(self, style: Style) -> List<Run>? {
   claim if result is some(runs) { @has_ranges(runs) }
 
-  [before, bend, ..] = @bends else return none
-  side = try Side.between(before.circle, bend.circle)
-  first = @stop_before(bend, before, side, style)
+  links = try @links_between_bends()
+  lead_in = try links.first()
+  first = @stop_on(lead_in, style)
 
   // The first bend is left for the end of the lap, where it comes again.
-  legs = (try @legs(@bends, style)).filter(leg => leg.last > first)
+  legs = @legs(links, style).filter(leg => leg.last > first)
   var turn = 0.0, tried: (F64, F64)? = none
   for _ in 0..max_laps {
-    heading = side.heading.rotate(Point { x: turn.cos(), y: turn.sin() })
+    heading = lead_in.side.heading.rotate(Point { x: turn.cos(), y: turn.sin() })
     runs = try @walk(first, heading, legs)
     miss = turn_between(heading, try (try runs.last()).end_heading())
     if miss.abs() <= max_kink / 4.0 { return runs }
@@ -190,42 +215,42 @@ fn Outline.closed(self, style: Style) -> List<Run>? {
   none
 }
 
-// The legs from within the first bend to just before the last.
-fn Outline.legs(self, all: [Bend], style: Style) -> List<Leg>? {
-  proved require every bend in all { bend.first <= bend.last < @job.points.size }
+// The legs round each link's first bend, if it has one, and along its side.
+fn Outline.legs(self, links: [Link], style: Style) -> List<Leg> {
+  proved require every link in links { @has_bends_of(link) }
 
   var legs = List<Leg>()
-  for at in 1..all.size {
-    (bend, next) = (all[at - 1], all[at])
-    side = try Side.between(bend.circle, next.circle)
-    (last, radius) = (@stop_before(next, bend, side, style), @radius_of(bend))
-    if bend.circle.radius == 0.0 {
-      legs.push(Leg { last, form: :line })
-    } else if style is :as_drawn {
-      legs.extend([
-        Leg { last: @nearest(side.start, bend.first, next.first), form: :arc },
-        Leg { last, form: :line },
-      ])
-    } else {
-      // The first bend has no side before it.
-      if style is :halved and at > 1 {
-        legs.push(Leg { last: @middle_of(bend), form: :line_then_arc(radius) })
+  for at, link in links {
+    last = @stop_on(link, style)
+    match link.from {
+      none => legs.push(Leg { last, form: :line })
+      some(bend) if style is :as_drawn => {
+        limit = link.to?.first else (@job.points.size - 1)
+        end_of_bend = @nearest(link.side.start, bend.first, limit)
+        legs.extend([Leg { last: end_of_bend, form: :arc }, Leg { last, form: :line }])
       }
+      some(bend) => {
+        // The first link's bend has no side before it.
+        if style is :halved and at > 0 {
+          legs.push(Leg { last: @middle_of(bend), form: :line_then_arc(@radius_of(bend)) })
+        }
 
-      legs.push(Leg { last, form: :arc_then_line(radius) })
+        legs.push(Leg { last, form: :arc_then_line(@radius_of(bend)) })
+      }
     }
   }
 
   legs
 }
 
-// The vertex at which a run leaves off before a bend. A halved one has to have room for its line.
-fn Outline.stop_before(self, bend: Bend, before: Bend, side: Side, style: Style) -> Size {
-  require bend.first < @job.points.size
+// The vertex at which the run along a side leaves off. A halved bend after it has to have room for
+// its own line.
+fn Outline.stop_on(self, link: Link, style: Style) -> Size {
+  proved require @has_bends_of(link)
 
-  if bend.circle.radius == 0.0 { return bend.first }
-  room = if style is :halved { overrun(bend.circle, @slack) } else { 0.0 }
-  @nearest(side.end - side.heading * room, before.last, bend.first)
+  next = link.to else return @job.points.size - 1
+  room = if style is :halved { overrun(next.circle, @slack) } else { 0.0 }
+  @nearest(link.side.end - link.side.heading * room, link.from?.last else 0, next.first)
 }
 
 fn Outline.nearest(self, point: Point, first: Size, last: Size) -> Size {
