@@ -1,12 +1,11 @@
 // A loop with no marked corner starts where that cuts nothing in two.
 
-import arcs { Options }
+import arcs { Options, point }
 import math { tau }
 import ./loops { closed, every_index, expect_same_cuts }
 import ./oracle { checked_fit, letters, ranges }
-import ./shapes {
-  chopped, circle, divided, plate_outline, polar, polyline, shaken, slot, square, with_sides,
-}
+import ./plate_shapes { upright_plate_loop }
+import ./shapes { chopped, circle, divided, polar, polyline, shaken, slot, square, with_sides }
 
 fn plain(tolerance: F64) -> Options { Options { ..closed(tolerance), is_smooth: false } }
 
@@ -17,7 +16,8 @@ test "a square that starts partway along a side is four lines" {
 }
 
 test "a plate is eight pieces, and the same ones wherever its list starts" {
-  (vertices, options) = (plate_outline(each(40, 1)), plain(each(0.01, 0.05)))
+  vertices = upright_plate_loop(point(100.0, 60.0), 5.0, 30, each(40, 1))
+  options = plain(each(0.01, 0.05))
   expect letters(checked_fit(vertices, options)) is "LALALALA" | "ALALALAL"
   expect_same_cuts(vertices, options, every_index(vertices.size))
 }

@@ -1,6 +1,7 @@
 import arcs { Options, Point, point }
 import ./oracle { checked_fit, letters, ranges }
-import ./shapes { circle, rounded_rectangle }
+import ./plate_shapes { upright_plate_path }
+import ./shapes { circle }
 
 fn scaled_options(scale: F64, is_smooth: Bool) -> Options {
   Options { tolerance: 0.02 * scale, min_radius: 0.5 * scale, max_radius: 1e4 * scale, is_smooth }
@@ -8,7 +9,7 @@ fn scaled_options(scale: F64, is_smooth: Bool) -> Options {
 
 test "the units don't matter" {
   (scale, is_smooth) = (1.0.ldexp(each(-700, -30, 30, 700)), each(false, true))
-  points = rounded_rectangle(20)
+  points = upright_plate_path(20)
   expected = checked_fit(points, scaled_options(1.0, is_smooth))
   pieces = arcs.fit(points.map(each => each * scale), scaled_options(scale, is_smooth))
   expect letters(pieces) == letters(expected) and ranges(pieces) == ranges(expected)
@@ -16,7 +17,7 @@ test "the units don't matter" {
 
 test "the units don't matter to a loop" {
   (scale, is_smooth) = (1.0.ldexp(each(-700, -30, 30, 700)), each(false, true))
-  points = each(rounded_rectangle(20), circle(10.0, 1.0, 200), circle(10.0, 0.5, 200))
+  points = each(upright_plate_path(20), circle(10.0, 1.0, 200), circle(10.0, 0.5, 200))
   expected = checked_fit(points, Options { ..scaled_options(1.0, is_smooth), is_closed: true })
   options = Options { ..scaled_options(scale, is_smooth), is_closed: true }
   pieces = arcs.fit(points.map(each => each * scale), options)
@@ -82,7 +83,7 @@ test "any finite numbers give the same unbroken loop, wherever their list starts
 
 test "the units don't matter to a limit on the sweep" {
   (scale, is_smooth, is_closed) = (1.0.ldexp(each(-700, 700)), each(false, true), each(false, true))
-  points = each(rounded_rectangle(20), circle(10.0, 1.0, 200), circle(10.0, 0.5, 200))
+  points = each(upright_plate_path(20), circle(10.0, 1.0, 200), circle(10.0, 0.5, 200))
   options = Options { ..scaled_options(1.0, is_smooth), is_closed, max_sweep: 1.0 }
   scaled = Options { ..scaled_options(scale, is_smooth), is_closed, max_sweep: 1.0 }
   (expected, pieces) =

@@ -4,7 +4,8 @@ import arcs { Options, point }
 import math { pi, tau }
 import random
 import ./oracle { checked_fit, kinks, letters }
-import ./shapes { chopped, plate, polar, rounded_rectangle }
+import ./plate_shapes { random_plate_path, upright_plate_path }
+import ./shapes { chopped, polar }
 
 fn only_radius(radius: F64, is_smooth: Bool) -> Options {
   Options { tolerance: 0.01, min_radius: radius, max_radius: radius, is_smooth }
@@ -16,14 +17,14 @@ test "a half circle of the largest radius is one arc" {
 }
 
 test "a rounded rectangle has no kinks if its own radius is the only one allowed" {
-  points = rounded_rectangle(each(1, 10, 50, 100)).map(each => each.rotate(point(0.6, 0.8)))
+  points = upright_plate_path(each(1, 10, 50, 100)).map(each => each.rotate(point(0.6, 0.8)))
   expect kinks(checked_fit(points, only_radius(5.0, true))) == []
 }
 
 // How many of 200 plates get a kink, with radius limits that are these multiples of their radius.
 // The seeds are fixed, since the search can't promise to find the smooth path that each plate has.
 fn kinked_plates(least: F64, most: F64) -> Size {
-  List.filled_by(200, seed => plate(seed)).count(each => {
+  List.filled_by(200, seed => random_plate_path(seed)).count(each => {
     options = Options {
       tolerance: 0.02,
       min_radius: least * each.radius,

@@ -1,13 +1,15 @@
 // In smooth mode, a drawing of straight sides and round bends is cut as it was drawn.
 
-import arcs { Options, Piece, Point, point }
+import arcs { Options, Piece, point }
 import math { pi, tau }
 import random
 import ./loops { expect_same_cuts }
 import ./oracle { checked_fit, kinks, letters, loop_kinks, ranges }
+import ./plate_shapes {
+  random_plate_loop, random_plate_path, slanted_plate_loop, upright_plate_loop,
+}
 import ./shapes {
-  Plate, bends_and_sides, chopped, plate, polar, rounded, rounded_polygon, slot, turned,
-  upright_plate, with_sides,
+  bends_and_sides, chopped, polar, rounded, rounded_polygon, slot, turned, with_sides,
 }
 
 const options = Options {
@@ -32,18 +34,8 @@ fn expect_as_drawn(pieces: [Piece], radius: F64) {
 
 test "an exact plate is four lines and four arcs" {
   side_edges = each(1, 40)
-  points = turned(upright_plate(size, 2.0, 45, _ => side_edges), each(0.0, 30.0))
+  points = turned(upright_plate_loop(size, 2.0, 45, side_edges), each(0.0, 30.0))
   expect_as_drawn(checked_fit(points, options), 2.0)
-}
-
-// A side is one edge, or is chopped. The plate goes either way round.
-fn any_plate(edit rng: random.Rng, sides: Point, radius: F64, corner_edges: Size) -> List<Point> {
-  side_edges = List.filled_by(4, _ => if rng.chance(0.5) { 1 } else { rng.between(2, 100) })
-  upright =
-    upright_plate(sides + point(2.0, 2.0) * radius, radius, corner_edges, at => side_edges[at])
-  origin = point(rng.float(), rng.float()) * 100.0
-  points = turned(upright.map(each => origin + each), 360.0 * rng.float())
-  if rng.chance(0.5) { points.reversed() } else { points }
 }
 
 // The corners go from 5 tolerances in radius, and from as coarse as the tolerance allows.
@@ -52,7 +44,7 @@ test "every exact plate is cut as it was drawn, even at its limits" (seed: Int) 
   radius = 0.05 * 400.0.pow(rng.float())
   sides = point(500.0.pow(rng.float()), 500.0.pow(rng.float())) * 0.2
   fewest = (pi / 4.0 / (1.0 - 0.0099 / radius).acos()).ceil().to_int() else panic("it's small")
-  points = any_plate(edit rng, sides, radius, fewest + rng.below(2) * rng.below(90))
+  points = slanted_plate_loop(edit rng, sides, radius, fewest + rng.below(2) * rng.below(90))
   tightest = Options { ..options, min_radius: radius, max_radius: radius, max_sweep: pi / 2.0 }
   expect_as_drawn(checked_fit(points, each(options, tightest)), radius)
 }
@@ -68,7 +60,7 @@ test "an exact outline has one piece for each side and each bend" (seed: Int) {
 }
 
 test "an exact plate is cut as it was drawn if it's open, marked or has repeats" (seed: Int) {
-  drawn = plate(seed)
+  drawn = random_plate_path(seed)
   points = each(drawn.points, drawn.points.reversed(), drawn.points.flat_map(each => [each, each]))
   (is_closed, corners) = (each(false, true), each(List<Int>(), [0]))
   expect_as_drawn(checked_fit(points, Options { ..options, is_closed, corners }), drawn.radius)
@@ -87,7 +79,7 @@ fn expect_sizes(pieces: [Piece], sides: [F64], bends: [(F64, F64)]) {
 }
 
 test "a mark halfway round a plate's corner cuts only that corner in two" {
-  pieces = checked_fit(upright_plate(size, 2.0, 40, _ => 1), Options { ..options, corners: [20] })
+  pieces = checked_fit(upright_plate_loop(size, 2.0, 40, 1), Options { ..options, corners: [20] })
   expect letters(pieces) == "ALALALALA" and loop_kinks(pieces) == []
   expect ranges(pieces) is [(20, 40), .., (0, 20)]
   bends = [45.0, 90.0, 90.0, 90.0, 45.0].map(degrees => (2.0, degrees))
@@ -95,7 +87,7 @@ test "a mark halfway round a plate's corner cuts only that corner in two" {
 }
 
 test "an open plate may start and end partway along a side" {
-  points = [point(30.0, 0.0)] + upright_plate(size, 2.0, 40, _ => 1) + [point(30.0, 0.0)]
+  points = [point(30.0, 0.0)] + upright_plate_loop(size, 2.0, 40, 1) + [point(30.0, 0.0)]
   pieces = checked_fit(points, Options { ..options, is_closed: false })
   expect letters(pieces) == "LALALALAL" and kinks(pieces) == []
   expect_sizes(pieces, [28.0, 36.0, 56.0, 36.0, 28.0], List.filled(4, (2.0, 90.0)))
@@ -114,7 +106,7 @@ test "a belt round two pulleys is two lines and two arcs" {
 
 test "a plate with rounded points has no kink if its radius is the smallest, or the only one" {
   (radius, degrees) = each((1.0, 0.0), (3.0, 30.0))
-  points = rounded(turned(upright_plate(size, radius, 90, _ => 1), degrees))
+  points = rounded(turned(upright_plate_loop(size, radius, 90, 1), degrees))
   limited = Options { ..options, min_radius: radius, max_radius: each(F64.infinity(), radius) }
   pieces = checked_fit(points, limited)
   expect loop_kinks(pieces) == [] and pieces.size == 8
@@ -128,21 +120,14 @@ fn at_each_limit(radius: F64) -> Options {
 }
 
 // The seeds are fixed from here on, since the search can't promise to find each smooth path.
-fn slanted_plate(seed: Int) -> Plate {
-  var rng = random.new(seed)
-  (radius, sides) =
-    (1.0 + 9.0 * rng.float(), point(5.0 + 95.0 * rng.float(), 5.0 + 55.0 * rng.float()))
-  Plate { points: any_plate(edit rng, sides, radius, rng.between(20, 90)), radius }
-}
-
 test "none of 200 slanted plates gets a kink at a limit, however its points are rounded" {
-  drawn = slanted_plate(each(0..200))
+  drawn = random_plate_loop(each(0..200))
   points = rounded(drawn.points, each(3, 4, 6))
   expect loop_kinks(checked_fit(points, at_each_limit(drawn.radius))) == []
 }
 
 test "none of 100 open plates gets a kink at a limit, whichever end has a corner" {
-  drawn = plate(each(0..100))
+  drawn = random_plate_path(each(0..100))
   points = rounded(each(drawn.points, drawn.points.reversed()))
   expect kinks(checked_fit(points, Options { ..at_each_limit(drawn.radius), is_closed: false }))
     == []
@@ -151,7 +136,7 @@ test "none of 100 open plates gets a kink at a limit, whichever end has a corner
 test "a plate at a limit needs no vertex where a side meets a corner" {
   var rng = random.new(each(0..20))
   radius = 1.0 + 4.0 * rng.float()
-  fine = upright_plate(point(3.0, 4.0) * radius, radius, 900, _ => 600)
+  fine = upright_plate_loop(point(3.0, 4.0) * radius, radius, 900, 600)
   points = List.filled_by(fine.size / 13, at => fine[13 * at + 5])
   expect loop_kinks(
     checked_fit(rounded(turned(points, 360.0 * rng.float())), at_each_limit(radius))
@@ -160,7 +145,7 @@ test "a plate at a limit needs no vertex where a side meets a corner" {
 
 test "under 5% of plates at a limit get a kink if their corners also turn as far as an arc may" {
   unit = at_each_limit(1.0)
-  kinked = List.filled_by(100, seed => slanted_plate(seed)).count(drawn => {
+  kinked = List.filled_by(100, seed => random_plate_loop(seed)).count(drawn => {
     (min_radius, max_radius) = (unit.min_radius * drawn.radius, unit.max_radius * drawn.radius)
     limited = Options { ..options, min_radius, max_radius, max_sweep: pi / 2.0 }
     loop_kinks(checked_fit(rounded(drawn.points), limited)) != []
@@ -172,7 +157,7 @@ test "under 5% of plates at a limit get a kink if their corners also turn as far
 test "a plate at a limit has no other kink if one of its corners is sharp" {
   var rng = random.new(each(0..20))
   (radius, degrees) = (1.0 + 9.0 * rng.float(), 360.0 * rng.float())
-  upright = upright_plate(size, radius, 90, _ => 40)
+  upright = upright_plate_loop(size, radius, 90, 40)
   points = rounded(turned([point(60.0, 0.0)] + upright[91..], degrees))
   expect loop_kinks(checked_fit(points, at_each_limit(radius))) == [points[0]]
 }

@@ -3,7 +3,7 @@
 import arcs { Options, Piece, Point }
 import math { pi }
 import ./oracle { SideRule, checked_fit, has_arc_for_side, is_covered }
-import ./shapes { shaken, wandering }
+import ./shapes { circle, shaken, wandering }
 
 const options = Options { tolerance: 0.05, min_radius: 1.0, max_radius: 200.0 }
 
@@ -60,5 +60,5 @@ test "no line could take one more point, and nor could an arc" (seed: Int, is_no
 }
 
 test "the search for an arc finds one that's there" {
-  expect some_arc_covers(shapes.circle(5.0, each(0.3, -0.7), 60))
+  expect some_arc_covers(circle(5.0, each(0.3, -0.7), 60))
 }

@@ -1,4 +1,4 @@
-// Polylines for the tests.
+// Polylines for the tests. The plates are in plate_shapes.tests.
 
 import arcs { Point, point }
 import math { pi, tau }
@@ -35,46 +35,6 @@ pub fn square() -> List<Point> {
   points[20..] + points[1..21]
 }
 
-// A closed outline of 60 by 40, with corners of radius 5. Each side has `side_edges` edges.
-pub fn rounded_rectangle(side_edges: Size) -> List<Point> {
-  var points = [point(-25.0, -20.0)] + List<Point>()
-  for at, center in polyline([(25.0, -15.0), (25.0, 15.0), (-25.0, 15.0), (-25.0, -15.0)]) {
-    corner = chopped(40, t => center + polar(5.0, (F64(at - 1) + t) * pi / 2.0))
-    start = points[points.size - 1]
-    points.extend(chopped(side_edges, t => start.mix(corner[0], t))[1..])
-    points.extend(corner[1..])
-  }
-
-  points
-}
-
-// The vertices of a 100 by 60 plate, with corners of radius 5 and 30 edges.
-pub fn plate_outline(side_edges: Size) -> List<Point> {
-  centers = polyline([(95.0, 5.0), (95.0, 55.0), (5.0, 55.0), (5.0, 5.0)])
-  with_sides(
-    List.filled_by(4, at => {
-      chopped(30, t => centers[at] + polar(5.0, (F64(at - 1) + t) * pi / 2.0))
-    }),
-    _ => side_edges,
-  )
-}
-
-// The vertices of a plate from the origin to `size`. They begin where its first corner does.
-pub fn upright_plate(
-  size: Point,
-  radius: F64,
-  corner_edges: Size,
-  side_edges: fn(Int) -> Size,
-) -> List<Point> {
-  (right, top) = (size.x - radius, size.y - radius)
-  centers = polyline([(right, radius), (right, top), (radius, top), (radius, radius)])
-  corners = List.filled_by(4, at => {
-    chopped(corner_edges, t => centers[at] + polar(radius, (F64(at - 1) + t) * pi / 2.0))
-  })
-
-  with_sides(corners, side_edges)
-}
-
 // The vertices of a slot of any size and angle, whose edges are all about as long.
 pub fn slot(seed: Int) -> List<Point> {
   var rng = random.new(seed)
@@ -95,28 +55,6 @@ pub fn with_sides(bends: [List<Point>], side_edges: fn(Int) -> Size) -> List<Poi
   }
 
   vertices
-}
-
-pub data Plate { points: List<Point>, radius: F64 }
-
-// A rounded rectangle of any size, place and angle. Each side is one edge, or is chopped.
-pub fn plate(seed: Int) -> Plate {
-  var rng = random.new(seed)
-  (radius, tilt) = (1.0 + 9.0 * rng.float(), tau * rng.float())
-  sides = [5.0 + 195.0 * rng.float(), 5.0 + 95.0 * rng.float()]
-  var points: List<Point> = [polar(100.0 * rng.float(), tau * rng.float())]
-  for at in 0..4 {
-    (start, angle) = (points[points.size - 1], tilt + F64(at) * pi / 2.0)
-    end = start + polar(sides[at % 2], angle)
-    center = end + polar(radius, angle + pi / 2.0)
-    points.extend(chopped(if rng.chance(0.3) { 100 } else { 1 }, t => start.mix(end, t))[1..])
-    corner_edges = rng.between(20, 80)
-    points.extend(
-      chopped(corner_edges, t => center + polar(radius, angle + (t - 1.0) * pi / 2.0))[1..]
-    )
-  }
-
-  Plate { points, radius }
 }
 
 // A smooth path of bends with a straight side between each two. A bend turns either way by 30 to

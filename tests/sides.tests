@@ -1,6 +1,6 @@
 // A side that was drawn straight is cut straight, and a gentle curve is still an arc.
 
-import arcs { Options, Piece, Point, point }
+import arcs { Options, Point, point }
 import math { tau }
 import random
 import ./oracle { checked_fit, gap, kinks, letters }

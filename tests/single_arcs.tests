@@ -1,7 +1,8 @@
 import arcs { Direction, Options, point }
 import math { tau }
 import ./oracle { checked_fit, letters, ranges }
-import ./shapes { chopped, circle, on_grid, polyline, rounded_rectangle, shaken, wandering }
+import ./plate_shapes { upright_plate_path }
+import ./shapes { chopped, circle, on_grid, polyline, shaken, wandering }
 
 const options = Options { tolerance: 0.01, min_radius: 0.5, max_radius: 1e5 }
 
@@ -57,7 +58,7 @@ test "a radius may be exactly at a limit" {
 }
 
 test "the sides of a rounded rectangle stay straight" {
-  expect letters(checked_fit(rounded_rectangle(each(1, 100)), options)) == "LALALALA"
+  expect letters(checked_fit(upright_plate_path(each(1, 100)), options)) == "LALALALA"
 }
 
 test "a marked corner splits an arc" {

@@ -1,9 +1,8 @@
 import arcs { Options, Point, point }
 import math { tau }
 import ./oracle { checked_fit, kinks, letters }
-import ./shapes {
-  chopped, circle, on_grid, polar, polyline, rounded_rectangle, shaken, wandering, wavy_outline,
-}
+import ./plate_shapes { upright_plate_path }
+import ./shapes { chopped, circle, on_grid, polar, polyline, shaken, wandering, wavy_outline }
 
 const options = Options { tolerance: 0.02, min_radius: 0.5, max_radius: 1e4, is_smooth: true }
 
@@ -18,7 +17,7 @@ fn wave() -> List<Point> {
 fn spiral() -> List<Point> { chopped(600, t => polar(2.0 + 16.0 * t, 2.0 * tau * t)) }
 
 test "a smooth curve has no kinks, and takes fewer than twice as many pieces as without" {
-  points = each(ellipse(), wave(), spiral(), rounded_rectangle(1), rounded_rectangle(50))
+  points = each(ellipse(), wave(), spiral(), upright_plate_path(1), upright_plate_path(50))
   plain = checked_fit(points, Options { ..options, is_smooth: false })
   smooth = checked_fit(points, options)
   expect kinks(plain) != [] and kinks(smooth) == []
@@ -78,13 +77,13 @@ test "a whole circle is two arcs" {
 }
 
 test "the sides of a rounded rectangle stay straight" {
-  pieces = checked_fit(rounded_rectangle(each(1, 50)), options)
+  pieces = checked_fit(upright_plate_path(each(1, 50)), options)
   expect pieces.count(piece => piece.shape is :line and piece.length() > 25.0) == 4
 }
 
 test "a side that's one edge flows into a corner whose radius is near the smallest" {
   tight = Options { ..options, tolerance: 0.05, min_radius: 4.5 }
-  expect kinks(checked_fit(rounded_rectangle(1), tight)) == []
+  expect kinks(checked_fit(upright_plate_path(1), tight)) == []
 }
 
 test "a sharp turn stays sharp, whether or not it's marked, and is the only kink" {

@@ -4,10 +4,8 @@ import arcs { Options, point }
 import math { tau }
 import ./loops { every_index, expect_same_cuts }
 import ./oracle { checked_fit, letters, loop_kinks }
-import ./shapes {
-  chopped, circle, divided, plate, plate_outline, polar, rounded_polygon, shaken, slot,
-  wavy_outline,
-}
+import ./plate_shapes { random_plate_path, upright_plate_loop }
+import ./shapes { chopped, circle, divided, polar, rounded_polygon, shaken, slot, wavy_outline }
 
 fn smooth(tolerance: F64) -> Options {
   Options {
@@ -20,7 +18,8 @@ fn smooth(tolerance: F64) -> Options {
 }
 
 test "a plate has no kinks, and has the same pieces wherever its list starts" {
-  (vertices, options) = (plate_outline(each(40, 1)), smooth(each(0.01, 0.05)))
+  vertices = upright_plate_loop(point(100.0, 60.0), 5.0, 30, each(40, 1))
+  options = smooth(each(0.01, 0.05))
   pieces = checked_fit(vertices, options)
   expect loop_kinks(pieces) == []
   expect pieces.count(piece => piece.shape is :line and piece.length() > 45.0) == 4
@@ -68,7 +67,7 @@ test "none of 1,000 polygons with rounded corners gets a kink" {
 
 test "a plate has no kinks if the limits are near its radius, or exactly that" {
   (least, most) = each((0.99, 1.01), (1.0, 1.0), (1.0, F64.infinity()), (0.0, 1.0))
-  drawn = plate(each(0..100))
+  drawn = random_plate_path(each(0..100))
   options = Options {
     ..smooth(0.02),
     min_radius: least * drawn.radius,

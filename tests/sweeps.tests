@@ -5,9 +5,9 @@ import math { pi, tau }
 import random
 import ./loops { expect_same_cuts }
 import ./oracle { checked_fit, kinks, letters, loop_kinks }
+import ./plate_shapes { upright_plate_loop }
 import ./shapes {
-  bends_and_sides, chopped, circle, on_grid, plate_outline, polar, rounded_polygon, shaken,
-  upright_plate, wandering, with_sides,
+  bends_and_sides, chopped, circle, on_grid, polar, rounded_polygon, shaken, wandering, with_sides,
 }
 
 // An open polyline with no radius limits, outside smooth mode.
@@ -95,7 +95,7 @@ test "a bend may be exactly at the limit and of the only radius that's allowed" 
 }
 
 test "noise adds no piece to a plate whose corners are exactly at the limit" {
-  points = shaken(plate_outline(40), 0.001, each(0..10))
+  points = shaken(upright_plate_loop(point(100.0, 60.0), 5.0, 30, 40), 0.001, each(0..10))
   expect checked_fit(points, Options { ..within(90.0), is_closed: true }).size == 8
 }
 
@@ -135,7 +135,7 @@ test "a limit of a full turn or more is no limit" (seed: Int, is_smooth: Bool, i
 test "a limit that's just under a full turn takes no arc away" {
   options = Options { ..within(360.0), max_sweep: each(6.283185306, 6.283185307, 6.28318530717958) }
   expect letters(checked_fit(bend(90), options)) == "A"
-  plate = upright_plate(point(60.0, 40.0), 2.0, 45, _ => 1)
+  plate = upright_plate_loop(point(60.0, 40.0), 2.0, 45, 1)
   expect letters(checked_fit(plate, Options { ..options, is_closed: true })) is "LALALALA"
     | "ALALALAL"
 }
