@@ -4,7 +4,7 @@ import arcs { Options, Point, point }
 import random
 import ./loops { expect_same_cuts }
 import ./oracle { checked_fit, kinks, loop_kinks }
-import ./shapes { circle, rounded, turned }
+import ./shapes { circle, fine_hole, rounded, turned }
 import ./sweeps { within }
 
 // The radius is the smallest that's allowed, or else the largest.
@@ -14,7 +14,7 @@ fn at_either_limit(radius: F64, degrees: F64) -> Options {
 }
 
 test "a hole at a radius limit is at most six pieces at a quarter turn, with no kink" {
-  points = rounded(circle(5.0, 1.0, 360)[..360].map(each => each + point(20.1234, 20.5678)))
+  points = rounded(fine_hole())
   options = Options { ..at_either_limit(5.0, 90.0), is_closed: true }
   pieces = checked_fit(points, options)
   expect pieces.size <= 6 and loop_kinks(pieces) == []

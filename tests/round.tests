@@ -1,11 +1,11 @@
 // A round hole is two halves of one circle.
 
-import arcs { Arc, Options, Piece, Point, point }
+import arcs { Arc, Options, Piece, Point }
 import math { pi, tau }
 import random
 import ./loops { closed, every_index, expect_same_cuts }
 import ./oracle { checked_fit, letters, loop_kinks, ranges }
-import ./shapes { circle, polar }
+import ./shapes { circle, fine_hole, hole_center, polar, rounded }
 import ./sweeps { within }
 
 // Checks that the pieces are two arcs of about half a turn on the very same circle, and returns it.
@@ -17,11 +17,12 @@ fn circle_of(pieces: [Piece]) -> Arc {
   arc
 }
 
-fn hole() -> List<Point> { circle(25.0, 1.0, 64)[..64] }
+fn coarse_hole() -> List<Point> { circle(25.0, 1.0, 64)[..64] }
 
 test "a round hole is two arcs of half its edges each" {
   is_reversed = each(false, true)
-  pieces = checked_fit(if is_reversed { hole().reversed() } else { hole() }, closed(0.05))
+  pieces =
+    checked_fit(if is_reversed { coarse_hole().reversed() } else { coarse_hole() }, closed(0.05))
   arc = circle_of(pieces)
   expect arc.center.length() < 1e-6 and arc.radius.is_near(25.0, 1e-6)
   expect arc.direction == if is_reversed { :clockwise } else { :counterclockwise }
@@ -29,41 +30,34 @@ test "a round hole is two arcs of half its edges each" {
 }
 
 test "a round hole starts on its marked vertex" {
-  pieces = checked_fit(hole(), closed(0.05, each([5][..], [5, 5])))
+  pieces = checked_fit(coarse_hole(), closed(0.05, each([5][..], [5, 5])))
   expect circle_of(pieces).radius.is_near(25.0, 1e-6) and ranges(pieces) == [(5, 37), (37, 5)]
 }
 
 test "a hole with two marked vertices is cut between them" {
-  expect ranges(checked_fit(hole(), closed(0.05, [5, 15]))) == [(5, 15), (15, 5)]
+  expect ranges(checked_fit(coarse_hole(), closed(0.05, [5, 15]))) == [(5, 15), (15, 5)]
 }
 
 test "a hole that's too coarse or too large for arcs is lines" {
   options = each(closed(0.01), Options { ..closed(0.05), max_radius: 10.0 })
-  expect letters(checked_fit(hole(), options)) == "L".repeat(64)
-}
-
-const center = point(20.1234, 20.5678)
-
-fn exact_hole() -> List<Point> { circle(5.0, 1.0, 360)[..360].map(each => center + each) }
-
-fn rounded_hole() -> List<Point> {
-  exact_hole().map(each => point(each.x.round_to(3), each.y.round_to(3)))
+  expect letters(checked_fit(coarse_hole(), options)) == "L".repeat(64)
 }
 
 test "a hole is round though its points are rounded, or its last just misses its first" {
-  points = each(rounded_hole(), exact_hole() + [exact_hole()[0] + polar(1e-12, F64(each(0..6)))])
+  points =
+    each(rounded(fine_hole()), fine_hole() + [fine_hole()[0] + polar(1e-12, F64(each(0..6)))])
   arc = circle_of(checked_fit(points, closed()))
-  expect (arc.center - center).length() < 0.002 and arc.radius.is_near(5.0, 0.002)
+  expect (arc.center - hole_center).length() < 0.002 and arc.radius.is_near(5.0, 0.002)
 }
 
 test "a hole is cut the same way wherever its list starts" {
-  expect_same_cuts(hole(), closed(0.05, each(List<Int>(), [5])), every_index(64))
-  expect_same_cuts(rounded_hole(), closed(), every_index(360))
+  expect_same_cuts(coarse_hole(), closed(0.05, each(List<Int>(), [5])), every_index(64))
+  expect_same_cuts(rounded(fine_hole()), closed(), every_index(360))
 }
 
 test "a hole is round if its radius is the only one allowed" {
   options = Options { ..closed(corners: each(List<Int>(), [17])), min_radius: 5.0, max_radius: 5.0 }
-  expect circle_of(checked_fit(each(exact_hole(), rounded_hole()), options)).radius == 5.0
+  expect circle_of(checked_fit(each(fine_hole(), rounded(fine_hole())), options)).radius == 5.0
 }
 
 test "a circle that's drawn twice round is cut twice" {
@@ -110,8 +104,8 @@ test "a rough hole is two halves if its radius is a limit" {
 
 // The step is too long to come at the end of an arc, where it would leave a point past that end.
 test "a hole is round though it takes a step back where it would have been divided" {
-  points = exact_hole()
-  back = center + polar(5.0, pi - 0.0035)
+  points = fine_hole()
+  back = hole_center + polar(5.0, pi - 0.0035)
   stepped = points[..181] + [back] + points[181..]
   _ = circle_of(checked_fit(stepped, closed(corners: each(List<Int>(), [0], [1]))))
 }
@@ -123,17 +117,17 @@ fn limited(degrees: F64, corners: List<Int> = []) -> Options {
 // With no limit, one of these turns by 180.008 degrees.
 test "a hole keeps its halves at a limit of half a turn, though its points are rounded" {
   options = limited(each(180.0, 180.004), each(List<Int>(), [17]))
-  _ = circle_of(checked_fit(rounded_hole(), options))
-  expect_same_cuts(rounded_hole(), options, every_index(36).map(at => 10 * at))
+  _ = circle_of(checked_fit(rounded(fine_hole()), options))
+  expect_same_cuts(rounded(fine_hole()), options, every_index(36).map(at => 10 * at))
 }
 
 test "a hole keeps its halves at a limit of half a turn, if its radius is the only one allowed" {
   options = Options { ..limited(180.0, [each(0..40)]), min_radius: 5.0, max_radius: 5.0 }
-  expect circle_of(checked_fit(exact_hole(), options)).radius == 5.0
+  expect circle_of(checked_fit(fine_hole(), options)).radius == 5.0
 }
 
 test "a limit that the halves keep anyway changes nothing" {
-  points = each(rounded_hole(), circle(5.0, 1.0, 101))
+  points = each(rounded(fine_hole()), circle(5.0, 1.0, 101))
   options = limited(each(185.0, 270.0))
   expect arcs.fit(points, options) == arcs.fit(points, Options { ..options, max_sweep: tau })
 }
@@ -149,26 +143,24 @@ test "a hole keeps its halves if only one pair of vertices is opposite" {
 }
 
 test "a hole with no pair within the limit takes more pieces" {
-  (points, degrees) = each((circle(50.0, 1.0, 1001), 180.0), (exact_hole(), 179.0))
+  (points, degrees) = each((circle(50.0, 1.0, 1001), 180.0), (fine_hole(), 179.0))
   pieces = checked_fit(points, limited(degrees, each(List<Int>(), [17])))
   expect letters(pieces) == "AAA" and loop_kinks(pieces) == []
 }
 
 test "a hole is four arcs at a limit of a quarter turn" {
   options = limited(90.0, each(List<Int>(), [17]))
-  pieces = checked_fit(exact_hole(), options)
+  pieces = checked_fit(fine_hole(), options)
   expect letters(pieces) == "AAAA" and loop_kinks(pieces) == []
-  expect letters(checked_fit(rounded_hole(), Options { ..options, is_smooth: false })) == "AAAA"
-  expect_same_cuts(rounded_hole(), options, every_index(36).map(at => 10 * at))
+  expect letters(checked_fit(rounded(fine_hole()), Options { ..options, is_smooth: false }))
+    == "AAAA"
+  expect_same_cuts(rounded(fine_hole()), options, every_index(36).map(at => 10 * at))
 }
 
 // At five or six places, some of the joins between single arcs are smooth, and some aren't.
 test "a hole that's cut in more pieces has no kink, however its points are rounded" {
-  (places, turned) = (each(3, 5, 6, 7), polar(1.0, F64(each(0..20))))
-  points = exact_hole()
-    .map(each => each.rotate(turned))
-    .map(each => { point(each.x.round_to(places), each.y.round_to(places)) })
-
+  (places, radians) = (each(3, 5, 6, 7), F64(each(0..20)))
+  points = rounded(fine_hole().map(each => each.rotate(polar(1.0, radians))), places)
   degrees = each(90.0, 130.0)
   pieces = checked_fit(points, Options { ..within(degrees), is_smooth: true, is_closed: true })
   expect F64(pieces.size) <= (360.0 / degrees).ceil() + 2.0 and loop_kinks(pieces) == []

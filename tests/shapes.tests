@@ -18,6 +18,17 @@ pub fn circle(radius: F64, turns: F64, edges: Size) -> List<Point> {
   chopped(edges, t => polar(radius, tau * turns * t))
 }
 
+// A whole ellipse of 80 by 30 around the origin.
+pub fn ellipse(edges: Size) -> List<Point> {
+  chopped(edges, t => point(40.0 * (tau * t).cos(), 15.0 * (tau * t).sin()))
+}
+
+// This has more places than rounding keeps, so a rounded hole isn't symmetric about it.
+pub const hole_center = point(20.1234, 20.5678)
+
+// The vertices of a hole of radius 5, with one at every degree.
+pub fn fine_hole() -> List<Point> { circle(5.0, 1.0, 360)[..360].map(each => hole_center + each) }
+
 // Cuts each edge of a polyline into this many.
 pub fn divided(points: [Point], edges: Size) -> List<Point> {
   var fine = copy points[..1]

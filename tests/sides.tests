@@ -1,10 +1,9 @@
 // A side that was drawn straight is cut straight, and a gentle curve is still an arc.
 
 import arcs { Options, Point, point }
-import math { tau }
 import random
 import ./oracle { checked_fit, gap, kinks, letters }
-import ./shapes { bends_and_sides, chopped, polar, shaken }
+import ./shapes { bends_and_sides, chopped, ellipse, polar, shaken }
 
 fn smooth(tolerance: F64) -> Options {
   Options { tolerance, min_radius: 0.0, max_radius: F64.infinity(), is_smooth: true }
@@ -113,7 +112,7 @@ test "a curve is one arc, even if each of its edges is long enough to be a side"
 }
 
 test "an ellipse's flat parts cause no kink" {
-  points = chopped(800, t => point(40.0 * (tau * t).cos(), 15.0 * (tau * t).sin()))
+  points = ellipse(800)
   expect kinks(checked_fit(points, smooth(0.01))) == []
 }
 

@@ -2,13 +2,11 @@ import arcs { Options, Point, point }
 import math { tau }
 import ./oracle { checked_fit, kinks, letters }
 import ./plate_shapes { upright_plate_path }
-import ./shapes { chopped, circle, on_grid, polar, polyline, shaken, wandering, wavy_outline }
+import ./shapes {
+  chopped, circle, ellipse, on_grid, polar, polyline, shaken, wandering, wavy_outline,
+}
 
 const options = Options { tolerance: 0.02, min_radius: 0.5, max_radius: 1e4, is_smooth: true }
-
-fn ellipse() -> List<Point> {
-  chopped(400, t => point(40.0 * (tau * t).cos(), 15.0 * (tau * t).sin()))
-}
 
 fn wave() -> List<Point> {
   chopped(600, t => point(80.0 * t, 5.0 * (2.0 * tau * t).sin()))
@@ -17,7 +15,7 @@ fn wave() -> List<Point> {
 fn spiral() -> List<Point> { chopped(600, t => polar(2.0 + 16.0 * t, 2.0 * tau * t)) }
 
 test "a smooth curve has no kinks, and takes fewer than twice as many pieces as without" {
-  points = each(ellipse(), wave(), spiral(), upright_plate_path(1), upright_plate_path(50))
+  points = each(ellipse(400), wave(), spiral(), upright_plate_path(1), upright_plate_path(50))
   plain = checked_fit(points, Options { ..options, is_smooth: false })
   smooth = checked_fit(points, options)
   expect kinks(plain) != [] and kinks(smooth) == []
@@ -26,7 +24,7 @@ test "a smooth curve has no kinks, and takes fewer than twice as many pieces as 
 
 test "noise and repeated points add no kinks" {
   expect kinks(checked_fit(shaken(wave(), 0.005, each(0..4)), options)) == []
-  expect kinks(checked_fit(ellipse().flat_map(each => [each, each]), options)) == []
+  expect kinks(checked_fit(ellipse(400).flat_map(each => [each, each]), options)) == []
 }
 
 const wavy_options = Options {

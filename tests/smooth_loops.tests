@@ -5,7 +5,9 @@ import math { tau }
 import ./loops { every_index, expect_same_cuts }
 import ./oracle { checked_fit, letters, loop_kinks }
 import ./plate_shapes { random_plate_path, upright_plate_loop }
-import ./shapes { chopped, circle, divided, polar, rounded_polygon, shaken, slot, wavy_outline }
+import ./shapes {
+  chopped, circle, divided, ellipse, polar, rounded_polygon, shaken, slot, wavy_outline,
+}
 
 fn smooth(tolerance: F64) -> Options {
   Options {
@@ -27,7 +29,7 @@ test "a plate has no kinks, and has the same pieces wherever its list starts" {
 }
 
 test "an ellipse has no kinks, and has the same pieces wherever its list starts" {
-  vertices = chopped(800, t => point(40.0 * (tau * t).cos(), 15.0 * (tau * t).sin()))[..800]
+  vertices = ellipse(800)[..800]
   expect loop_kinks(checked_fit(vertices, smooth(0.05))) == []
   part = each(0..8)
   expect_same_cuts(vertices, smooth(0.05), every_index(100).map(at => 100 * part + at))
