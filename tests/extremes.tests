@@ -1,6 +1,7 @@
 import arcs { Options, Point, point }
 import ./oracle { checked_fit, letters, ranges }
 import ./plate_shapes { upright_plate_path }
+import ./presets { plain, plain_loop }
 import ./shapes { circle }
 
 fn scaled_options(scale: F64, is_smooth: Bool) -> Options {
@@ -43,13 +44,7 @@ test "any finite numbers give an unbroken path" (
 ) {
   points = all.filter(each => each.is_finite())
   if points.size < 2 or not tolerance.is_finite() { return }
-  options = Options {
-    tolerance: tolerance.abs(),
-    min_radius: 0.0,
-    max_radius: F64.infinity(),
-    is_smooth,
-  }
-
+  options = Options { ..plain(tolerance.abs()), is_smooth }
   var at = points[0]
   for piece in arcs.fit(points, options) {
     expect piece.start == at and piece.end.is_finite()
@@ -67,14 +62,7 @@ test "any finite numbers give the same unbroken loop, wherever their list starts
 ) {
   points = all.filter(each => each.is_finite())
   if points.size < 2 or not tolerance.is_finite() { return }
-  options = Options {
-    tolerance: tolerance.abs(),
-    min_radius: 0.0,
-    max_radius: F64.infinity(),
-    is_smooth,
-    is_closed: true,
-  }
-
+  options = Options { ..plain_loop(tolerance.abs()), is_smooth }
   pieces = arcs.fit(points, options)
   (starts, ends) = (pieces.map(piece => piece.start), pieces.map(piece => piece.end))
   expect ends == starts[1..] + starts[..1]

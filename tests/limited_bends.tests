@@ -2,15 +2,15 @@
 
 import arcs { Options, Point, point }
 import random
-import ./loops { expect_same_cuts }
 import ./oracle { checked_fit, kinks, loop_kinks }
+import ./presets { sweep_limited }
+import ./same_cuts { expect_same_cuts }
 import ./shapes { circle, fine_hole, rounded, turned }
-import ./sweeps { within }
 
 // The radius is the smallest that's allowed, or else the largest.
 fn at_either_limit(radius: F64, degrees: F64) -> Options {
   (min_radius, max_radius) = each((radius, F64.infinity()), (0.0, radius))
-  Options { ..within(degrees), min_radius, max_radius, is_smooth: true }
+  Options { ..sweep_limited(degrees), min_radius, max_radius, is_smooth: true }
 }
 
 test "a hole at a radius limit is at most six pieces at a quarter turn, with no kink" {

@@ -3,23 +3,17 @@
 import arcs { Options, Piece, point }
 import math { pi, tau }
 import random
-import ./loops { expect_same_cuts }
 import ./oracle { checked_fit, kinks, letters, loop_kinks, ranges }
 import ./plate_shapes {
   random_plate_loop, random_plate_path, slanted_plate_loop, upright_plate_loop,
 }
+import ./presets { smooth, smooth_loop }
+import ./same_cuts { expect_same_cuts }
 import ./shapes {
   bends_and_sides, chopped, polar, rounded, rounded_polygon, slot, turned, with_sides,
 }
 
-const options = Options {
-  tolerance: 0.01,
-  min_radius: 0.0,
-  max_radius: F64.infinity(),
-  is_smooth: true,
-  is_closed: true,
-}
-
+const options = smooth_loop()
 const size = point(60.0, 40.0)
 
 fn expect_as_drawn(pieces: [Piece], radius: F64) {
@@ -50,8 +44,7 @@ test "every exact plate is cut as it was drawn, even at its limits" (seed: Int) 
 }
 
 test "an exact outline has one piece for each side and each bend" (seed: Int) {
-  expect letters(checked_fit(bends_and_sides(seed, 3), Options { ..options, is_closed: false }))
-    == "ALALALA"
+  expect letters(checked_fit(bends_and_sides(seed, 3), smooth())) == "ALALALA"
   expect letters(checked_fit(slot(seed), options)) is "LALA" | "ALAL"
   pieces = checked_fit(rounded_polygon(seed), options)
   expect loop_kinks(pieces) == [] and pieces.size <= 16
@@ -88,7 +81,7 @@ test "a mark halfway round a plate's corner cuts only that corner in two" {
 
 test "an open plate may start and end partway along a side" {
   points = [point(30.0, 0.0)] + upright_plate_loop(size, 2.0, 40, 1) + [point(30.0, 0.0)]
-  pieces = checked_fit(points, Options { ..options, is_closed: false })
+  pieces = checked_fit(points, smooth())
   expect letters(pieces) == "LALALALAL" and kinks(pieces) == []
   expect_sizes(pieces, [28.0, 36.0, 56.0, 36.0, 28.0], List.filled(4, (2.0, 90.0)))
 }

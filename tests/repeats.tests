@@ -3,24 +3,23 @@
 import arcs { Options, point }
 import random
 import ./oracle { checked_fit, letters, merges_repeats, ranges }
+import ./presets { in_each_mode, plain, smooth }
 import ./shapes { polyline }
-
-const options = Options { tolerance: 0.0, min_radius: 0.0, max_radius: F64.infinity() }
 
 test "a repeated point is merged at a tolerance of 0" {
   points = polyline([(0.1, 0.2), (0.7, 1.9), (0.7, 1.9), (3.0, 0.3)])
-  expect ranges(checked_fit(points, options)) == [(0, 2), (2, 3)]
+  expect ranges(checked_fit(points, plain(0.0))) == [(0, 2), (2, 3)]
 }
 
 test "a repeated last point is merged into a biarc" {
   points = polyline([(7.0, 1.0), (4.0, 0.0), (0.0, 4.0), (2.0, 5.0), (2.0, 5.0)])
-  pieces = checked_fit(points, Options { ..options, tolerance: 1.0, is_smooth: true })
+  pieces = checked_fit(points, smooth(1.0))
   expect ranges(pieces) == [(0, 4), (0, 4)]
 }
 
 test "two marks on a repeated point have a line between them, with no length and no heading" {
   points = polyline([(0.0, 0.0), (10.0, 0.0), (10.0, 0.0), (20.0, 0.0)])
-  marked = Options { ..options, tolerance: 0.01, corners: [1, 2], is_smooth: each(false, true) }
+  marked = in_each_mode(Options { ..plain(), corners: [1, 2] })
   pieces = checked_fit(points, marked)
   expect letters(pieces) == "LLL" and ranges(pieces) == [(0, 1), (1, 2), (2, 3)]
   dot = pieces[1]
@@ -36,7 +35,7 @@ test "no repeat becomes a piece, wherever it is" (seed: Int, quarters: u8, is_sm
       .filled_by(rng.between(2, 8), _ => point(rng.float(), rng.float()) * 9.0)
       .flat_map(each => List.filled(rng.between(1, 3), each))
     corners = List.filled_by(rng.between(0, 2), _ => Int(rng.below(points.size)))
-    asked = Options { ..options, tolerance: F64(quarters % 5) / 4.0, corners, is_smooth }
+    asked = Options { ..plain(F64(quarters % 5) / 4.0), corners, is_smooth }
     expect merges_repeats(points, asked, arcs.fit(points, asked))
   }
 }

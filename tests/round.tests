@@ -3,10 +3,10 @@
 import arcs { Arc, Options, Piece, Point }
 import math { pi, tau }
 import random
-import ./loops { closed, every_index, expect_same_cuts }
 import ./oracle { checked_fit, letters, loop_kinks, ranges }
+import ./presets { loop_in_each_mode, smooth_loop, sweep_limited }
+import ./same_cuts { every_index, expect_same_cuts }
 import ./shapes { circle, fine_hole, hole_center, polar, rounded }
-import ./sweeps { within }
 
 // Checks that the pieces are two arcs of about half a turn on the very same circle, and returns it.
 fn circle_of(pieces: [Piece]) -> Arc {
@@ -21,8 +21,10 @@ fn coarse_hole() -> List<Point> { circle(25.0, 1.0, 64)[..64] }
 
 test "a round hole is two arcs of half its edges each" {
   is_reversed = each(false, true)
-  pieces =
-    checked_fit(if is_reversed { coarse_hole().reversed() } else { coarse_hole() }, closed(0.05))
+  pieces = checked_fit(
+    if is_reversed { coarse_hole().reversed() } else { coarse_hole() },
+    loop_in_each_mode(0.05),
+  )
   arc = circle_of(pieces)
   expect arc.center.length() < 1e-6 and arc.radius.is_near(25.0, 1e-6)
   expect arc.direction == if is_reversed { :clockwise } else { :counterclockwise }
@@ -30,43 +32,48 @@ test "a round hole is two arcs of half its edges each" {
 }
 
 test "a round hole starts on its marked vertex" {
-  pieces = checked_fit(coarse_hole(), closed(0.05, each([5][..], [5, 5])))
+  pieces = checked_fit(coarse_hole(), loop_in_each_mode(0.05, each([5][..], [5, 5])))
   expect circle_of(pieces).radius.is_near(25.0, 1e-6) and ranges(pieces) == [(5, 37), (37, 5)]
 }
 
 test "a hole with two marked vertices is cut between them" {
-  expect ranges(checked_fit(coarse_hole(), closed(0.05, [5, 15]))) == [(5, 15), (15, 5)]
+  expect ranges(checked_fit(coarse_hole(), loop_in_each_mode(0.05, [5, 15]))) == [(5, 15), (15, 5)]
 }
 
 test "a hole that's too coarse or too large for arcs is lines" {
-  options = each(closed(0.01), Options { ..closed(0.05), max_radius: 10.0 })
+  options = each(loop_in_each_mode(0.01), Options { ..loop_in_each_mode(0.05), max_radius: 10.0 })
   expect letters(checked_fit(coarse_hole(), options)) == "L".repeat(64)
 }
 
 test "a hole is round though its points are rounded, or its last just misses its first" {
   points =
     each(rounded(fine_hole()), fine_hole() + [fine_hole()[0] + polar(1e-12, F64(each(0..6)))])
-  arc = circle_of(checked_fit(points, closed()))
+  arc = circle_of(checked_fit(points, loop_in_each_mode()))
   expect (arc.center - hole_center).length() < 0.002 and arc.radius.is_near(5.0, 0.002)
 }
 
 test "a hole is cut the same way wherever its list starts" {
-  expect_same_cuts(coarse_hole(), closed(0.05, each(List<Int>(), [5])), every_index(64))
-  expect_same_cuts(rounded(fine_hole()), closed(), every_index(360))
+  expect_same_cuts(coarse_hole(), loop_in_each_mode(0.05, each(List<Int>(), [5])), every_index(64))
+  expect_same_cuts(rounded(fine_hole()), loop_in_each_mode(), every_index(360))
 }
 
 test "a hole is round if its radius is the only one allowed" {
-  options = Options { ..closed(corners: each(List<Int>(), [17])), min_radius: 5.0, max_radius: 5.0 }
+  options = Options {
+    ..loop_in_each_mode(corners: each(List<Int>(), [17])),
+    min_radius: 5.0,
+    max_radius: 5.0,
+  }
+
   expect circle_of(checked_fit(each(fine_hole(), rounded(fine_hole())), options)).radius == 5.0
 }
 
 test "a circle that's drawn twice round is cut twice" {
-  pieces = checked_fit(circle(5.0, 2.0, 720)[..720], closed())
+  pieces = checked_fit(circle(5.0, 2.0, 720)[..720], loop_in_each_mode())
   expect pieces.sum(piece => piece.length()).is_near(62.83, 0.2)
 }
 
 test "a tiny hole has no arc" {
-  expect not letters(checked_fit(circle(0.04, 1.0, 360), closed(0.05))).contains("A")
+  expect not letters(checked_fit(circle(0.04, 1.0, 360), loop_in_each_mode(0.05))).contains("A")
 }
 
 // Each vertex is up to a fifth of the tolerance off the circle, and the edges are uneven. The
@@ -90,7 +97,7 @@ test "every round loop is two halves, with or without a mark" (seed: Int) {
   var rng = random.new(seed)
   points = roughest_hole(edit rng, 0.05 * 400.0.pow(rng.float()), 0.01)
   corners = List.filled_by(rng.below(2), _ => Int(rng.below(points.size)))
-  _ = circle_of(checked_fit(points, closed(0.01, corners)))
+  _ = circle_of(checked_fit(points, loop_in_each_mode(0.01, corners)))
 }
 
 // The seeds are fixed, since a few such holes have no pair of arcs within the limits.
@@ -98,7 +105,7 @@ test "a rough hole is two halves if its radius is a limit" {
   var rng = random.new(each(0..40))
   radius = 0.5 + 10.0 * rng.float()
   (min_radius, max_radius) = each((0.0, radius), (radius, F64.infinity()), (radius, radius))
-  options = Options { ..closed(0.01, each(List<Int>(), [3])), min_radius, max_radius }
+  options = Options { ..loop_in_each_mode(0.01, each(List<Int>(), [3])), min_radius, max_radius }
   _ = circle_of(checked_fit(roughest_hole(edit rng, radius, 0.01), options))
 }
 
@@ -107,28 +114,25 @@ test "a hole is round though it takes a step back where it would have been divid
   points = fine_hole()
   back = hole_center + polar(5.0, pi - 0.0035)
   stepped = points[..181] + [back] + points[181..]
-  _ = circle_of(checked_fit(stepped, closed(corners: each(List<Int>(), [0], [1]))))
-}
-
-fn limited(degrees: F64, corners: List<Int> = []) -> Options {
-  Options { ..closed(0.01, corners), max_sweep: degrees.to_radians() }
+  _ = circle_of(checked_fit(stepped, loop_in_each_mode(corners: each(List<Int>(), [0], [1]))))
 }
 
 // With no limit, one of these turns by 180.008 degrees.
 test "a hole keeps its halves at a limit of half a turn, though its points are rounded" {
-  options = limited(each(180.0, 180.004), each(List<Int>(), [17]))
+  options = sweep_limited(each(180.0, 180.004), loop_in_each_mode(corners: each(List<Int>(), [17])))
   _ = circle_of(checked_fit(rounded(fine_hole()), options))
   expect_same_cuts(rounded(fine_hole()), options, every_index(36).map(at => 10 * at))
 }
 
 test "a hole keeps its halves at a limit of half a turn, if its radius is the only one allowed" {
-  options = Options { ..limited(180.0, [each(0..40)]), min_radius: 5.0, max_radius: 5.0 }
+  limited = sweep_limited(180.0, loop_in_each_mode(corners: [each(0..40)]))
+  options = Options { ..limited, min_radius: 5.0, max_radius: 5.0 }
   expect circle_of(checked_fit(fine_hole(), options)).radius == 5.0
 }
 
 test "a limit that the halves keep anyway changes nothing" {
   points = each(rounded(fine_hole()), circle(5.0, 1.0, 101))
-  options = limited(each(185.0, 270.0))
+  options = sweep_limited(each(185.0, 270.0), loop_in_each_mode())
   expect arcs.fit(points, options) == arcs.fit(points, Options { ..options, max_sweep: tau })
 }
 
@@ -137,19 +141,21 @@ test "a hole keeps its halves if only one pair of vertices is opposite" {
   (at, is_marked) = (each(0, 7, 100, 333), each(false, true))
   odd = circle(50.0, 1.0, 1001)[..1001]
   points = odd[..at + 501] + [-odd[at]] + odd[at + 501..]
-  pieces = checked_fit(points, limited(180.0, if is_marked { [at] } else { [] }))
+  options = loop_in_each_mode(corners: if is_marked { [at] } else { [] })
+  pieces = checked_fit(points, sweep_limited(180.0, options))
   _ = circle_of(pieces)
   expect ranges(pieces).sorted() == [(at, at + 501), (at + 501, at)]
 }
 
 test "a hole with no pair within the limit takes more pieces" {
   (points, degrees) = each((circle(50.0, 1.0, 1001), 180.0), (fine_hole(), 179.0))
-  pieces = checked_fit(points, limited(degrees, each(List<Int>(), [17])))
+  options = loop_in_each_mode(corners: each(List<Int>(), [17]))
+  pieces = checked_fit(points, sweep_limited(degrees, options))
   expect letters(pieces) == "AAA" and loop_kinks(pieces) == []
 }
 
 test "a hole is four arcs at a limit of a quarter turn" {
-  options = limited(90.0, each(List<Int>(), [17]))
+  options = sweep_limited(90.0, loop_in_each_mode(corners: each(List<Int>(), [17])))
   pieces = checked_fit(fine_hole(), options)
   expect letters(pieces) == "AAAA" and loop_kinks(pieces) == []
   expect letters(checked_fit(rounded(fine_hole()), Options { ..options, is_smooth: false }))
@@ -162,6 +168,6 @@ test "a hole that's cut in more pieces has no kink, however its points are round
   (places, radians) = (each(3, 5, 6, 7), F64(each(0..20)))
   points = rounded(fine_hole().map(each => each.rotate(polar(1.0, radians))), places)
   degrees = each(90.0, 130.0)
-  pieces = checked_fit(points, Options { ..within(degrees), is_smooth: true, is_closed: true })
+  pieces = checked_fit(points, sweep_limited(degrees, smooth_loop()))
   expect F64(pieces.size) <= (360.0 / degrees).ceil() + 2.0 and loop_kinks(pieces) == []
 }

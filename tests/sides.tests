@@ -3,11 +3,8 @@
 import arcs { Options, Point, point }
 import random
 import ./oracle { checked_fit, gap, kinks, letters }
+import ./presets { in_each_mode, plain, smooth }
 import ./shapes { bends_and_sides, chopped, ellipse, polar, shaken }
-
-fn smooth(tolerance: F64) -> Options {
-  Options { tolerance, min_radius: 0.0, max_radius: F64.infinity(), is_smooth: true }
-}
 
 // Part of a circle, with a point at every degree from one bearing to another.
 fn bend(center: Point, radius: F64, from: Int, to: Int) -> List<Point> {
@@ -97,17 +94,17 @@ test "no single arc stands for a side with short edges at its ends" (seed: Int, 
   side = chopped(rng.between(1, 20), t => point(length * t, 0.0))
   start = point(-0.25 * length * rng.float(), 3.0 * tolerance * rng.float())
   end = point(length + 0.25 * length * rng.float(), 3.0 * tolerance * rng.float())
-  _ = checked_fit([start][..] + side + [end], Options { ..smooth(tolerance), is_smooth })
+  _ = checked_fit([start][..] + side + [end], Options { ..plain(tolerance), is_smooth })
 }
 
 test "a gentle curve is one arc" {
   points = chopped(200, t => polar(5000.0, t * 100.0 / 5000.0))
-  options = Options { ..smooth(0.05), is_smooth: each(false, true) }
+  options = in_each_mode(plain(0.05))
   expect letters(checked_fit(points, options)) == "A"
 }
 
 test "a curve is one arc, even if each of its edges is long enough to be a side" {
-  options = Options { ..smooth(0.01), is_smooth: each(false, true) }
+  options = in_each_mode(plain(0.01))
   expect letters(checked_fit(bend(point(0.0, 0.0), 100.0, 0, 90), options)) == "A"
 }
 

@@ -2,6 +2,7 @@ import arcs { Direction, Options, point }
 import math { tau }
 import ./oracle { checked_fit, letters, ranges }
 import ./plate_shapes { upright_plate_path }
+import ./presets { plain }
 import ./shapes { chopped, circle, on_grid, polyline, shaken, wandering }
 
 const options = Options { tolerance: 0.01, min_radius: 0.5, max_radius: 1e5 }
@@ -85,11 +86,7 @@ test "bad radius limits are refused" {
 
 test "the rules hold on a small grid" (cells: List<(u8, u8)>, eighths: u8) {
   tolerance = F64(eighths % 12) / 8.0
-  _ = checked_fit(on_grid(cells), Options {
-    tolerance,
-    min_radius: 0.0,
-    max_radius: F64.infinity(),
-  })
+  _ = checked_fit(on_grid(cells), plain(tolerance))
 }
 
 test "the rules hold on a wandering path" (seed: Int, noise: u8, looseness: u8) {

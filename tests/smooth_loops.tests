@@ -2,26 +2,17 @@
 
 import arcs { Options, point }
 import math { tau }
-import ./loops { every_index, expect_same_cuts }
 import ./oracle { checked_fit, letters, loop_kinks }
 import ./plate_shapes { random_plate_path, upright_plate_loop }
+import ./presets { smooth_loop }
+import ./same_cuts { every_index, expect_same_cuts }
 import ./shapes {
   chopped, circle, divided, ellipse, polar, rounded_polygon, shaken, slot, wavy_outline,
 }
 
-fn smooth(tolerance: F64) -> Options {
-  Options {
-    tolerance,
-    min_radius: 0.0,
-    max_radius: F64.infinity(),
-    is_smooth: true,
-    is_closed: true,
-  }
-}
-
 test "a plate has no kinks, and has the same pieces wherever its list starts" {
   vertices = upright_plate_loop(point(100.0, 60.0), 5.0, 30, each(40, 1))
-  options = smooth(each(0.01, 0.05))
+  options = smooth_loop(each(0.01, 0.05))
   pieces = checked_fit(vertices, options)
   expect loop_kinks(pieces) == []
   expect pieces.count(piece => piece.shape is :line and piece.length() > 45.0) == 4
@@ -30,12 +21,12 @@ test "a plate has no kinks, and has the same pieces wherever its list starts" {
 
 test "an ellipse has no kinks, and has the same pieces wherever its list starts" {
   vertices = ellipse(800)[..800]
-  expect loop_kinks(checked_fit(vertices, smooth(0.05))) == []
+  expect loop_kinks(checked_fit(vertices, smooth_loop(0.05))) == []
   part = each(0..8)
-  expect_same_cuts(vertices, smooth(0.05), every_index(100).map(at => 100 * part + at))
+  expect_same_cuts(vertices, smooth_loop(0.05), every_index(100).map(at => 100 * part + at))
 }
 
-const wavy_options = Options { ..smooth(0.05), min_radius: 0.2, max_radius: 5000.0 }
+const wavy_options = Options { ..smooth_loop(0.05), min_radius: 0.2, max_radius: 5000.0 }
 
 test "a wavy loop has no kinks" (seed: Int) {
   expect loop_kinks(checked_fit(wavy_outline(seed), wavy_options)) == []
@@ -59,19 +50,19 @@ test "a loop of only a few runs has no kinks" {
     circle(5.0, 2.0, 720),
   )
 
-  expect loop_kinks(checked_fit(points, smooth(each(0.01, 0.05)))) == []
+  expect loop_kinks(checked_fit(points, smooth_loop(each(0.01, 0.05)))) == []
 }
 
 // The seeds are fixed from here on, since the search can't promise to find each smooth path.
 test "none of 1,000 polygons with rounded corners gets a kink" {
-  expect loop_kinks(checked_fit(rounded_polygon(each(0..500)), smooth(each(0.05, 0.01)))) == []
+  expect loop_kinks(checked_fit(rounded_polygon(each(0..500)), smooth_loop(each(0.05, 0.01)))) == []
 }
 
 test "a plate has no kinks if the limits are near its radius, or exactly that" {
   (least, most) = each((0.99, 1.01), (1.0, 1.0), (1.0, F64.infinity()), (0.0, 1.0))
   drawn = random_plate_path(each(0..100))
   options = Options {
-    ..smooth(0.02),
+    ..smooth_loop(0.02),
     min_radius: least * drawn.radius,
     max_radius: most * drawn.radius,
   }
@@ -82,14 +73,14 @@ test "a plate has no kinks if the limits are near its radius, or exactly that" {
 // With noise, the search may begin anywhere.
 test "a slot has no kinks, and starts where a side meets a bend" {
   seed = each(0..50)
-  pieces = checked_fit(shaken(slot(seed), each(0.0, 0.0005), seed), smooth(0.01))
+  pieces = checked_fit(shaken(slot(seed), each(0.0, 0.0005), seed), smooth_loop(0.01))
   expect loop_kinks(pieces) == []
   expect letters([pieces[pieces.size - 1], pieces[0]]) is "LA" | "AL"
 }
 
 test "a noisy polygon keeps its corners, and has one line for each side" {
   points = shaken(divided(circle(20.0, 1.0, 8), 20)[1..], 0.001, each(0..20))
-  expect letters(checked_fit(points, smooth(0.01))) == "L".repeat(8)
+  expect letters(checked_fit(points, smooth_loop(0.01))) == "L".repeat(8)
 }
 
 test "a marked vertex is the only kink" {

@@ -3,25 +3,12 @@
 import arcs { Options, Piece, Point, point }
 import math { pi, tau }
 import random
-import ./loops { expect_same_cuts }
 import ./oracle { checked_fit, kinks, letters, loop_kinks }
 import ./plate_shapes { upright_plate_loop }
+import ./presets { in_each_mode, loop_in_each_mode, plain, plain_loop, smooth, sweep_limited }
+import ./same_cuts { expect_same_cuts }
 import ./shapes {
   bends_and_sides, chopped, circle, on_grid, polar, rounded_polygon, shaken, wandering, with_sides,
-}
-
-// An open polyline with no radius limits, outside smooth mode.
-pub fn within(degrees: F64) -> Options {
-  Options {
-    tolerance: 0.01,
-    min_radius: 0.0,
-    max_radius: F64.infinity(),
-    max_sweep: degrees.to_radians(),
-  }
-}
-
-pub fn in_each_mode(options: Options) -> Options {
-  Options { ..options, is_smooth: each(false, true) }
 }
 
 // An arc of radius 10, with a point at every degree.
@@ -36,23 +23,24 @@ fn fit_long_bend(options: Options) -> List<Piece> {
 }
 
 test "a bend that's within the limit, or exactly at it, is one arc" {
-  expect letters(fit_long_bend(in_each_mode(within(each(F64.infinity(), 360.0, 300.0))))) == "A"
-  expect letters(checked_fit(bend(90), in_each_mode(within(90.0)))) == "A"
+  expect letters(fit_long_bend(in_each_mode(sweep_limited(each(F64.infinity(), 360.0, 300.0)))))
+    == "A"
+  expect letters(checked_fit(bend(90), in_each_mode(sweep_limited(90.0)))) == "A"
 }
 
 test "a bend that turns farther is cut in as few arcs as the limit allows" {
-  expect letters(fit_long_bend(within(180.0))) == "AA"
-  expect letters(fit_long_bend(within(90.0))) == "AAAA"
-  expect letters(checked_fit(bend(90), within(60.0))) == "AA"
+  expect letters(fit_long_bend(sweep_limited(180.0))) == "AA"
+  expect letters(fit_long_bend(sweep_limited(90.0))) == "AAAA"
+  expect letters(checked_fit(bend(90), sweep_limited(60.0))) == "AA"
 }
 
 test "in smooth mode, a bend is cut without a kink" {
-  pieces = fit_long_bend(Options { ..within(90.0), is_smooth: true })
+  pieces = fit_long_bend(sweep_limited(90.0, smooth()))
   expect pieces.size <= 6 and kinks(pieces) == []
 }
 
 test "a round bend is cut in even parts, which leaves no stub" {
-  pieces = fit_long_bend(in_each_mode(within(each(75.0, 90.0, 98.0))))
+  pieces = fit_long_bend(in_each_mode(sweep_limited(each(75.0, 90.0, 98.0))))
   expect letters(pieces) == "AAAA" and kinks(pieces) == []
   expect pieces.all(piece => piece.sweep().abs().to_degrees().is_near(75.0, 1e-6))
 }
@@ -61,7 +49,7 @@ test "a noisy bend takes about as few pieces as the limit allows" (seed: Int) {
   var rng = random.new(seed)
   (radius, turn) = (5.0 + 50.0 * rng.float(), 60.0 + 290.0 * rng.float())
   (points, degrees) = (circle(radius, turn / 360.0, 700), 20.0 + 200.0 * rng.float())
-  options = in_each_mode(within(degrees))
+  options = in_each_mode(sweep_limited(degrees))
   pieces = checked_fit(shaken(points, 0.001, seed), options)
   expect F64(pieces.size) <= (turn / degrees).ceil() + if options.is_smooth { 3.0 } else { 1.0 }
   expect not options.is_smooth or kinks(pieces) == []
@@ -69,13 +57,13 @@ test "a noisy bend takes about as few pieces as the limit allows" (seed: Int) {
 
 test "a bend between marked corners is cut in even parts, and takes in repeats of its ends" {
   points = [point(0.0, 0.0)] + bend(300).flat_map(each => [each, each]) + [point(0.0, 0.0)]
-  pieces = checked_fit(points, in_each_mode(Options { ..within(180.0), corners: [1, 602] }))
+  pieces = checked_fit(points, in_each_mode(Options { ..sweep_limited(180.0), corners: [1, 602] }))
   expect letters(pieces) == "LAAL" and pieces[1].end == bend(300)[150]
 }
 
 test "an arc may be over the limit by a billionth of a radian, and no more" {
   excess = each(0.9e-9, 1.1e-9)
-  options = Options { ..within(90.0), min_radius: 10.0, max_radius: 10.0 }
+  options = Options { ..sweep_limited(90.0), min_radius: 10.0, max_radius: 10.0 }
   pieces = checked_fit(circle(10.0, 0.25 + excess / tau, 90), in_each_mode(options))
   expect (pieces.size == 1) == (excess < 1e-9)
 }
@@ -83,26 +71,26 @@ test "an arc may be over the limit by a billionth of a radian, and no more" {
 test "a bend that's just over the limit is one flatter arc, if that's within the tolerance" {
   (degrees, sign) = (each(30.0, 90.0, 180.0, 270.0), each(1.0, -1.0))
   points = circle(10.0, sign * (degrees + 0.01) / 360.0, 300)
-  expect checked_fit(points, in_each_mode(within(degrees))) is [arc]
+  expect checked_fit(points, in_each_mode(sweep_limited(degrees))) is [arc]
     and arc.sweep().is_near(sign * degrees.to_radians(), 1e-12)
 }
 
 test "a bend may be exactly at the limit and of the only radius that's allowed" {
   (degrees, start) = (each(45.0, 90.0, 180.0, 270.0), F64(each(0..20)))
   points = chopped(200, t => point(31.4, 70.7) + polar(3.0, start + t * degrees.to_radians()))
-  options = Options { ..within(degrees), min_radius: 3.0, max_radius: 3.0 }
+  options = Options { ..sweep_limited(degrees), min_radius: 3.0, max_radius: 3.0 }
   expect letters(checked_fit(points, in_each_mode(options))) == "A"
 }
 
 test "noise adds no piece to a plate whose corners are exactly at the limit" {
   points = shaken(upright_plate_loop(point(100.0, 60.0), 5.0, 30, 40), 0.001, each(0..10))
-  expect checked_fit(points, Options { ..within(90.0), is_closed: true }).size == 8
+  expect checked_fit(points, sweep_limited(90.0, plain_loop())).size == 8
 }
 
 test "a slot's ends are cut in two" {
   end = chopped(90, t => polar(4.0, pi * (t - 0.5)))
   ends = [end.map(each => point(30.0, 4.0) + each), end.map(each => point(0.0, 4.0) - each)]
-  (slot, options) = (with_sides(ends, _ => 60), Options { ..within(100.0), is_closed: true })
+  (slot, options) = (with_sides(ends, _ => 60), sweep_limited(100.0, plain_loop()))
   expect letters(checked_fit(slot, options)) is "LAALAA" | "AALAAL"
   expect loop_kinks(checked_fit(slot, Options { ..options, is_smooth: true })) == []
 }
@@ -111,7 +99,7 @@ test "a slot's ends are cut in two" {
 test "a bore with a keyway takes as few arcs as the limit allows, wherever its list starts" {
   (degrees, count) = each((180.0, 2), (90.0, 4))
   vertices = bend(325) + [polar(13.0, 325.0.to_radians()), point(13.0, 0.0)]
-  options = in_each_mode(Options { ..within(degrees), is_closed: true })
+  options = sweep_limited(degrees, loop_in_each_mode())
   pieces = checked_fit(vertices, options)
   expect pieces.size == count + 3 and letters(pieces).count("A") == count
   expect_same_cuts(vertices, options, [1, 100, 325, 326, 327])
@@ -119,7 +107,7 @@ test "a bore with a keyway takes as few arcs as the limit allows, wherever its l
 
 // The seeds are fixed, since the search can't promise to find each smooth path.
 test "a limit that leaves room adds no kinks" {
-  (seed, options) = (each(0..20), Options { ..within(each(45.0, 90.0)), is_smooth: true })
+  (seed, options) = (each(0..20), sweep_limited(each(45.0, 90.0), smooth()))
   expect kinks(checked_fit(bends_and_sides(seed, 3), options)) == []
   expect loop_kinks(checked_fit(rounded_polygon(seed), Options { ..options, is_closed: true }))
     == []
@@ -133,7 +121,7 @@ test "a limit of a full turn or more is no limit" (seed: Int, is_smooth: Bool, i
 }
 
 test "a limit that's just under a full turn takes no arc away" {
-  options = Options { ..within(360.0), max_sweep: each(6.283185306, 6.283185307, 6.28318530717958) }
+  options = Options { ..plain(), max_sweep: each(6.283185306, 6.283185307, 6.28318530717958) }
   expect letters(checked_fit(bend(90), options)) == "A"
   plate = upright_plate_loop(point(60.0, 40.0), 2.0, 45, 1)
   expect letters(checked_fit(plate, Options { ..options, is_closed: true })) is "LALALALA"
@@ -156,7 +144,7 @@ test "a limit that no arc comes near changes no answer" (
 }
 
 test "a bad limit is reported after the other limits, and before a point or a corner" {
-  options = in_each_mode(within(each(0.0, -0.0, -1.0, -F64.infinity(), F64.nan())))
+  options = in_each_mode(sweep_limited(each(0.0, -0.0, -1.0, -F64.infinity(), F64.nan())))
   points = each(bend(90), List<Point>())
   expect arcs.fit(points, options) fails :bad_sweep_limit
   expect arcs.fit(points, Options { ..options, tolerance: -1.0 }) fails :bad_tolerance
@@ -166,7 +154,7 @@ test "a bad limit is reported after the other limits, and before a point or a co
 }
 
 test "a limit that no arc can keep gives lines" {
-  options = Options { ..within(1.0), max_sweep: each(1e-12, 5e-324), is_closed: each(false, true) }
+  options = Options { ..plain(), max_sweep: each(1e-12, 5e-324), is_closed: each(false, true) }
   expect not letters(checked_fit(bend(300), in_each_mode(options))).contains("A")
 }
 
@@ -176,7 +164,7 @@ test "the rules hold with a limit on a small grid" (
   steps: u8,
   is_closed: Bool,
 ) {
-  options = in_each_mode(within(15.0 * F64(1 + steps % 24)))
+  options = in_each_mode(sweep_limited(15.0 * F64(1 + steps % 24)))
   tolerance = F64(eighths % 12) / 8.0
   _ = checked_fit(on_grid(cells), Options { ..options, tolerance, is_closed })
 }
@@ -189,7 +177,7 @@ test "the rules hold with a limit on a wandering path" (
   is_closed: Bool,
 ) {
   (options, tolerance) =
-    (in_each_mode(within(1.0 + F64(degrees))), 0.005 * F64(1 + looseness % 100))
+    (in_each_mode(sweep_limited(1.0 + F64(degrees))), 0.005 * F64(1 + looseness % 100))
   points = shaken(wandering(seed, 6), tolerance * F64(noise % 4) / 3.0, seed)
   _ = checked_fit(points, Options { ..options, tolerance, is_closed })
 }

@@ -1,8 +1,9 @@
 // Lines that fit with nothing to spare. The oracle leaves room for rounding at the tolerance, so
 // these are built from numbers that need none.
 
-import arcs { Options, Point, point }
+import arcs { Point, point }
 import ./oracle { letters }
+import ./presets { in_each_mode, plain }
 
 // A move along a line, and the side of it on which the move ends.
 type Move { ahead: u8, side: Side }
@@ -20,9 +21,7 @@ fn weaving(along: Point, across: Point, moves: [Move]) -> List<Point> {
 }
 
 fn is_one_line(points: [Point], tolerance: F64) -> Bool {
-  is_smooth = each(false, true)
-  options = Options { tolerance, min_radius: 0.0, max_radius: F64.infinity(), is_smooth }
-  letters(arcs.fit(points, options)) == "L"
+  letters(arcs.fit(points, in_each_mode(plain(tolerance)))) == "L"
 }
 
 test "points that are exactly in line are one line at a tolerance of 0" (
