@@ -7,7 +7,7 @@ import ./oracle { checked_fit, kinks, letters, loop_kinks, ranges }
 import ./plate_shapes {
   random_plate_loop, random_plate_path, slanted_plate_loop, upright_plate_loop,
 }
-import ./presets { smooth, smooth_loop }
+import ./presets { at_both, at_max, at_min, radius_limited, smooth, smooth_loop, sweep_limited }
 import ./same_cuts { expect_same_cuts }
 import ./shapes {
   bends_and_sides, chopped, polar, rounded, rounded_polygon, slot, turned, with_sides,
@@ -39,7 +39,7 @@ test "every exact plate is cut as it was drawn, even at its limits" (seed: Int) 
   sides = point(500.0.pow(rng.float()), 500.0.pow(rng.float())) * 0.2
   fewest = (pi / 4.0 / (1.0 - 0.0099 / radius).acos()).ceil().to_int() else panic("it's small")
   points = slanted_plate_loop(edit rng, sides, radius, fewest + rng.below(2) * rng.below(90))
-  tightest = Options { ..options, min_radius: radius, max_radius: radius, max_sweep: pi / 2.0 }
+  tightest = radius_limited(radius, at_both, sweep_limited(90.0, options))
   expect_as_drawn(checked_fit(points, each(options, tightest)), radius)
 }
 
@@ -100,30 +100,25 @@ test "a belt round two pulleys is two lines and two arcs" {
 test "a plate with rounded points has no kink if its radius is the smallest, or the only one" {
   (radius, degrees) = each((1.0, 0.0), (3.0, 30.0))
   points = rounded(turned(upright_plate_loop(size, radius, 90, 1), degrees))
-  limited = Options { ..options, min_radius: radius, max_radius: each(F64.infinity(), radius) }
+  limited = radius_limited(radius, each(at_min, at_both), smooth_loop())
   pieces = checked_fit(points, limited)
   expect loop_kinks(pieces) == [] and pieces.size == 8
   expect_same_cuts(points, limited, [1, 45, 90, 91, 363])
-}
-
-// The radius is the smallest that's allowed, or the largest, or both.
-fn at_each_limit(radius: F64) -> Options {
-  (min_radius, max_radius) = each((radius, F64.infinity()), (0.0, radius), (radius, radius))
-  Options { ..options, min_radius, max_radius }
 }
 
 // The seeds are fixed from here on, since the search can't promise to find each smooth path.
 test "none of 200 slanted plates gets a kink at a limit, however its points are rounded" {
   drawn = random_plate_loop(each(0..200))
   points = rounded(drawn.points, each(3, 4, 6))
-  expect loop_kinks(checked_fit(points, at_each_limit(drawn.radius))) == []
+  limited = radius_limited(drawn.radius, each(at_min, at_max, at_both), smooth_loop())
+  expect loop_kinks(checked_fit(points, limited)) == []
 }
 
 test "none of 100 open plates gets a kink at a limit, whichever end has a corner" {
   drawn = random_plate_path(each(0..100))
   points = rounded(each(drawn.points, drawn.points.reversed()))
-  expect kinks(checked_fit(points, Options { ..at_each_limit(drawn.radius), is_closed: false }))
-    == []
+  limited = radius_limited(drawn.radius, each(at_min, at_max, at_both), smooth())
+  expect kinks(checked_fit(points, limited)) == []
 }
 
 test "a plate at a limit needs no vertex where a side meets a corner" {
@@ -131,16 +126,14 @@ test "a plate at a limit needs no vertex where a side meets a corner" {
   radius = 1.0 + 4.0 * rng.float()
   fine = upright_plate_loop(point(3.0, 4.0) * radius, radius, 900, 600)
   points = List.filled_by(fine.size / 13, at => fine[13 * at + 5])
-  expect loop_kinks(
-    checked_fit(rounded(turned(points, 360.0 * rng.float())), at_each_limit(radius))
-  ) == []
+  limited = radius_limited(radius, each(at_min, at_max, at_both), smooth_loop())
+  expect loop_kinks(checked_fit(rounded(turned(points, 360.0 * rng.float())), limited)) == []
 }
 
 test "under 5% of plates at a limit get a kink if their corners also turn as far as an arc may" {
-  unit = at_each_limit(1.0)
+  limits = each(at_min, at_max, at_both)
   kinked = List.filled_by(100, seed => random_plate_loop(seed)).count(drawn => {
-    (min_radius, max_radius) = (unit.min_radius * drawn.radius, unit.max_radius * drawn.radius)
-    limited = Options { ..options, min_radius, max_radius, max_sweep: pi / 2.0 }
+    limited = radius_limited(drawn.radius, limits, sweep_limited(90.0, smooth_loop()))
     loop_kinks(checked_fit(rounded(drawn.points), limited)) != []
   })
 
@@ -152,5 +145,6 @@ test "a plate at a limit has no other kink if one of its corners is sharp" {
   (radius, degrees) = (1.0 + 9.0 * rng.float(), 360.0 * rng.float())
   upright = upright_plate_loop(size, radius, 90, 40)
   points = rounded(turned([point(60.0, 0.0)] + upright[91..], degrees))
-  expect loop_kinks(checked_fit(points, at_each_limit(radius))) == [points[0]]
+  limited = radius_limited(radius, each(at_min, at_max, at_both), smooth_loop())
+  expect loop_kinks(checked_fit(points, limited)) == [points[0]]
 }

@@ -28,3 +28,15 @@ pub fn loop_in_each_mode(tolerance: F64 = 0.01, corners: List<Int> = []) -> Opti
 pub fn sweep_limited(degrees: F64, options: Options = plain()) -> Options {
   Options { ..options, max_sweep: degrees.to_radians() }
 }
+
+// These are multiples of a drawing's own radius, so that one choice can serve many drawings.
+pub data RadiusLimits { least: F64 = 0.0, most: F64 = F64.infinity() }
+
+// The drawing's radius is the smallest that's allowed, or the largest, or the only one.
+pub const at_min = RadiusLimits { least: 1.0 }
+pub const at_max = RadiusLimits { most: 1.0 }
+pub const at_both = RadiusLimits { least: 1.0, most: 1.0 }
+
+pub fn radius_limited(radius: F64, limits: RadiusLimits, options: Options = plain()) -> Options {
+  Options { ..options, min_radius: limits.least * radius, max_radius: limits.most * radius }
+}

@@ -4,7 +4,9 @@ import arcs { Arc, Options, Piece, Point }
 import math { pi, tau }
 import random
 import ./oracle { checked_fit, letters, loop_kinks, ranges }
-import ./presets { loop_in_each_mode, smooth_loop, sweep_limited }
+import ./presets {
+  at_both, at_max, at_min, loop_in_each_mode, radius_limited, smooth_loop, sweep_limited,
+}
 import ./same_cuts { every_index, expect_same_cuts }
 import ./shapes { circle, fine_hole, hole_center, polar, rounded }
 
@@ -58,12 +60,7 @@ test "a hole is cut the same way wherever its list starts" {
 }
 
 test "a hole is round if its radius is the only one allowed" {
-  options = Options {
-    ..loop_in_each_mode(corners: each(List<Int>(), [17])),
-    min_radius: 5.0,
-    max_radius: 5.0,
-  }
-
+  options = radius_limited(5.0, at_both, loop_in_each_mode(corners: each(List<Int>(), [17])))
   expect circle_of(checked_fit(each(fine_hole(), rounded(fine_hole())), options)).radius == 5.0
 }
 
@@ -104,8 +101,8 @@ test "every round loop is two halves, with or without a mark" (seed: Int) {
 test "a rough hole is two halves if its radius is a limit" {
   var rng = random.new(each(0..40))
   radius = 0.5 + 10.0 * rng.float()
-  (min_radius, max_radius) = each((0.0, radius), (radius, F64.infinity()), (radius, radius))
-  options = Options { ..loop_in_each_mode(0.01, each(List<Int>(), [3])), min_radius, max_radius }
+  limits = each(at_max, at_min, at_both)
+  options = radius_limited(radius, limits, loop_in_each_mode(0.01, each(List<Int>(), [3])))
   _ = circle_of(checked_fit(roughest_hole(edit rng, radius, 0.01), options))
 }
 
@@ -126,7 +123,7 @@ test "a hole keeps its halves at a limit of half a turn, though its points are r
 
 test "a hole keeps its halves at a limit of half a turn, if its radius is the only one allowed" {
   limited = sweep_limited(180.0, loop_in_each_mode(corners: [each(0..40)]))
-  options = Options { ..limited, min_radius: 5.0, max_radius: 5.0 }
+  options = radius_limited(5.0, at_both, limited)
   expect circle_of(checked_fit(fine_hole(), options)).radius == 5.0
 }
 

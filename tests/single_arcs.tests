@@ -2,7 +2,7 @@ import arcs { Direction, Options, point }
 import math { tau }
 import ./oracle { checked_fit, letters, ranges }
 import ./plate_shapes { upright_plate_path }
-import ./presets { plain }
+import ./presets { at_both, plain, radius_limited }
 import ./shapes { chopped, circle, on_grid, polyline, shaken, wandering }
 
 const options = Options { tolerance: 0.01, min_radius: 0.5, max_radius: 1e5 }
@@ -53,7 +53,7 @@ test "a circle that's outside the radius limits gets pieces that are within them
 
 test "a radius may be exactly at a limit" {
   limit = each(9.998, 10.0, 10.002)
-  only_one_radius = Options { ..options, min_radius: limit, max_radius: limit }
+  only_one_radius = radius_limited(limit, at_both, options)
   pieces = checked_fit(circle(10.0, each(0.25, 0.75), 200), only_one_radius)
   expect letters(pieces) == "A" and pieces[0].shape is :arc(arc) and arc.radius == limit
 }

@@ -4,7 +4,7 @@ import arcs { Options, point }
 import math { tau }
 import ./oracle { checked_fit, letters, loop_kinks }
 import ./plate_shapes { random_plate_path, upright_plate_loop }
-import ./presets { smooth_loop }
+import ./presets { RadiusLimits, at_both, at_max, at_min, radius_limited, smooth_loop }
 import ./same_cuts { every_index, expect_same_cuts }
 import ./shapes {
   chopped, circle, divided, ellipse, polar, rounded_polygon, shaken, slot, wavy_outline,
@@ -59,14 +59,9 @@ test "none of 1,000 polygons with rounded corners gets a kink" {
 }
 
 test "a plate has no kinks if the limits are near its radius, or exactly that" {
-  (least, most) = each((0.99, 1.01), (1.0, 1.0), (1.0, F64.infinity()), (0.0, 1.0))
+  limits = each(RadiusLimits { least: 0.99, most: 1.01 }, at_both, at_min, at_max)
   drawn = random_plate_path(each(0..100))
-  options = Options {
-    ..smooth_loop(0.02),
-    min_radius: least * drawn.radius,
-    max_radius: most * drawn.radius,
-  }
-
+  options = radius_limited(drawn.radius, limits, smooth_loop(0.02))
   expect loop_kinks(checked_fit(drawn.points, options)) == []
 }
 

@@ -5,7 +5,10 @@ import math { pi, tau }
 import random
 import ./oracle { checked_fit, kinks, letters, loop_kinks }
 import ./plate_shapes { upright_plate_loop }
-import ./presets { in_each_mode, loop_in_each_mode, plain, plain_loop, smooth, sweep_limited }
+import ./presets {
+  at_both, in_each_mode, loop_in_each_mode, plain, plain_loop, radius_limited, smooth,
+  sweep_limited,
+}
 import ./same_cuts { expect_same_cuts }
 import ./shapes {
   bends_and_sides, chopped, circle, on_grid, polar, rounded_polygon, shaken, wandering, with_sides,
@@ -63,7 +66,7 @@ test "a bend between marked corners is cut in even parts, and takes in repeats o
 
 test "an arc may be over the limit by a billionth of a radian, and no more" {
   excess = each(0.9e-9, 1.1e-9)
-  options = Options { ..sweep_limited(90.0), min_radius: 10.0, max_radius: 10.0 }
+  options = radius_limited(10.0, at_both, sweep_limited(90.0))
   pieces = checked_fit(circle(10.0, 0.25 + excess / tau, 90), in_each_mode(options))
   expect (pieces.size == 1) == (excess < 1e-9)
 }
@@ -78,7 +81,7 @@ test "a bend that's just over the limit is one flatter arc, if that's within the
 test "a bend may be exactly at the limit and of the only radius that's allowed" {
   (degrees, start) = (each(45.0, 90.0, 180.0, 270.0), F64(each(0..20)))
   points = chopped(200, t => point(31.4, 70.7) + polar(3.0, start + t * degrees.to_radians()))
-  options = Options { ..sweep_limited(degrees), min_radius: 3.0, max_radius: 3.0 }
+  options = radius_limited(3.0, at_both, sweep_limited(degrees))
   expect letters(checked_fit(points, in_each_mode(options))) == "A"
 }
 
