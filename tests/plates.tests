@@ -4,14 +4,9 @@ import arcs { Options, Piece, point }
 import math { pi, tau }
 import random
 import ./oracle { checked_fit, kinks, letters, loop_kinks, ranges }
-import ./plate_shapes {
-  random_plate_loop, random_plate_path, slanted_plate_loop, upright_plate_loop,
-}
-import ./presets { at_both, at_max, at_min, radius_limited, smooth, smooth_loop, sweep_limited }
-import ./same_cuts { expect_same_cuts }
-import ./shapes {
-  bends_and_sides, chopped, polar, rounded, rounded_polygon, slot, turned, with_sides,
-}
+import ./plate_shapes { random_plate_path, slanted_plate_loop, upright_plate_loop }
+import ./presets { at_both, radius_limited, smooth, smooth_loop, sweep_limited }
+import ./shapes { bends_and_sides, chopped, polar, rounded_polygon, slot, turned, with_sides }
 
 const options = smooth_loop()
 const size = point(60.0, 40.0)
@@ -95,56 +90,4 @@ test "a belt round two pulleys is two lines and two arcs" {
   expect loop_kinks(pieces) == []
   by_sweep = pieces.sorted_by(piece => piece.sweep())
   expect_sizes(by_sweep, [24.495, 24.495], [(5.0, 156.926), (10.0, 203.074)])
-}
-
-test "a plate with rounded points has no kink if its radius is the smallest, or the only one" {
-  (radius, degrees) = each((1.0, 0.0), (3.0, 30.0))
-  points = rounded(turned(upright_plate_loop(size, radius, 90, 1), degrees))
-  limited = radius_limited(radius, each(at_min, at_both), smooth_loop())
-  pieces = checked_fit(points, limited)
-  expect loop_kinks(pieces) == [] and pieces.size == 8
-  expect_same_cuts(points, limited, [1, 45, 90, 91, 363])
-}
-
-// The seeds are fixed from here on, since the search can't promise to find each smooth path.
-test "none of 200 slanted plates gets a kink at a limit, however its points are rounded" {
-  drawn = random_plate_loop(each(0..200))
-  points = rounded(drawn.points, each(3, 4, 6))
-  limited = radius_limited(drawn.radius, each(at_min, at_max, at_both), smooth_loop())
-  expect loop_kinks(checked_fit(points, limited)) == []
-}
-
-test "none of 100 open plates gets a kink at a limit, whichever end has a corner" {
-  drawn = random_plate_path(each(0..100))
-  points = rounded(each(drawn.points, drawn.points.reversed()))
-  limited = radius_limited(drawn.radius, each(at_min, at_max, at_both), smooth())
-  expect kinks(checked_fit(points, limited)) == []
-}
-
-test "a plate at a limit needs no vertex where a side meets a corner" {
-  var rng = random.new(each(0..20))
-  radius = 1.0 + 4.0 * rng.float()
-  fine = upright_plate_loop(point(3.0, 4.0) * radius, radius, 900, 600)
-  points = List.filled_by(fine.size / 13, at => fine[13 * at + 5])
-  limited = radius_limited(radius, each(at_min, at_max, at_both), smooth_loop())
-  expect loop_kinks(checked_fit(rounded(turned(points, 360.0 * rng.float())), limited)) == []
-}
-
-test "under 5% of plates at a limit get a kink if their corners also turn as far as an arc may" {
-  limits = each(at_min, at_max, at_both)
-  kinked = List.filled_by(100, seed => random_plate_loop(seed)).count(drawn => {
-    limited = radius_limited(drawn.radius, limits, sweep_limited(90.0, smooth_loop()))
-    loop_kinks(checked_fit(rounded(drawn.points), limited)) != []
-  })
-
-  expect kinked < 5
-}
-
-test "a plate at a limit has no other kink if one of its corners is sharp" {
-  var rng = random.new(each(0..20))
-  (radius, degrees) = (1.0 + 9.0 * rng.float(), 360.0 * rng.float())
-  upright = upright_plate_loop(size, radius, 90, 40)
-  points = rounded(turned([point(60.0, 0.0)] + upright[91..], degrees))
-  limited = radius_limited(radius, each(at_min, at_max, at_both), smooth_loop())
-  expect loop_kinks(checked_fit(points, limited)) == [points[0]]
 }

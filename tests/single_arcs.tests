@@ -1,9 +1,10 @@
 import arcs { Direction, Options, point }
-import math { tau }
+import math { pi, tau }
+import random
 import ./oracle { checked_fit, letters, ranges }
 import ./plate_shapes { upright_plate_path }
 import ./presets { at_both, plain, radius_limited }
-import ./shapes { chopped, circle, on_grid, polyline, shaken, wandering }
+import ./shapes { chopped, circle, on_grid, polar, polyline, shaken, wandering }
 
 const options = Options { tolerance: 0.01, min_radius: 0.5, max_radius: 1e5 }
 
@@ -56,6 +57,24 @@ test "a radius may be exactly at a limit" {
   only_one_radius = radius_limited(limit, at_both, options)
   pieces = checked_fit(circle(10.0, each(0.25, 0.75), 200), only_one_radius)
   expect letters(pieces) == "A" and pieces[0].shape is :arc(arc) and arc.radius == limit
+}
+
+test "a half circle of the largest radius is one arc" {
+  points = chopped(100, t => point(31.4, 70.7) + polar(3.0, 1.0 + pi * t))
+  expect letters(checked_fit(points, radius_limited(3.0, at_both))) == "A"
+}
+
+test "any part of a circle is one arc, even if its radius is the only one allowed" (
+  seed: Int,
+  is_smooth: Bool,
+) {
+  var rng = random.new(seed)
+  (radius, start) = (1.0 + 20.0 * rng.float(), tau * rng.float())
+  center = polar(500.0 * rng.float(), tau * rng.float())
+  sweep = tau * F64(each(1..8)) / 8.0 * each(1.0, -1.0)
+  points = chopped(100, t => center + polar(radius, start + sweep * t))
+  limited = Options { ..radius_limited(radius, at_both), is_smooth }
+  expect letters(checked_fit(points, limited)) == "A"
 }
 
 test "the sides of a rounded rectangle stay straight" {

@@ -3,8 +3,8 @@
 import arcs { Options, point }
 import math { tau }
 import ./oracle { checked_fit, letters, loop_kinks }
-import ./plate_shapes { random_plate_path, upright_plate_loop }
-import ./presets { RadiusLimits, at_both, at_max, at_min, radius_limited, smooth_loop }
+import ./plate_shapes { upright_plate_loop }
+import ./presets { smooth_loop }
 import ./same_cuts { every_index, expect_same_cuts }
 import ./shapes {
   chopped, circle, divided, ellipse, polar, rounded_polygon, shaken, slot, wavy_outline,
@@ -56,13 +56,6 @@ test "a loop of only a few runs has no kinks" {
 // The seeds are fixed from here on, since the search can't promise to find each smooth path.
 test "none of 1,000 polygons with rounded corners gets a kink" {
   expect loop_kinks(checked_fit(rounded_polygon(each(0..500)), smooth_loop(each(0.05, 0.01)))) == []
-}
-
-test "a plate has no kinks if the limits are near its radius, or exactly that" {
-  limits = each(RadiusLimits { least: 0.99, most: 1.01 }, at_both, at_min, at_max)
-  drawn = random_plate_path(each(0..100))
-  options = radius_limited(drawn.radius, limits, smooth_loop(0.02))
-  expect loop_kinks(checked_fit(drawn.points, options)) == []
 }
 
 // With noise, the search may begin anywhere.

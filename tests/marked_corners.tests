@@ -1,3 +1,5 @@
+// A corner that the caller marks is always the end of a piece.
+
 import arcs { Options, point }
 import ./oracle { checked_fit, ranges }
 import ./shapes { chopped, on_grid }
