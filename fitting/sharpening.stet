@@ -38,7 +38,7 @@ fn finish_sharpening(job: Job, stretch: Section, take runs: List<Run>) -> List<R
   var done = List<Run>(), later_goals = List<End>()
   var section = stretch, reached = runs.last()?.last() else first
   loop {
-    decreases (found.last - section.start.at, section.goal.at, section.goal.at - reached)
+    decreases (last - section.start.at, section.goal.at, section.goal.at - reached)
     invariant section.start.at <= reached <= section.goal.at
     invariant is_chain(job, done, first, section.start.at)
     invariant is_chain(job, runs, section.start.at, reached)
