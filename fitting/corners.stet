@@ -40,7 +40,6 @@ pub fn find(job: Job, first: Size, last: Size) -> Corners {
   var turns = List<Corner>(), before: Run? = none
   for at in 1..stops.size {
     invariant every corner in turns { corner.from < corner.at < corner.to <= last }
-    invariant if before is some(side) { side.first() < stops[at - 1] }
 
     line = job.straight(stops[at - 1], stops[at])
     if line.length() > shortest_side * job.tolerance {

@@ -137,6 +137,7 @@ spec fn edges_to(count: Int, start: Int, edge: Int) -> Int {
   if edge >= start { edge - start } else { edge - start + count }
 }
 
+// This is why each edge is still taken once: renumbering leaves every range with the same edges.
 proof fn takes_in_as_before(count: Int, pieces: [Piece], start: Int, lap: [Piece], edge: Int) {
   require 0 <= start < count and 0 <= edge < count and is_renumbered(count, pieces, start, lap)
   require every piece in lap { piece.first < piece.last <= count }

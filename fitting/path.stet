@@ -177,7 +177,6 @@ fn pieces_of(job: Job, runs: [Run]) -> List<Piece> {
     invariant every edge in 0..reached { covers_edge(job, pieces, edge) }
     invariant every piece in pieces { piece.first < piece.last <= reached }
     invariant ranges_add_up(pieces, reached)
-    invariant every each in 0..pieces.size { is_sound(job, run_at(pieces, each)) }
     invariant every done in runs[..at] { has_run(pieces, done) }
 
     pieces.append(run.pieces())

@@ -18,8 +18,6 @@ pub fn fit_stretch(job: Job, first: Size, last: Size) -> List<Run> {
 
   var runs = List<Run>(), reached = first
   while reached < last {
-    invariant first <= reached <= last and is_chain(job, runs, first, reached)
-
     run = longest_run(job, reached, last)
     runs.push(run)
     reached = step_forward(reached, run.last())

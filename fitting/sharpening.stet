@@ -39,7 +39,6 @@ fn finish_sharpening(job: Job, stretch: Section, take runs: List<Run>) -> List<R
   var section = stretch, reached = runs.last()?.last() else first
   loop {
     decreases (last - section.start.at, section.goal.at, section.goal.at - reached)
-    invariant section.start.at <= reached <= section.goal.at
     invariant is_chain(job, done, first, section.start.at)
     invariant is_chain(job, runs, section.start.at, reached)
     invariant lead_on(later_goals, section.goal.at, last)

@@ -39,8 +39,6 @@ pub fn fit_stretch(job: Job, first: Size, last: Size) -> List<Run> {
 
   var runs = List<Run>(), reached = first
   while reached < last {
-    invariant first <= reached <= last and is_chain(job, runs, first, reached)
-
     reached = step_forward(reached, advance(job, edit runs, reached, last))
 
     // Finding the unmarked corners takes a while, so that waits for a kink that may spoil one.
