@@ -14,10 +14,10 @@ pub fn check(name: Str, most_pieces: Size, options: Options, curve: fn(F64) -> P
   // A loop's last edge is the one that closes it.
   size = if options.is_closed { edges } else { edges + 1 }
   points = List.filled_by(size, at => curve(F64(at) / F64(edges)))
-  for is_smooth in [false, true] {
+  for mode in [options, Options { ..options, is_smooth: true }] {
     start = Clock.monotonic()
-    count = arcs.fit(points, Options { ..options, is_smooth }).size
-    Console.print("{name}, smooth {is_smooth}: {count} pieces in {Clock.monotonic() - start}")
+    count = arcs.fit(points, mode).size
+    Console.print("{name}, smooth {mode.is_smooth}: {count} pieces in {Clock.monotonic() - start}")
     if count > most_pieces { fail TooManyPieces { count } }
   }
 }
